@@ -1,0 +1,16 @@
+# Notes
+
+## Open questions about the spec
+- **When does the grace period start?** We run it from a window's end, so a window is final once the marker reaches its end plus the grace.
+- **What if only some of an event's sliding windows are final?** We hand the event back. Counting it in the rest would leave it neither accepted nor untouched.
+- **What if a straggler falls outside every open gap-separated window?** It's accepted if it's no more than the grace behind the marker. An older one might belong to a window that's already final, so it's handed back.
+- **What is a value?** A whole number, so that sums are exact in any order. Callers scale fractions themselves.
+- **Who sees a stream?** Only the connection that feeds it. Nothing is saved, and a stream ends with its connection.
+
+## Rules that must always hold
+1. If I apply every result, correction and withdrawal in order, I have exactly the totals of my accepted events, for every window that has finished.
+2. Once I'm told that a window is final, it never changes, and I never hear of it again.
+3. When a straggler joins two windows that I've been sent, both are withdrawn before their replacement arrives, so I never count an event twice.
+4. A straggler within the grace period is counted. Anything later comes back exactly as I sent it, and changes nothing.
+5. I get a window's result as soon as my marker reaches its end, and it's final as soon as my marker passes the grace period, never sooner.
+6. What other callers send never shows up in my totals.
