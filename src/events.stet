@@ -1,0 +1,10 @@
+// What a caller streams. Times and lengths are in whatever unit the caller likes.
+
+// These leave room for nanoseconds since 1970, and a time plus a few lengths still fits in an Int.
+const max_time = 4_000_000_000_000_000_000
+const max_length = 1_000_000_000_000_000_000
+
+pub type Time = Int where -max_time <= it <= max_time
+pub type Length = Int where 1 <= it <= max_length
+
+pub data Event { key: Text, time: Time, value: Int }

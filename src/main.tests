@@ -1,0 +1,73 @@
+// These tests run the real main on a simulated network and clock.
+import tasks
+import server/scenarios { checkpoint, send_sigterm, write_bytes }
+
+fn with_server(scenario: fn()) {
+  scenarios.run(main, settings: ["--listen", "127.0.0.1:8090"], scenario)
+}
+
+// Sends lines on the named connection, which stays open, and returns those that come back.
+fn send(connection: Str, lines: [Str]) -> List<Text> {
+  text = lines.map(line => "{line}\n").join("")
+  write_bytes(connection, text, 1s).bytes().utf8_lossy().lines().map(line => "{line}")
+}
+
+test "events in any order are totaled by key and window" with scenarios {
+  with_server(() => {
+    expect send("a", ["FIXED 60"]) == ["OK"]
+    expect send("a", ["EVENT b 60 1", "EVENT a 59 7", "EVENT a -1 4", "EVENT a 0 -2"]) == []
+    expect send("a", ["END"])
+      == ["FINAL a -60 0 1 4 4 4", "FINAL a 0 60 2 5 -2 7", "FINAL b 60 120 1 1 1 1", "END"]
+  })
+}
+
+test "a sum is exact beyond 64 bits" with scenarios {
+  with_server(() => {
+    top = Int.max_value()
+    replies = send("a", ["FIXED 10", "EVENT k 1 {top}", "EVENT k 2 {top}", "END"])
+    expect replies.has("FINAL k 0 10 2 18446744073709551614 {top} {top}")
+  })
+}
+
+test "a refused line comes back with the reason, and the stream carries on" with scenarios {
+  with_server(() => {
+    expect send("a", ["EVENT k 1 1"]) == ["ERR no_windows EVENT k 1 1"]
+    expect send("a", ["FIXED 0"]) == ["ERR bad_number FIXED 0"]
+    expect send("a", ["FIXED 10", "", "FIXED 20"]) == ["OK", "ERR already_chosen FIXED 20"]
+    expect send("a", ["EVENT k 1"]) == ["ERR bad_arguments EVENT k 1"]
+    expect send("a", ["EVENT k 1 0.5"]) == ["ERR bad_number EVENT k 1 0.5"]
+    expect send("a", ["END"]) == ["END"]
+  })
+}
+
+test "a line that isn't a command, or is too long, closes the connection" with scenarios {
+  with_server(() => {
+    stranger = write_bytes("a", "HELO example\nFIXED 10\n", 1s)
+    expect stranger.bytes() == "BYE unknown_command\n" and stranger.is_closed()
+
+    rambler = write_bytes("b", "EVENT {"k".repeat(1019)}\n", 1s)
+    expect rambler.bytes() == "BYE line_too_long\n" and rambler.is_closed()
+  })
+}
+
+test "callers that stream the same key at once each get their own totals" with scenarios {
+  with_server(() => {
+    replies = simulate(only: [], () => tasks.map_index(3, i => {
+      _ = send("caller-{i}", ["FIXED 10", "EVENT k 1 {i}"])
+      send("caller-{i}", ["EVENT k 2 {i}", "END"])
+    }))
+
+    for i, lines in replies { expect lines == ["FINAL k 0 10 2 {2 * i} {i} {i}", "END"] }
+  })
+}
+
+test "a shutdown doesn't wait for an idle caller, or call its windows final" with scenarios {
+  with_server(() => {
+    expect send("a", ["FIXED 10", "EVENT k 1 1"]) == ["OK"]
+    since = checkpoint()
+    send_sigterm()
+    expect since.exit_codes() == [0]
+    expect checkpoint().at - since.at < 1000
+    expect send("a", []) == ["BYE shutting_down"]
+  })
+}

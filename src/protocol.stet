@@ -1,0 +1,57 @@
+// Reads callers' lines and writes the server's. README.md describes them.
+import ./events { Event, Length, Time }
+import ./stream { Window }
+
+const max_key_size = 256
+pub const max_line_size = 1024
+
+pub type Command = choose(size: Length) | event(Event) | end
+
+// Why a line was refused. Each name is sent as it's spelled here.
+pub type Refusal =
+  | unknown_command
+  | bad_arguments
+  | bad_key
+  | bad_number
+  | no_windows
+  | already_chosen
+
+pub fn parse_command(line: [u8]) -> Command fails Refusal {
+  words = line.words().list()
+  [verb, ..] = words else fail Refusal.unknown_command
+  arguments = words[1..]
+  match verb {
+    "EVENT" => {
+      [key, time, value] = arguments else fail Refusal.bad_arguments
+      :event(Event { key: parse_key(key), time: parse_time(time), value: parse_int(value) })
+    }
+    "FIXED" => {
+      [size] = arguments else fail Refusal.bad_arguments
+      :choose(parse_length(size))
+    }
+    "END" => if arguments.is_empty() { :end } else { fail Refusal.bad_arguments }
+    else => fail Refusal.unknown_command
+  }
+}
+
+fn parse_key(word: [u8]) -> Text {
+  key = word.utf8() else fail Refusal.bad_key
+  if key.size > max_key_size { fail Refusal.bad_key }
+  key
+}
+
+fn parse_int(word: [u8]) -> Int { word.to_int() else fail Refusal.bad_number }
+
+fn parse_time(word: [u8]) -> Time { Time.of(parse_int(word)) else fail Refusal.bad_number }
+
+fn parse_length(word: [u8]) -> Length { Length.of(parse_int(word)) else fail Refusal.bad_number }
+
+pub fn final_line(window: Window) -> Text {
+  Window { key, start, end, totals } = window
+  "FINAL {key} {start} {end} {totals.count} {totals.sum} {totals.min} {totals.max}\n"
+}
+
+// Events aren't acknowledged one by one, so a refusal repeats the line that it's about.
+pub fn refusal_line(refusal: Refusal, line: [u8]) -> List<u8> {
+  concat(["ERR {refusal.name} ", line, "\n"])
+}
