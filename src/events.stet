@@ -6,5 +6,9 @@ const max_length = 1_000_000_000_000_000_000
 
 pub type Time = Int where -max_time <= it <= max_time
 pub type Length = Int where 1 <= it <= max_length
+pub type Grace = Int where 0 <= it <= max_length
+
+// Where a window starts or ends.
+pub type Edge = Int where -max_time - max_length <= it <= max_time + max_length
 
 pub data Event { key: Text, time: Time, value: Int }

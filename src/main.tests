@@ -1,6 +1,6 @@
 // These tests run the real main on a simulated network and clock.
 import tasks
-import server/scenarios { checkpoint, send_sigterm, write_bytes }
+import server/scenarios { checkpoint, send_sigterm, wait, write_bytes }
 
 fn with_server(scenario: fn()) {
   scenarios.run(main, settings: ["--listen", "127.0.0.1:8090"], scenario)
@@ -12,19 +12,56 @@ fn send(connection: Str, lines: [Str]) -> List<Text> {
   write_bytes(connection, text, 1s).bytes().utf8_lossy().lines().map(line => "{line}")
 }
 
-test "events in any order are totaled by key and window" with scenarios {
+test "events in any order are totaled by key and window, and sent as windows finish"
+    with scenarios {
   with_server(() => {
-    expect send("a", ["FIXED 60"]) == ["OK"]
+    expect send("a", ["FIXED 60 100"]) == ["OK"]
     expect send("a", ["EVENT b 60 1", "EVENT a 59 7", "EVENT a -1 4", "EVENT a 0 -2"]) == []
-    expect send("a", ["END"])
-      == ["FINAL a -60 0 1 4 4 4", "FINAL a 0 60 2 5 -2 7", "FINAL b 60 120 1 1 1 1", "END"]
+    expect send("a", ["MARK 59"]) == ["RESULT a -60 0 1 4 4 4", "MARK 59"]
+    expect send("a", ["MARK 60"]) == ["RESULT a 0 60 2 5 -2 7", "MARK 60"]
+    expect send("a", ["END"]) == [
+      "FINAL a -60 0 1 4 4 4",
+      "RESULT b 60 120 1 1 1 1",
+      "FINAL a 0 60 2 5 -2 7",
+      "FINAL b 60 120 1 1 1 1",
+      "END",
+    ]
+  })
+}
+
+test "a straggler is a correction until its window is final, and then comes back untouched"
+    with scenarios {
+  with_server(() => {
+    _ = send("a", ["FIXED 60 10", "EVENT k 5 1", "MARK 69"])
+    expect send("a", ["EVENT k 0 2"]) == ["CORRECTION k 0 60 2 3 1 2"]
+    expect send("a", ["EVENT new 0 2"]) == ["RESULT new 0 60 1 2 2 2"]
+    expect send("a", ["MARK 70"]) == ["FINAL k 0 60 2 3 1 2", "FINAL new 0 60 1 2 2 2", "MARK 70"]
+    expect send("a", [" EVENT  k 059 +2 "]) == ["LATE  EVENT  k 059 +2 "]
+    expect send("a", ["END"]) == ["END"]
+  })
+}
+
+test "a marker that goes back reopens nothing" with scenarios {
+  with_server(() => {
+    _ = send("a", ["FIXED 60 0", "EVENT k 5 1", "MARK 60"])
+    expect send("a", ["MARK 0", "EVENT k 5 1"]) == ["MARK 60", "LATE EVENT k 5 1"]
+  })
+}
+
+test "a stream outlasts a quiet spell, but not an hour of silence" with scenarios {
+  with_server(() => {
+    expect send("a", ["FIXED 60 10", "EVENT k 5 1"]) == ["OK"]
+    wait(59m)
+    expect send("a", ["MARK 60"]) == ["RESULT k 0 60 1 1 1 1", "MARK 60"]
+    wait(65m)
+    expect send("a", []) == ["BYE idle"]
   })
 }
 
 test "a sum is exact beyond 64 bits" with scenarios {
   with_server(() => {
     top = Int.max_value()
-    replies = send("a", ["FIXED 10", "EVENT k 1 {top}", "EVENT k 2 {top}", "END"])
+    replies = send("a", ["FIXED 10 0", "EVENT k 1 {top}", "EVENT k 2 {top}", "END"])
     expect replies.has("FINAL k 0 10 2 18446744073709551614 {top} {top}")
   })
 }
@@ -32,8 +69,8 @@ test "a sum is exact beyond 64 bits" with scenarios {
 test "a refused line comes back with the reason, and the stream carries on" with scenarios {
   with_server(() => {
     expect send("a", ["EVENT k 1 1"]) == ["ERR no_windows EVENT k 1 1"]
-    expect send("a", ["FIXED 0"]) == ["ERR bad_number FIXED 0"]
-    expect send("a", ["FIXED 10", "", "FIXED 20"]) == ["OK", "ERR already_chosen FIXED 20"]
+    expect send("a", ["FIXED 0 0"]) == ["ERR bad_number FIXED 0 0"]
+    expect send("a", ["FIXED 10 0", "", "FIXED 20 0"]) == ["OK", "ERR already_chosen FIXED 20 0"]
     expect send("a", ["EVENT k 1"]) == ["ERR bad_arguments EVENT k 1"]
     expect send("a", ["EVENT k 1 0.5"]) == ["ERR bad_number EVENT k 1 0.5"]
     expect send("a", ["END"]) == ["END"]
@@ -42,7 +79,7 @@ test "a refused line comes back with the reason, and the stream carries on" with
 
 test "a line that isn't a command, or is too long, closes the connection" with scenarios {
   with_server(() => {
-    stranger = write_bytes("a", "HELO example\nFIXED 10\n", 1s)
+    stranger = write_bytes("a", "HELO example\nFIXED 10 0\n", 1s)
     expect stranger.bytes() == "BYE unknown_command\n" and stranger.is_closed()
 
     rambler = write_bytes("b", "EVENT {"k".repeat(1019)}\n", 1s)
@@ -53,17 +90,19 @@ test "a line that isn't a command, or is too long, closes the connection" with s
 test "callers that stream the same key at once each get their own totals" with scenarios {
   with_server(() => {
     replies = simulate(only: [], () => tasks.map_index(3, i => {
-      _ = send("caller-{i}", ["FIXED 10", "EVENT k 1 {i}"])
+      _ = send("caller-{i}", ["FIXED 10 0", "EVENT k 1 {i}"])
       send("caller-{i}", ["EVENT k 2 {i}", "END"])
     }))
 
-    for i, lines in replies { expect lines == ["FINAL k 0 10 2 {2 * i} {i} {i}", "END"] }
+    for i, lines in replies {
+      expect lines == ["RESULT k 0 10 2 {2 * i} {i} {i}", "FINAL k 0 10 2 {2 * i} {i} {i}", "END"]
+    }
   })
 }
 
 test "a shutdown doesn't wait for an idle caller, or call its windows final" with scenarios {
   with_server(() => {
-    expect send("a", ["FIXED 10", "EVENT k 1 1"]) == ["OK"]
+    expect send("a", ["FIXED 10 0", "EVENT k 1 1"]) == ["OK"]
     since = checkpoint()
     send_sigterm()
     expect since.exit_codes() == [0]

@@ -1,11 +1,13 @@
 // Reads callers' lines and writes the server's. README.md describes them.
-import ./events { Event, Length, Time }
-import ./stream { Window }
+import ./events { Event, Grace, Length, Time }
+import ./open_windows { Window }
+import ./stream { Notice, NoticeKind }
+import ./totals { Totals }
 
 const max_key_size = 256
 pub const max_line_size = 1024
 
-pub type Command = choose(size: Length) | event(Event) | end
+pub type Command = choose(size: Length, grace: Grace) | event(Event) | mark(Time) | end
 
 // Why a line was refused. Each name is sent as it's spelled here.
 pub type Refusal =
@@ -25,9 +27,13 @@ pub fn parse_command(line: [u8]) -> Command fails Refusal {
       [key, time, value] = arguments else fail Refusal.bad_arguments
       :event(Event { key: parse_key(key), time: parse_time(time), value: parse_int(value) })
     }
+    "MARK" => {
+      [time] = arguments else fail Refusal.bad_arguments
+      :mark(parse_time(time))
+    }
     "FIXED" => {
-      [size] = arguments else fail Refusal.bad_arguments
-      :choose(parse_length(size))
+      [size, grace] = arguments else fail Refusal.bad_arguments
+      :choose(parse_length(size), parse_grace(grace))
     }
     "END" => if arguments.is_empty() { :end } else { fail Refusal.bad_arguments }
     else => fail Refusal.unknown_command
@@ -46,10 +52,21 @@ fn parse_time(word: [u8]) -> Time { Time.of(parse_int(word)) else fail Refusal.b
 
 fn parse_length(word: [u8]) -> Length { Length.of(parse_int(word)) else fail Refusal.bad_number }
 
-pub fn final_line(window: Window) -> Text {
-  Window { key, start, end, totals } = window
-  "FINAL {key} {start} {end} {totals.count} {totals.sum} {totals.min} {totals.max}\n"
+fn parse_grace(word: [u8]) -> Grace { Grace.of(parse_int(word)) else fail Refusal.bad_number }
+
+table notice_word(kind: NoticeKind) -> Str {
+  :result     => "RESULT"
+  :correction => "CORRECTION"
+  :final      => "FINAL"
 }
+
+pub fn notice_line(notice: Notice) -> Text {
+  Window { start, end, totals } = notice.window
+  Totals { count, sum, min: least, max: most } = totals
+  "{notice_word(notice.kind)} {notice.key} {start} {end} {count} {sum} {least} {most}\n"
+}
+
+pub fn late_line(line: [u8]) -> List<u8> { concat(["LATE ", line, "\n"]) }
 
 // Events aren't acknowledged one by one, so a refusal repeats the line that it's about.
 pub fn refusal_line(refusal: Refusal, line: [u8]) -> List<u8> {

@@ -1,25 +1,56 @@
 // One caller's windows, and the rules for changing them. Nothing here waits or uses a port.
-import sorted
-import ./events { Event, Length }
+//
+// After each `add` or `advance`, call `next_notice` until it returns none.
+import ./events { Event, Grace, Length }
+import ./open_windows { OpenWindow, OpenWindows, Window }
 import ./totals { Totals }
 
-// A window holds a key's events from `start` up to, but not including, `end`.
-pub data Window { key: Text, start: Int, end: Int, totals: Totals }
+pub type NoticeKind = result | correction | final
 
-pub type Stream { size: Length, windows: sorted.SortedMap<(Int, Text), Window> }
+// What the caller is told about one window.
+pub data Notice { kind: NoticeKind, key: Text, window: Window }
 
-pub fn Stream.new(size: Length) -> Stream { Stream { size, windows: sorted.SortedMap.new() } }
+pub type Outcome = accepted(List<Notice>) | late
 
-pub fn Stream.add(edit self, event: Event) {
-  start = event.time - event.time.floor_mod(@size)
-  end = start + @size
-  totals = Totals.of(event.value)
-  if edit @windows.get((end, event.key)) is some(window) {
-    window.totals = window.totals.plus(totals)
-  } else {
-    _ = @windows.put((end, event.key), Window { key: event.key, start, end, totals })
-  }
+pub type Stream {
+  size: Length,
+  pub readonly marker: Int = Int.min_value(),  // how far time has advanced
+  windows: OpenWindows,
 }
 
-// Removes the window that ends first.
-pub fn Stream.close_next(edit self) -> Window? { @windows.pop_first()?.value }
+pub fn Stream.new(size: Length, grace: Grace) -> Stream {
+  Stream { size, windows: OpenWindows.new(grace) }
+}
+
+// Counts an event, and returns the corrections to what the caller has already been told.
+pub fn Stream.add(edit self, event: Event) -> Outcome {
+  start = event.time - event.time.floor_mod(@size)
+  end = start + @size
+  if end + @windows.grace <= @marker { return :late }
+
+  fresh = Window { start, end, totals: Totals.of(event.value) }
+  var open = OpenWindow { window: fresh, is_reported: false }
+  if @windows.get(event.key, end) is some(existing) {
+    open.window.totals = existing.window.totals.plus(fresh.totals)
+    open.is_reported = existing.is_reported
+  }
+
+  @windows.put(event.key, open)
+  if not open.is_reported { return :accepted([]) }
+  :accepted([Notice { kind: :correction, key: event.key, window: open.window }])
+}
+
+// Time never goes back, so an earlier marker changes nothing.
+pub fn Stream.advance(edit self, marker: Int) { @marker = max(@marker, marker) }
+
+// Reports a window that has finished, or closes one whose grace period is over.
+pub fn Stream.next_notice(edit self) -> Notice? {
+  (key, open) = try @windows.first_due(@marker)
+  if open.is_reported {
+    @windows.remove(key, open.window.end)
+    Notice { kind: :final, key, window: open.window }
+  } else {
+    @windows.put(key, OpenWindow { ..open, is_reported: true })
+    Notice { kind: :result, key, window: open.window }
+  }
+}

@@ -1,8 +1,12 @@
 // Handles one connection, which has a stream of its own. Connections share nothing.
 import net
+import tasks
 import server/listener { Connection }
-import ./protocol { Command, Refusal }
+import ./protocol { Refusal }
 import ./stream { Stream }
+
+// Closing a connection loses its open windows, and a live stream may be quiet for minutes.
+const stream_idle_timeout = 1h
 
 pub const options: listener.Options = listener.Options {
   shutdown_timeout: 4s,
@@ -16,11 +20,7 @@ pub fn handle_connection(edit connection: Connection) {
     line = connection.read_line(protocol.max_line_size)
     if line.trim().is_empty() { continue }
 
-    next = run_command(
-      edit connection,
-      edit stream,
-      protocol.parse_command(line),
-    ) catch Refusal(refusal) {
+    next = run_line(edit connection, edit stream, line) catch Refusal(refusal) {
       // A caller that sends something else may be speaking another protocol.
       if refusal is :unknown_command { return connection.send("BYE unknown_command\n") }
       connection.send(protocol.refusal_line(refusal, line))
@@ -33,26 +33,50 @@ pub fn handle_connection(edit connection: Connection) {
 
 type Next = keep_reading | hang_up
 
-fn run_command(edit connection: Connection, edit chosen: Stream?, command: Command) -> Next {
-  match command {
-    :choose(size) => {
+fn run_line(edit connection: Connection, edit chosen: Stream?, line: [u8]) -> Next {
+  match protocol.parse_command(line) {
+    :choose(size, grace) => {
       if chosen is not none { fail Refusal.already_chosen }
-      chosen = Stream.new(size)
+      chosen = Stream.new(size, grace)
+      connection.idle_timeout = stream_idle_timeout
       connection.send("OK\n")
     }
     :event(event) => {
       edit stream = chosen else fail Refusal.no_windows
-      stream.add(event)
+      match stream.add(event) {
+        :accepted(notices) => for notice in notices {
+          connection.send(protocol.notice_line(notice))
+        }
+        :late => connection.send(protocol.late_line(line))
+      }
+
+      send_due_notices(edit connection, edit stream)
+    }
+    :mark(time) => {
+      edit stream = chosen else fail Refusal.no_windows
+      stream.advance(time)
+      send_due_notices(edit connection, edit stream)
+      connection.send("MARK {stream.marker}\n")
     }
     :end => {
       edit stream = chosen else fail Refusal.no_windows
-      while stream.close_next() is some(window) { connection.send(protocol.final_line(window)) }
+      stream.advance(Int.max_value())
+      send_due_notices(edit connection, edit stream)
       connection.send("END\n")
       return :hang_up
     }
   }
 
   :keep_reading
+}
+
+// One marker can finish every open window, so this takes them one at a time, and lets other
+// connections run meanwhile.
+fn send_due_notices(edit connection: Connection, edit stream: Stream) {
+  while stream.next_notice() is some(notice) {
+    connection.send(protocol.notice_line(notice))
+    if not tasks.yield_now() { fail listener.EndReason.aborted }
+  }
 }
 
 // The listener calls this whenever a connection ends, unless handle_connection returned normally.

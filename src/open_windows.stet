@@ -1,0 +1,50 @@
+// The windows that aren't final yet, found by key or by when the marker next has to act on them.
+import sorted { SortedMap }
+import ./events { Edge, Grace }
+import ./totals { Totals }
+
+// A window holds a key's events from `start` up to, but not including, `end`.
+pub data Window { start: Edge, end: Edge, totals: Totals }
+
+pub data OpenWindow { window: Window, is_reported: Bool }
+
+pub type OpenWindows {
+  pub readonly grace: Grace,
+  by_key: SortedMap<(Text, Int), OpenWindow>,  // by key and end
+  by_due: SortedMap<(Int, Text, Int), ()>,     // by due time, key and end
+}
+
+pub fn OpenWindows.new(grace: Grace) -> OpenWindows {
+  OpenWindows { grace, by_key: SortedMap.new(), by_due: SortedMap.new() }
+}
+
+// A window is due to be reported at its end, and then to be closed when its grace period is over.
+fn due_time(open: OpenWindow, grace: Grace) -> Int {
+  if open.is_reported { open.window.end + grace } else { open.window.end }
+}
+
+pub fn OpenWindows.get(self, key: Text, end: Int) -> OpenWindow? { @by_key.get((key, end)) }
+
+// Adds a window, or replaces the key's window that has the same end.
+pub fn OpenWindows.put(edit self, key: Text, open: OpenWindow) {
+  end = open.window.end
+  if @by_key.put((key, end), open) is some(replaced) {
+    if replaced.is_reported == open.is_reported { return }
+    _ = @by_due.remove((due_time(replaced, @grace), key, end))
+  }
+
+  _ = @by_due.put((due_time(open, @grace), key, end), ())
+}
+
+pub fn OpenWindows.remove(edit self, key: Text, end: Int) {
+  if @by_key.remove((key, end)) is some(removed) {
+    _ = @by_due.remove((due_time(removed, @grace), key, end))
+  }
+}
+
+// Returns the window that's due first, with its key, if it's due by `marker`.
+pub fn OpenWindows.first_due(self, marker: Int) -> (Text, OpenWindow)? {
+  (due, key, end) = (try @by_due.first()).key
+  if due > marker { return none }
+  (key, @get(key, end) else panic("both maps hold the same windows"))
+}
