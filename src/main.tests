@@ -41,6 +41,19 @@ test "a straggler is a correction until its window is final, and then comes back
   })
 }
 
+test "an event counts in all of its sliding windows, or in none" with scenarios {
+  with_server(() => {
+    expect send("a", ["SLIDING 10 11 0"]) == ["ERR bad_step SLIDING 10 11 0"]
+    expect send("a", ["SLIDING 10 5 7", "EVENT k 7 1", "EVENT k 10 2"]) == ["OK"]
+    expect send("a", ["MARK 15"]) == ["RESULT k 0 10 1 1 1 1", "RESULT k 5 15 2 3 1 2", "MARK 15"]
+    expect send("a", ["EVENT k 5 4"]) == ["CORRECTION k 0 10 2 5 1 4", "CORRECTION k 5 15 3 7 1 4"]
+    expect send("a", ["MARK 17"]) == ["FINAL k 0 10 2 5 1 4", "MARK 17"]
+    expect send("a", ["EVENT k 9 8"]) == ["LATE EVENT k 9 8"]
+    expect send("a", ["END"])
+      == ["RESULT k 10 20 1 2 2 2", "FINAL k 5 15 3 7 1 4", "FINAL k 10 20 1 2 2 2", "END"]
+  })
+}
+
 test "a marker that goes back reopens nothing" with scenarios {
   with_server(() => {
     _ = send("a", ["FIXED 60 0", "EVENT k 5 1", "MARK 60"])

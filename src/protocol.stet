@@ -1,5 +1,6 @@
 // Reads callers' lines and writes the server's. README.md describes them.
 import ./events { Event, Grace, Length, Time }
+import ./grid { Grid }
 import ./open_windows { Window }
 import ./stream { Notice, NoticeKind }
 import ./totals { Totals }
@@ -7,7 +8,7 @@ import ./totals { Totals }
 const max_key_size = 256
 pub const max_line_size = 1024
 
-pub type Command = choose(size: Length, grace: Grace) | event(Event) | mark(Time) | end
+pub type Command = choose(grid: Grid, grace: Grace) | event(Event) | mark(Time) | end
 
 // Why a line was refused. Each name is sent as it's spelled here.
 pub type Refusal =
@@ -15,6 +16,7 @@ pub type Refusal =
   | bad_arguments
   | bad_key
   | bad_number
+  | bad_step
   | no_windows
   | already_chosen
 
@@ -33,7 +35,12 @@ pub fn parse_command(line: [u8]) -> Command fails Refusal {
     }
     "FIXED" => {
       [size, grace] = arguments else fail Refusal.bad_arguments
-      :choose(parse_length(size), parse_grace(grace))
+      :choose(Grid.fixed(parse_length(size)), parse_grace(grace))
+    }
+    "SLIDING" => {
+      [size, step, grace] = arguments else fail Refusal.bad_arguments
+      grid = Grid.sliding(parse_length(size), parse_length(step)) else fail Refusal.bad_step
+      :choose(grid, parse_grace(grace))
     }
     "END" => if arguments.is_empty() { :end } else { fail Refusal.bad_arguments }
     else => fail Refusal.unknown_command
