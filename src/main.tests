@@ -54,6 +54,44 @@ test "an event counts in all of its sliding windows, or in none" with scenarios 
   })
 }
 
+test "a straggler that bridges two windows withdraws both before their replacement" with scenarios {
+  with_server(() => {
+    expect send("a", ["GAP 10 30", "EVENT k 0 1", "EVENT k 15 2", "MARK 25"])
+      == ["OK", "RESULT k 0 10 1 1 1 1", "RESULT k 15 25 1 2 2 2", "MARK 25"]
+    expect send("a", ["EVENT k 8 4"])
+      == ["WITHDRAWAL k 0 10 1 1 1 1", "WITHDRAWAL k 15 25 1 2 2 2", "RESULT k 0 25 3 7 1 4"]
+    expect send("a", ["EVENT k 15 8"]) == ["CORRECTION k 0 25 4 15 1 8"]
+    expect send("a", ["END"]) == ["FINAL k 0 25 4 15 1 8", "END"]
+  })
+}
+
+test "a window that's stretched past the marker is withdrawn until it finishes again"
+    with scenarios {
+  with_server(() => {
+    _ = send("a", ["GAP 10 5", "EVENT k 0 1", "EVENT k 18 2", "MARK 10"])
+    expect send("a", ["EVENT k 9 4"]) == ["WITHDRAWAL k 0 10 1 1 1 1"]
+    expect send("a", ["MARK 27", "MARK 28"]) == ["MARK 27", "RESULT k 0 28 3 7 1 4", "MARK 28"]
+  })
+}
+
+test "events that are exactly a gap apart are in different windows" with scenarios {
+  with_server(() => {
+    expect send("a", ["GAP 10 5", "EVENT k 10 1", "EVENT k 0 2", "EVENT k 20 4", "MARK 14"])
+      == ["OK", "RESULT k 0 10 1 2 2 2", "MARK 14"]
+    expect send("a", ["MARK 20"]) == ["FINAL k 0 10 1 2 2 2", "RESULT k 10 20 1 1 1 1", "MARK 20"]
+  })
+}
+
+test "an old straggler counts inside an open window, but can't bridge to a final one"
+    with scenarios {
+  with_server(() => {
+    _ = send("a", ["GAP 10 5", "EVENT k 0 1", "EVENT k 15 2", "EVENT k 20 4", "MARK 34"])
+    expect send("a", ["EVENT k 8 8"]) == ["LATE EVENT k 8 8"]
+    expect send("a", ["EVENT k 15 8"]) == ["CORRECTION k 15 30 3 14 2 8"]
+    expect send("a", ["EVENT new 28 1", "EVENT new 29 1"]) == ["LATE EVENT new 28 1"]
+  })
+}
+
 test "a marker that goes back reopens nothing" with scenarios {
   with_server(() => {
     _ = send("a", ["FIXED 60 0", "EVENT k 5 1", "MARK 60"])

@@ -1,10 +1,18 @@
 // The windows that aren't final yet, found by key or by when the marker next has to act on them.
 import sorted { SortedMap }
-import ./events { Edge, Grace }
+import ./events { Edge, Grace, Time }
 import ./totals { Totals }
 
 // A window holds a key's events from `start` up to, but not including, `end`.
 pub data Window { start: Edge, end: Edge, totals: Totals }
+
+pub fn Window.join(self, other: Window) -> Window {
+  Window {
+    start: min(@start, other.start),
+    end: max(@end, other.end),
+    totals: @totals.plus(other.totals),
+  }
+}
 
 pub data OpenWindow { window: Window, is_reported: Bool }
 
@@ -24,6 +32,13 @@ fn due_time(open: OpenWindow, grace: Grace) -> Int {
 }
 
 pub fn OpenWindows.get(self, key: Text, end: Int) -> OpenWindow? { @by_key.get((key, end)) }
+
+// Returns the key's window with the earliest end that's after `time`.
+pub fn OpenWindows.first_ending_after(self, key: Text, time: Time) -> OpenWindow? {
+  var later = @by_key.iter().at_least((key, time + 1))
+  entry = try later.next()
+  if entry.key.0 == key { entry.value } else { none }
+}
 
 // Adds a window, or replaces the key's window that has the same end.
 pub fn OpenWindows.put(edit self, key: Text, open: OpenWindow) {

@@ -2,13 +2,13 @@
 import ./events { Event, Grace, Length, Time }
 import ./grid { Grid }
 import ./open_windows { Window }
-import ./stream { Notice, NoticeKind }
+import ./stream { Notice, NoticeKind, Shape }
 import ./totals { Totals }
 
 const max_key_size = 256
 pub const max_line_size = 1024
 
-pub type Command = choose(grid: Grid, grace: Grace) | event(Event) | mark(Time) | end
+pub type Command = choose(shape: Shape, grace: Grace) | event(Event) | mark(Time) | end
 
 // Why a line was refused. Each name is sent as it's spelled here.
 pub type Refusal =
@@ -35,12 +35,16 @@ pub fn parse_command(line: [u8]) -> Command fails Refusal {
     }
     "FIXED" => {
       [size, grace] = arguments else fail Refusal.bad_arguments
-      :choose(Grid.fixed(parse_length(size)), parse_grace(grace))
+      :choose(:grid(Grid.fixed(parse_length(size))), parse_grace(grace))
     }
     "SLIDING" => {
       [size, step, grace] = arguments else fail Refusal.bad_arguments
       grid = Grid.sliding(parse_length(size), parse_length(step)) else fail Refusal.bad_step
-      :choose(grid, parse_grace(grace))
+      :choose(:grid(grid), parse_grace(grace))
+    }
+    "GAP" => {
+      [gap, grace] = arguments else fail Refusal.bad_arguments
+      :choose(:gap(parse_length(gap)), parse_grace(grace))
     }
     "END" => if arguments.is_empty() { :end } else { fail Refusal.bad_arguments }
     else => fail Refusal.unknown_command
@@ -64,6 +68,7 @@ fn parse_grace(word: [u8]) -> Grace { Grace.of(parse_int(word)) else fail Refusa
 table notice_word(kind: NoticeKind) -> Str {
   :result     => "RESULT"
   :correction => "CORRECTION"
+  :withdrawal => "WITHDRAWAL"
   :final      => "FINAL"
 }
 

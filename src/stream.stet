@@ -1,12 +1,16 @@
 // One caller's windows, and the rules for changing them. Nothing here waits or uses a port.
 //
 // After each `add` or `advance`, call `next_notice` until it returns none.
-import ./events { Edge, Event, Grace }
+import ./events { Edge, Event, Grace, Length }
 import ./grid { Grid }
 import ./open_windows { OpenWindow, OpenWindows, Window }
 import ./totals { Totals }
 
-pub type NoticeKind = result | correction | final
+// With a gap, a window runs from its first event until a gap after its last, and a key's events
+// share a window if they're less than a gap apart.
+pub type Shape = grid(Grid) | gap(Length)
+
+pub type NoticeKind = result | correction | withdrawal | final
 
 // What the caller is told about one window.
 pub data Notice { kind: NoticeKind, key: Text, window: Window }
@@ -14,37 +18,88 @@ pub data Notice { kind: NoticeKind, key: Text, window: Window }
 pub type Outcome = accepted(List<Notice>) | late
 
 pub type Stream {
-  grid: Grid,
+  shape: Shape,
   pub readonly marker: Int = Int.min_value(),  // how far time has advanced
   windows: OpenWindows,
 }
 
-pub fn Stream.new(grid: Grid, grace: Grace) -> Stream {
-  Stream { grid, windows: OpenWindows.new(grace) }
+pub fn Stream.new(shape: Shape, grace: Grace) -> Stream {
+  Stream { shape, windows: OpenWindows.new(grace) }
 }
 
-// Counts an event, and returns the corrections to what the caller has already been told.
+// Counts an event, and returns the changes to what the caller has already been told. A window that
+// replaces others is new, so it's left to `next_notice`, and comes after their withdrawals.
 pub fn Stream.add(edit self, event: Event) -> Outcome {
-  starts = @grid.starts_holding(event.time)
-  if starts.any(start => @is_past_grace(start + @grid.size)) { return :late }
+  match @shape {
+    :grid(grid) => @add_to_grid(grid, event)
+    :gap(gap) => @add_with_gap(gap, event)
+  }
+}
+
+fn Stream.add_to_grid(edit self, grid: Grid, event: Event) -> Outcome {
+  starts = grid.starts_holding(event.time)
+  if starts.any(start => @is_past_grace(start + grid.size)) { return :late }
 
   var notices = List<Notice>()
   for start in starts {
-    end = start + @grid.size
-    fresh = Window { start, end, totals: Totals.of(event.value) }
-    var open = OpenWindow { window: fresh, is_reported: false }
-    if @windows.get(event.key, end) is some(existing) {
-      open.window.totals = existing.window.totals.plus(fresh.totals)
-      open.is_reported = existing.is_reported
-    }
-
-    @windows.put(event.key, open)
-    if open.is_reported {
-      notices.push(Notice { kind: :correction, key: event.key, window: open.window })
+    if count_in(edit @windows, event, start, start + grid.size) is some(notice) {
+      notices.push(notice)
     }
   }
 
   :accepted(notices)
+}
+
+fn Stream.add_with_gap(edit self, gap: Length, event: Event) -> Outcome {
+  if @windows.first_ending_after(event.key, event.time)?.window is some(around)
+      and around.start <= event.time
+      and not @is_past_grace(around.end) {
+    if event.time + gap <= around.end {
+      correction = count_in(edit @windows, event, around.start, around.end)
+      return :accepted(if correction is some(notice) { [notice] } else { [] })
+    }
+  } else if @is_past_grace(event.time + 1) {
+    // Final windows are forgotten, and one of them may have held this time.
+    return :late
+  }
+
+  :accepted(join_neighbors(edit @windows, event, gap))
+}
+
+// Counts an event in the window with these edges, which is opened if it's new. Returns a correction
+// if that window has been reported.
+fn count_in(edit windows: OpenWindows, event: Event, start: Edge, end: Edge) -> Notice? {
+  fresh = Window { start, end, totals: Totals.of(event.value) }
+  var open = OpenWindow { window: fresh, is_reported: false }
+  if windows.get(event.key, end) is some(existing) {
+    open.window.totals = existing.window.totals.plus(fresh.totals)
+    open.is_reported = existing.is_reported
+  }
+
+  windows.put(event.key, open)
+  if open.is_reported {
+    Notice { kind: :correction, key: event.key, window: open.window }
+  } else {
+    none
+  }
+}
+
+// Opens a window that covers an event, the gap after it and the windows that those overlap, which
+// it replaces. Returns a withdrawal for each of them that had been reported.
+fn join_neighbors(edit windows: OpenWindows, event: Event, gap: Length) -> List<Notice> {
+  var joined = Window { start: event.time, end: event.time + gap, totals: Totals.of(event.value) }
+  var withdrawals = List<Notice>()
+  while windows.first_ending_after(event.key, event.time) is some(neighbor)
+      and neighbor.window.start < event.time + gap {
+    windows.remove(event.key, neighbor.window.end)
+    joined = joined.join(neighbor.window)
+    if neighbor.is_reported {
+      withdrawals.push(Notice { kind: :withdrawal, key: event.key, window: neighbor.window })
+    }
+  }
+
+  windows.put(event.key, OpenWindow { window: joined, is_reported: false })
+  withdrawals
 }
 
 fn Stream.is_past_grace(self, end: Edge) -> Bool { end + @windows.grace <= @marker }

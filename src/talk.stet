@@ -35,9 +35,9 @@ type Next = keep_reading | hang_up
 
 fn run_line(edit connection: Connection, edit chosen: Stream?, line: [u8]) -> Next {
   match protocol.parse_command(line) {
-    :choose(grid, grace) => {
+    :choose(shape, grace) => {
       if chosen is not none { fail Refusal.already_chosen }
-      chosen = Stream.new(grid, grace)
+      chosen = Stream.new(shape, grace)
       connection.idle_timeout = stream_idle_timeout
       connection.send("OK\n")
     }
