@@ -31,6 +31,8 @@ fn due_time(open: OpenWindow, grace: Grace) -> Int {
   if open.is_reported { open.window.end + grace } else { open.window.end }
 }
 
+pub fn OpenWindows.size(self) -> Size { @by_key.size }
+
 pub fn OpenWindows.get(self, key: Text, end: Int) -> OpenWindow? { @by_key.get((key, end)) }
 
 // Returns the key's window with the earliest end that's after `time`.

@@ -19,6 +19,7 @@ pub type Refusal =
   | bad_step
   | no_windows
   | already_chosen
+  | full
 
 pub fn parse_command(line: [u8]) -> Command fails Refusal {
   words = line.words().list()

@@ -15,7 +15,7 @@ pub type NoticeKind = result | correction | withdrawal | final
 // What the caller is told about one window.
 pub data Notice { kind: NoticeKind, key: Text, window: Window }
 
-pub type Outcome = accepted(List<Notice>) | late
+pub type Outcome = accepted(List<Notice>) | late | full
 
 pub type Stream {
   shape: Shape,
@@ -27,18 +27,26 @@ pub fn Stream.new(shape: Shape, grace: Grace) -> Stream {
   Stream { shape, windows: OpenWindows.new(grace) }
 }
 
+pub fn Stream.open_count(self) -> Size { @windows.size() }
+
 // Counts an event, and returns the changes to what the caller has already been told. A window that
 // replaces others is new, so it's left to `next_notice`, and comes after their withdrawals.
-pub fn Stream.add(edit self, event: Event) -> Outcome {
+//
+// `room` is how many more windows the stream may hold after this event.
+pub fn Stream.add(edit self, event: Event, room: Size) -> Outcome {
   match @shape {
-    :grid(grid) => @add_to_grid(grid, event)
-    :gap(gap) => @add_with_gap(gap, event)
+    :grid(grid) => @add_to_grid(grid, event, room)
+    :gap(gap) => @add_with_gap(gap, event, room)
   }
 }
 
-fn Stream.add_to_grid(edit self, grid: Grid, event: Event) -> Outcome {
+fn Stream.add_to_grid(edit self, grid: Grid, event: Event, room: Size) -> Outcome {
   starts = grid.starts_holding(event.time)
   if starts.any(start => @is_past_grace(start + grid.size)) { return :late }
+  if starts.size > room
+      and starts.count(start => @windows.get(event.key, start + grid.size) is none) > room {
+    return :full
+  }
 
   var notices = List<Notice>()
   for start in starts {
@@ -50,10 +58,9 @@ fn Stream.add_to_grid(edit self, grid: Grid, event: Event) -> Outcome {
   :accepted(notices)
 }
 
-fn Stream.add_with_gap(edit self, gap: Length, event: Event) -> Outcome {
-  if @windows.first_ending_after(event.key, event.time)?.window is some(around)
-      and around.start <= event.time
-      and not @is_past_grace(around.end) {
+fn Stream.add_with_gap(edit self, gap: Length, event: Event, room: Size) -> Outcome {
+  nearest = @windows.first_ending_after(event.key, event.time)?.window
+  if nearest is some(around) and around.start <= event.time and not @is_past_grace(around.end) {
     if event.time + gap <= around.end {
       correction = count_in(edit @windows, event, around.start, around.end)
       return :accepted(if correction is some(notice) { [notice] } else { [] })
@@ -63,6 +70,8 @@ fn Stream.add_with_gap(edit self, gap: Length, event: Event) -> Outcome {
     return :late
   }
 
+  has_neighbor = nearest is some(window) and window.start < event.time + gap
+  if room == 0 and not has_neighbor { return :full }
   :accepted(join_neighbors(edit @windows, event, gap))
 }
 

@@ -12,8 +12,10 @@ type Name = a | b
 type Lag = Int where -8 <= it <= 20
 type Leap = Int where -2 <= it <= 6
 
+type Room = scarce(Small) | exhausted | plenty
+
 // Times are relative to the marker, so that stragglers are common.
-type Step = event(name: Name, lag: Lag, value: Int) | mark(Leap)
+type Step = event(name: Name, lag: Lag, value: Int, room: Room) | mark(Leap)
 
 // ## The model
 
@@ -79,6 +81,10 @@ fn Model.is_in_time(self, event: Event) -> Bool {
         and row.start <= event.time < row.end
         and @marker < row.end + @grace
     )
+}
+
+fn Model.growth(self, event: Event) -> Int {
+  Model { ..self, accepted: @accepted + [event] }.rows().size - @rows().size
 }
 
 // ## A caller, which applies each notice and checks that it makes sense
@@ -147,9 +153,16 @@ fn compare(choice: Choice, grace: Slack, steps: [Step]) {
   stream.advance(0)
   for step in steps {
     match step {
-      :event(name, lag, value) => {
+      :event(name, lag, value, room) => {
         event = Event { key: name.name, time: model.marker - lag, value }
-        outcome = stream.add(event)
+        free: Size = match room {
+          :scarce(n) => n
+          :exhausted => 0
+          :plenty => 1000
+        }
+
+        outcome = stream.add(event, free)
+        expect (outcome is :full) == (model.is_in_time(event) and model.growth(event) > free)
         expect (outcome is :late) == not model.is_in_time(event)
         if outcome is :accepted(notices) {
           model.accepted.push(event)
@@ -182,7 +195,8 @@ test "the notices add up to the model's windows in long runs" {
   steps = List.filled_by(80, _ => if rng.below(3) == 0 {
     Step.mark(rng.below(9) - 2)
   } else {
-    Step.event(Name.all[rng.below(2)], rng.below(29) - 8, rng.below(200) - 100)
+    room = if rng.below(8) == 0 { Room.exhausted } else { Room.plenty }
+    Step.event(Name.all[rng.below(2)], rng.below(29) - 8, rng.below(200) - 100, room)
   })
 
   compare(choice, grace, steps)

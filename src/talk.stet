@@ -1,9 +1,12 @@
 // Handles one connection, which has a stream of its own. Connections share nothing.
 import net
 import tasks
+import server/config
 import server/listener { Connection }
 import ./protocol { Refusal }
 import ./stream { Stream }
+
+const max_open_windows = 1_000_000  // for each stream
 
 // Closing a connection loses its open windows, and a live stream may be quiet for minutes.
 const stream_idle_timeout = 1h
@@ -43,11 +46,12 @@ fn run_line(edit connection: Connection, edit chosen: Stream?, line: [u8]) -> Ne
     }
     :event(event) => {
       edit stream = chosen else fail Refusal.no_windows
-      match stream.add(event) {
+      match stream.add(event, room_for_windows(stream)) {
         :accepted(notices) => for notice in notices {
           connection.send(protocol.notice_line(notice))
         }
         :late => connection.send(protocol.late_line(line))
+        :full => fail Refusal.full
       }
 
       send_due_notices(edit connection, edit stream)
@@ -68,6 +72,10 @@ fn run_line(edit connection: Connection, edit chosen: Stream?, line: [u8]) -> Ne
   }
 
   :keep_reading
+}
+
+fn room_for_windows(stream: Stream) -> Size {
+  if config.has_memory_for_growth() { max_open_windows - stream.open_count() } else { 0 }
 }
 
 // One marker can finish every open window, so this takes them one at a time, and lets other
