@@ -4,9 +4,10 @@ import tasks
 import server/config
 import server/listener { Connection }
 import ./protocol { Refusal }
-import ./stream { Stream }
+import ./stream { Notice, Stream }
 
 const max_open_windows = 1_000_000  // for each stream
+const batch_size = 16 << 10         // in bytes
 
 // Closing a connection loses its open windows, and a live stream may be quiet for minutes.
 const stream_idle_timeout = 1h
@@ -47,25 +48,21 @@ fn run_line(edit connection: Connection, edit chosen: Stream?, line: [u8]) -> Ne
     :event(event) => {
       edit stream = chosen else fail Refusal.no_windows
       match stream.add(event, room_for_windows(stream)) {
-        :accepted(notices) => for notice in notices {
-          connection.send(protocol.notice_line(notice))
-        }
+        :accepted(notices) => send_notices(edit connection, edit stream, notices)
         :late => connection.send(protocol.late_line(line))
         :full => fail Refusal.full
       }
-
-      send_due_notices(edit connection, edit stream)
     }
     :mark(time) => {
       edit stream = chosen else fail Refusal.no_windows
       stream.advance(time)
-      send_due_notices(edit connection, edit stream)
+      send_notices(edit connection, edit stream)
       connection.send("MARK {stream.marker}\n")
     }
     :end => {
       edit stream = chosen else fail Refusal.no_windows
       stream.advance(Int.max_value())
-      send_due_notices(edit connection, edit stream)
+      send_notices(edit connection, edit stream)
       connection.send("END\n")
       return :hang_up
     }
@@ -78,13 +75,21 @@ fn room_for_windows(stream: Stream) -> Size {
   if config.has_memory_for_growth() { max_open_windows - stream.open_count() } else { 0 }
 }
 
-// One marker can finish every open window, so this takes them one at a time, and lets other
-// connections run meanwhile.
-fn send_due_notices(edit connection: Connection, edit stream: Stream) {
+// Sends `first`, and then whatever is due. One marker can finish every open window, so this works
+// in batches, and lets other connections run between them.
+fn send_notices(edit connection: Connection, edit stream: Stream, first: [Notice] = []) {
+  var batch = ""
+  for notice in first { batch.add(protocol.notice_line(notice)) }
   while stream.next_notice() is some(notice) {
-    connection.send(protocol.notice_line(notice))
-    if not tasks.yield_now() { fail listener.EndReason.aborted }
+    batch.add(protocol.notice_line(notice))
+    if batch.size >= batch_size {
+      connection.send(batch)
+      batch.clear()
+      if not tasks.yield_now() { fail listener.EndReason.aborted }
+    }
   }
+
+  if not batch.is_empty() { connection.send(batch) }
 }
 
 // The listener calls this whenever a connection ends, unless handle_connection returned normally.
