@@ -1,13 +1,12 @@
 // Handles one connection, which has a stream of its own. Connections share nothing.
 import net
 import tasks
-import server/config
 import server/listener { Connection }
 import ./protocol { Refusal }
+import ./quota
 import ./stream { Notice, Stream }
 
-const max_open_windows = 1_000_000  // for each stream
-const batch_size = 16 << 10         // in bytes
+const batch_size = 16 << 10  // in bytes
 
 // Closing a connection loses its open windows, and a live stream may be quiet for minutes.
 const stream_idle_timeout = 1h
@@ -47,7 +46,7 @@ fn run_line(edit connection: Connection, edit chosen: Stream?, line: [u8]) -> Ne
     }
     :event(event) => {
       edit stream = chosen else fail Refusal.no_windows
-      match stream.add(event, room_for_windows(stream)) {
+      match stream.add(event, quota.room_for_windows(stream.open_count())) {
         :accepted(notices) => send_notices(edit connection, edit stream, notices)
         :late => connection.send(protocol.late_line(line))
         :full => fail Refusal.full
@@ -69,10 +68,6 @@ fn run_line(edit connection: Connection, edit chosen: Stream?, line: [u8]) -> Ne
   }
 
   :keep_reading
-}
-
-fn room_for_windows(stream: Stream) -> Size {
-  if config.has_memory_for_growth() { max_open_windows - stream.open_count() } else { 0 }
 }
 
 // Sends `first`, and then whatever is due. One marker can finish every open window, so this works

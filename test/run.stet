@@ -1,5 +1,6 @@
 // Runs the built server at its largest sizes, which a simulation can't show. The program's path is
 // in PROGRAM, and a free port in PORT.
+import error
 import exec
 import net
 import settings
@@ -77,16 +78,44 @@ fn serve_many_callers(port: net.Port) {
   }
 }
 
-fn main() {
+// The server has too little memory for these windows. It has to refuse some, and keep the others.
+fn run_out_of_memory(port: net.Port) {
+  var input = "SLIDING 1000 1 0\n"
+  for i in 0..1000 { input.add("EVENT {i.zero_pad(256)} 0 1\n") }
+  summary = summarize(port, input + "END\n")
+  refused = summary.lines.get("ERR full") else panic("nothing was refused: {summary}")
+  kept = (1000 - refused) * 1000
+  check(
+    "short of memory",
+    summary,
+    [("ERR full", refused), ("RESULT", kept), ("FINAL", kept)],
+    kept,
+  )
+}
+
+fn with_server(memory: Str, scenario: fn(net.Port) fails error.Error) {
   program = Env.get("PROGRAM") else panic("PROGRAM isn't set")
   port = settings.port("PORT") else panic("PORT isn't set")
-  command = exec.any_program(program, ["--listen", "127.0.0.1:{port}"])
+  command = exec.any_program("env", [
+    "STET_MEMORY={memory}",
+    copy Str(program),
+    "--listen",
+    "127.0.0.1:{port}",
+  ])
   :started(server) = exec.start(command, exec.Start { output: :pipe, error: :inherit })
     else panic("the server didn't start")
   if Exec.stream(server, :output)?.next() is none { panic("the server didn't start") }
 
-  fill_a_stream(port)
-  join_many_windows(port)
-  serve_many_callers(port)
+  scenario(port)
   if exec.stop(server, :term, 10s) is not :exited(0) { panic("the server didn't stop cleanly") }
+}
+
+fn main() {
+  with_server("2G", port => {
+    fill_a_stream(port)
+    join_many_windows(port)
+    serve_many_callers(port)
+  })
+
+  with_server("200M", port => run_out_of_memory(port))
 }
