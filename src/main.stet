@@ -3,8 +3,10 @@
 // Turns out-of-order measurements into per-key window totals. README.md gives the protocol.
 
 import cli
+import cores
 import net
 import tasks
+import server/config
 import server/listener
 import ./talk
 
@@ -15,6 +17,12 @@ data Options is cli.Cli {
 // The exit code is 2 for a bad option, and 1 for any other failure.
 fn main() {
   Options { listen: address } = cli.read<Options>("windows")
+
+  // Streams share nothing, so each core serves its own.
+  cores.each(config.core_count(address.port), _ => serve(address))
+}
+
+fn serve(address: net.Address) {
   has_listened = listener.serve(
     address.host,
     address.port,
