@@ -14,11 +14,35 @@ pub fn Grid.sliding(size: Length, step: Length) -> Grid? {
   if step <= size and size.ceil_div(step) <= max_overlap { Grid { size, step } } else { none }
 }
 
+// Whether one of the grid's windows starts at `start`, and holds `time`.
+pub spec fn Grid.is_start_for(self, start: Int, time: Int) -> Bool {
+  start % @step == 0 and start <= time < start + @size
+}
+
 // Returns the start of each window that holds `time`, earliest first.
 pub fn Grid.starts_holding(self, time: Time) -> List<Edge> {
+  claim every start in result { @is_start_for(start, time) }
+  claim every start: Int {
+    if @is_start_for(start, time) { result.has(start) }
+  }
+
+  claim every i in 0..result.size {
+    every j in 0..i { result[j] < result[i] }
+  }
+
   var starts = List<Edge>()
   var start = ((time - @size).floor_div(@step) + 1) * @step
   while start <= time {
+    invariant start % @step == 0 and time - @size < start
+    invariant every earlier in starts { @is_start_for(earlier, time) and earlier < start }
+    invariant every other: Int {
+      if @is_start_for(other, time) and other < start { starts.has(other) }
+    }
+
+    invariant every i in 0..starts.size {
+      every j in 0..i { starts[j] < starts[i] }
+    }
+
     starts.push(start)
     start += @step
   }

@@ -21,8 +21,22 @@ pub type OpenWindows {
   by_key: SortedMap<(Text, Int), OpenWindow>,  // by key and end
   by_due: SortedMap<(Int, Text, Int), ()>,     // by due time, key and end
 }
+  claim @by_key.is_valid() and @by_due.is_valid()
+  claim every key: Text, end: Int {
+    if @by_key.get((key, end)) is some(open) {
+      open.window.end == end and @by_due.has((due_time(open, @grace), key, end))
+    }
+  }
+  claim every due: Int, key: Text, end: Int {
+    if @by_due.has((due, key, end)) {
+      @by_key.get((key, end)) is some(open) and due == due_time(open, @grace)
+    }
+  }
 
 pub fn OpenWindows.new(grace: Grace) -> OpenWindows {
+  claim result.grace == grace
+  claim every key: Text, end: Int { result.get(key, end) is none }
+
   OpenWindows { grace, by_key: SortedMap.new(), by_due: SortedMap.new() }
 }
 
@@ -37,13 +51,47 @@ pub fn OpenWindows.get(self, key: Text, end: Int) -> OpenWindow? { @by_key.get((
 
 // Returns the key's window with the earliest end that's after `time`.
 pub fn OpenWindows.first_ending_after(self, key: Text, time: Time) -> OpenWindow? {
+  claim if result is some(open) {
+    open.window.end > time and @get(key, open.window.end) == open
+  }
+
+  claim every end: Int {
+    if end > time and @get(key, end) is not none { result is some(open) and open.window.end <= end }
+  }
+
   var later = @by_key.iter().at_least((key, time + 1))
+  spec ahead = later.entries()
+  prove every item in ahead {
+    @by_key.get(item.key) == item.value and item.key >= (key, time + 1)
+  }
+
+  prove every end: Int {
+    if end > time and @get(key, end) is not none {
+      any item in ahead { item.key == (key, end) }
+    }
+  }
+
   entry = try later.next()
+  prove ahead.size > 0 and entry == ahead[0]
+  prove @by_key.get(entry.key) == entry.value
+  prove @by_key.get((entry.key.0, entry.key.1)) == entry.value
+  prove entry.value.window.end == entry.key.1
+  prove every item in ahead { entry.key <= item.key }
   if entry.key.0 == key { entry.value } else { none }
 }
 
 // Adds a window, or replaces the key's window that has the same end.
 pub fn OpenWindows.put(edit self, key: Text, open: OpenWindow) {
+  claim @grace == old @grace
+  claim every other: Text, other_end: Int {
+    @get(other, other_end)
+      == if other == key and other_end == open.window.end {
+        some(open)
+      } else {
+        (old self).get(other, other_end)
+      }
+  }
+
   end = open.window.end
   if @by_key.put((key, end), open) is some(replaced) {
     if replaced.is_reported == open.is_reported { return }
@@ -54,6 +102,12 @@ pub fn OpenWindows.put(edit self, key: Text, open: OpenWindow) {
 }
 
 pub fn OpenWindows.remove(edit self, key: Text, end: Int) {
+  claim @grace == old @grace
+  claim every other: Text, other_end: Int {
+    @get(other, other_end)
+      == if other == key and other_end == end { none } else { (old self).get(other, other_end) }
+  }
+
   if @by_key.remove((key, end)) is some(removed) {
     _ = @by_due.remove((due_time(removed, @grace), key, end))
   }
@@ -61,7 +115,19 @@ pub fn OpenWindows.remove(edit self, key: Text, end: Int) {
 
 // Returns the window that's due first, with its key, if it's due by `marker`.
 pub fn OpenWindows.first_due(self, marker: Int) -> (Text, OpenWindow)? {
+  claim never panics
+  claim if result is some((key, open)) {
+    @get(key, open.window.end) == open and due_time(open, @grace) <= marker
+  }
+
+  claim if result is none {
+    every key: Text, end: Int {
+      if @get(key, end) is some(open) { due_time(open, @grace) > marker }
+    }
+  }
+
   (due, key, end) = (try @by_due.first()).key
+  prove @by_due.has((due, key, end))
   if due > marker { return none }
   (key, @get(key, end) else panic("both maps hold the same windows"))
 }
