@@ -16,11 +16,18 @@ pub fn Window.join(self, other: Window) -> Window {
 
 pub data OpenWindow { window: Window, is_reported: Bool }
 
+// Every window, whether it's open or closed, by key and end. Only proofs keep one.
+pub type Ledger = SpecMap<(Text, Int), Window>
+
 pub type OpenWindows {
   pub readonly grace: Grace,
   by_key: SortedMap<(Text, Int), OpenWindow>,  // by key and end
   by_due: SortedMap<(Int, Text, Int), ()>,     // by due time, key and end
+  pub readonly ledger: ProofOnly<Ledger> = proof_only(SpecMap<(Text, Int), Window>()),
 }
+  claim every key: Text, end: Int {
+    if @by_key.get((key, end)) is some(open) { @ledger.get((key, end)) == open.window }
+  }
   claim @by_key.is_valid() and @by_due.is_valid()
   claim every key: Text, end: Int {
     if @by_key.get((key, end)) is some(open) {
@@ -35,7 +42,9 @@ pub type OpenWindows {
 
 pub fn OpenWindows.new(grace: Grace) -> OpenWindows {
   claim result.grace == grace
-  claim every key: Text, end: Int { result.get(key, end) is none }
+  claim every key: Text, end: Int {
+    result.get(key, end) is none and result.ledger.get((key, end)) is none
+  }
 
   OpenWindows { grace, by_key: SortedMap.new(), by_due: SortedMap.new() }
 }
@@ -83,6 +92,7 @@ pub fn OpenWindows.first_ending_after(self, key: Text, time: Time) -> OpenWindow
 // Adds a window, or replaces the key's window that has the same end.
 pub fn OpenWindows.put(edit self, key: Text, open: OpenWindow) {
   claim @grace == old @grace
+  claim identical(@ledger, (old @ledger).with_entry((key, open.window.end), open.window))
   claim every other: Text, other_end: Int {
     @get(other, other_end)
       == if other == key and other_end == open.window.end {
@@ -93,6 +103,7 @@ pub fn OpenWindows.put(edit self, key: Text, open: OpenWindow) {
   }
 
   end = open.window.end
+  @ledger = proof_only(@ledger.with_entry((key, end), open.window))
   if @by_key.put((key, end), open) is some(replaced) {
     if replaced.is_reported == open.is_reported { return }
     _ = @by_due.remove((due_time(replaced, @grace), key, end))
@@ -101,8 +112,17 @@ pub fn OpenWindows.put(edit self, key: Text, open: OpenWindow) {
   _ = @by_due.put((due_time(open, @grace), key, end), ())
 }
 
+// Takes out a window that's being replaced, as if it had never been opened.
 pub fn OpenWindows.remove(edit self, key: Text, end: Int) {
-  claim @grace == old @grace
+  claim identical(@ledger, (old @ledger).without((key, end)))
+
+  @close(key, end)
+  @ledger = proof_only(@ledger.without((key, end)))
+}
+
+// Forgets a window that's final. It stays in the ledger.
+pub fn OpenWindows.close(edit self, key: Text, end: Int) {
+  claim @grace == old @grace and identical(@ledger, old @ledger)
   claim every other: Text, other_end: Int {
     @get(other, other_end)
       == if other == key and other_end == end { none } else { (old self).get(other, other_end) }

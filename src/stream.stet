@@ -1,9 +1,11 @@
 // One caller's windows, and the rules for changing them. Nothing here waits or uses a port.
 //
 // After each `add` or `advance`, call `next_notice` until it returns none.
+part rules
+
 import ./events { Edge, Event, Grace, Length }
 import ./grid { Grid }
-import ./open_windows { OpenWindow, OpenWindows, Window }
+import ./open_windows { Ledger, OpenWindow, OpenWindows, Window }
 import ./totals { Totals }
 
 // With a gap, a window runs from its first event until a gap after its last, and a key's events
@@ -22,6 +24,17 @@ pub type Stream {
   pub readonly marker: Int = Int.min_value(),  // how far time has advanced
   windows: OpenWindows,
 }
+  claim is_laid_out(@windows.ledger, @shape)
+  claim is_never_early(@windows, @marker)
+
+  // **Finality.** Nothing changes a final window, and time never goes back.
+  claim every method {
+    @marker >= old @marker and every key: Text, end: Int {
+      if is_final(old @windows, key, end) {
+        is_final(@windows, key, end) and shown(@windows, key, end) == shown(old @windows, key, end)
+      }
+    }
+  }
 
 pub fn Stream.new(shape: Shape, grace: Grace) -> Stream {
   Stream { shape, windows: OpenWindows.new(grace) }
@@ -34,6 +47,15 @@ pub fn Stream.open_count(self) -> Size { @windows.size() }
 //
 // `room` is how many more windows the stream may hold after this event.
 pub fn Stream.add(edit self, event: Event, room: Size) -> Outcome {
+  claim @marker == old @marker and has_same_finals(old @windows, @windows)
+  claim match result {
+    :accepted(notices) => tells_change(notices, old @windows, @windows)
+      and every notice in notices {
+        notice.kind is :correction | :withdrawal and follows(notice, old @windows)
+      }
+    :late | :full => identical(self, old self)
+  }
+
   match @shape {
     :grid(grid) => @add_to_grid(grid, event, room)
     :gap(gap) => @add_with_gap(gap, event, room)
@@ -41,6 +63,8 @@ pub fn Stream.add(edit self, event: Event, room: Size) -> Outcome {
 }
 
 fn Stream.add_to_grid(edit self, grid: Grid, event: Event, room: Size) -> Outcome {
+  proved require @shape == :grid(grid)
+
   starts = grid.starts_holding(event.time)
   if starts.any(start => @is_past_grace(start + grid.size)) { return :late }
   if starts.size > room
@@ -50,6 +74,20 @@ fn Stream.add_to_grid(edit self, grid: Grid, event: Event, room: Size) -> Outcom
 
   var notices = List<Notice>()
   for start in starts {
+    invariant @shape == old @shape
+      and @marker == old @marker
+      and @windows.grace == old @windows.grace
+    invariant is_laid_out(@windows.ledger, @shape) and is_never_early(@windows, @marker)
+    invariant has_same_finals(old @windows, @windows)
+      and tells_change(notices, old @windows, @windows)
+    invariant every notice in notices {
+      notice.kind is :correction and follows(notice, old @windows)
+    }
+
+    invariant every key: Text, end: Int {
+      (shown(@windows, key, end) is none) == (shown(old @windows, key, end) is none)
+    }
+
     if count_in(edit @windows, event, start, start + grid.size) is some(notice) {
       notices.push(notice)
     }
@@ -59,6 +97,8 @@ fn Stream.add_to_grid(edit self, grid: Grid, event: Event, room: Size) -> Outcom
 }
 
 fn Stream.add_with_gap(edit self, gap: Length, event: Event, room: Size) -> Outcome {
+  proved require @shape == :gap(gap)
+
   nearest = @windows.first_ending_after(event.key, event.time)?.window
   if nearest is some(around) and around.start <= event.time and not @is_past_grace(around.end) {
     if event.time + gap <= around.end {
@@ -96,10 +136,48 @@ fn count_in(edit windows: OpenWindows, event: Event, start: Edge, end: Edge) -> 
 // Opens a window that covers an event, the gap after it and the windows that those overlap, which
 // it replaces. Returns a withdrawal for each of them that had been reported.
 fn join_neighbors(edit windows: OpenWindows, event: Event, gap: Length) -> List<Notice> {
+  proved require is_laid_out(windows.ledger, :gap(gap))
+  proved require every end: Int {
+    if end > event.time { not is_final(windows, event.key, end) }
+  }
+
+  claim windows.grace == old windows.grace and is_laid_out(windows.ledger, :gap(gap))
+  claim has_same_finals(old windows, windows) and tells_change(result, old windows, windows)
+  claim every notice in result { notice.kind is :withdrawal and follows(notice, old windows) }
+  claim every key: Text, end: Int {
+    if shown(windows, key, end) is not none { shown(old windows, key, end) is not none }
+  }
+
+  // The windows that end after the event, and by this time, are joined.
+  spec var reached: Int = event.time
   var joined = Window { start: event.time, end: event.time + gap, totals: Totals.of(event.value) }
   var withdrawals = List<Notice>()
   while windows.first_ending_after(event.key, event.time) is some(neighbor)
       and neighbor.window.start < event.time + gap {
+    invariant windows.grace == old windows.grace and event.time <= reached
+    invariant joined.start <= event.time and joined.end == max(event.time + gap, reached)
+    invariant reached == event.time or (old windows).ledger.get((event.key, reached)) is not none
+    invariant every key: Text, end: Int {
+      if key == event.key and event.time < end <= reached {
+        windows.get(key, end) is none and windows.ledger.get((key, end)) is none
+      } else {
+        windows.get(key, end) == (old windows).get(key, end)
+          and windows.ledger.get((key, end)) == (old windows).ledger.get((key, end))
+      }
+    }
+
+    invariant every end: Int {
+      if end <= event.time and (old windows).ledger.get((event.key, end)) is not none {
+        end <= joined.start
+      }
+    }
+
+    invariant tells_change(withdrawals, old windows, windows)
+    invariant every notice in withdrawals {
+      notice.kind is :withdrawal and follows(notice, old windows)
+    }
+
+    spec reached = neighbor.window.end
     windows.remove(event.key, neighbor.window.end)
     joined = joined.join(neighbor.window)
     if neighbor.is_reported {
@@ -118,9 +196,28 @@ pub fn Stream.advance(edit self, marker: Int) { @marker = max(@marker, marker) }
 
 // Reports a window that has finished, or closes one whose grace period is over.
 pub fn Stream.next_notice(edit self) -> Notice? {
+  claim @marker == old @marker
+  claim match result {
+    some(notice) => notice.kind is :result | :final
+      and follows(notice, old @windows)
+      and tells_change([notice], old @windows, @windows)
+      and (notice.kind is :final) == is_final(@windows, notice.key, notice.window.end)
+    none => identical(self, old self)
+  }
+
+  // **Promptness.** When this returns none, every window that's due has been reported or closed.
+  claim if result is none {
+    every key: Text, end: Int {
+      if @windows.ledger.get((key, end)) is some(window) {
+        (if end <= @marker { shown(@windows, key, end) == window })
+          and (if end + @windows.grace <= @marker { is_final(@windows, key, end) })
+      }
+    }
+  }
+
   (key, open) = try @windows.first_due(@marker)
   if open.is_reported {
-    @windows.remove(key, open.window.end)
+    @windows.close(key, open.window.end)
     Notice { kind: :final, key, window: open.window }
   } else {
     @windows.put(key, OpenWindow { ..open, is_reported: true })
