@@ -35,6 +35,19 @@ spec fn follows(notice: Notice, was: OpenWindows) -> Bool {
   }
 }
 
+// An accepted event is recorded, and its notices tell the caller all that changed. Any other event
+// leaves the stream as it was.
+spec fn is_outcome(outcome: Outcome, was: Stream, now: Stream, event: Event) -> Bool {
+  :accepted(notices) = outcome else return identical(now, was)
+  now.accepted == was.accepted + [event]
+    and now.marker == was.marker
+    and has_same_finals(was.windows, now.windows)
+    and tells_change(notices, was.windows, now.windows)
+    and every notice in notices {
+      notice.kind is :correction | :withdrawal and follows(notice, was.windows)
+    }
+}
+
 spec fn is_final(windows: OpenWindows, key: Text, end: Int) -> Bool {
   windows.ledger.get((key, end)) is not none and windows.get(key, end) is none
 }
@@ -68,4 +81,68 @@ spec fn is_laid_out(ledger: Ledger, shape: Shape) -> Bool {
       }
     }
   }
+}
+
+// ## Totals
+
+// Totals whose arithmetic is exact. No events have none.
+spec data Tally { count: Int, sum: Int, min: Int, max: Int }
+
+spec fn tally_of(window: Window?) -> Tally? {
+  totals = (try window).totals
+  Tally { count: totals.count, sum: totals.sum, min: totals.min, max: totals.max }
+}
+
+spec fn single(event: Event) -> Tally? {
+  Tally { count: 1, sum: event.value, min: event.value, max: event.value }
+}
+
+spec fn combined(left: Tally?, right: Tally?) -> Tally? {
+  a = left else return right
+  b = right else return left
+  Tally {
+    count: a.count + b.count,
+    sum: a.sum + b.sum,
+    min: min(a.min, b.min),
+    max: max(a.max, b.max),
+  }
+}
+
+spec fn is_within(event: Event, key: Text, start: Int, end: Int) -> Bool {
+  event.key == key and start <= event.time < end
+}
+
+// The totals of a key's events from `start` up to `end`.
+spec fn tally(events: [Event], key: Text, start: Int, end: Int) -> Tally? {
+  last = events.last() else return none
+  before = tally(events[..events.size - 1], key, start, end)
+  if is_within(last, key, start, end) { combined(before, single(last)) } else { before }
+}
+
+// Whether each window has exactly the totals of the events between its edges.
+spec fn is_exact(ledger: Ledger, events: [Event]) -> Bool {
+  every key: Text, end: Int {
+    if ledger.get((key, end)) is some(window) {
+      tally_of(window) == tally(events, key, window.start, end)
+    }
+  }
+}
+
+// Whether every window that an event belongs in exists. With a gap, that window also covers the gap
+// after the event, so that events which are closer than that share it.
+spec fn is_complete(ledger: Ledger, shape: Shape, events: [Event]) -> Bool {
+  every event in events {
+    match shape {
+      :grid(grid) => every end: Int {
+        if grid.is_start_for(end - grid.size, event.time) {
+          ledger.get((event.key, end)) is not none
+        }
+      }
+      :gap(gap) => any end: Int { covers(ledger.get((event.key, end)), event, gap) }
+    }
+  }
+}
+
+spec fn covers(window: Window?, event: Event, gap: Int) -> Bool {
+  window is some(found) and found.start <= event.time and event.time + gap <= found.end
 }

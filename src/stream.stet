@@ -1,7 +1,7 @@
 // One caller's windows, and the rules for changing them. Nothing here waits or uses a port.
 //
 // After each `add` or `advance`, call `next_notice` until it returns none.
-part rules
+part rules, proofs/stream
 
 import ./events { Edge, Event, Grace, Length }
 import ./grid { Grid }
@@ -23,7 +23,11 @@ pub type Stream {
   shape: Shape,
   pub readonly marker: Int = Int.min_value(),  // how far time has advanced
   windows: OpenWindows,
+  accepted: ProofOnly<List<Event>> = proof_only([]),
 }
+  // **Exact totals.** The windows, open and final, hold the accepted events and nothing else.
+  claim is_exact(@windows.ledger, @accepted)
+  claim is_complete(@windows.ledger, @shape, @accepted)
   claim is_laid_out(@windows.ledger, @shape)
   claim is_never_early(@windows, @marker)
 
@@ -47,14 +51,7 @@ pub fn Stream.open_count(self) -> Size { @windows.size() }
 //
 // `room` is how many more windows the stream may hold after this event.
 pub fn Stream.add(edit self, event: Event, room: Size) -> Outcome {
-  claim @marker == old @marker and has_same_finals(old @windows, @windows)
-  claim match result {
-    :accepted(notices) => tells_change(notices, old @windows, @windows)
-      and every notice in notices {
-        notice.kind is :correction | :withdrawal and follows(notice, old @windows)
-      }
-    :late | :full => identical(self, old self)
-  }
+  claim is_outcome(result, old self, self, event)
 
   match @shape {
     :grid(grid) => @add_to_grid(grid, event, room)
@@ -64,6 +61,7 @@ pub fn Stream.add(edit self, event: Event, room: Size) -> Outcome {
 
 fn Stream.add_to_grid(edit self, grid: Grid, event: Event, room: Size) -> Outcome {
   proved require @shape == :grid(grid)
+  claim is_outcome(result, old self, self, event)
 
   starts = grid.starts_holding(event.time)
   if starts.any(start => @is_past_grace(start + grid.size)) { return :late }
@@ -73,7 +71,17 @@ fn Stream.add_to_grid(edit self, grid: Grid, event: Event, room: Size) -> Outcom
   }
 
   var notices = List<Notice>()
-  for start in starts {
+  for at, start in starts {
+    invariant @accepted == old @accepted
+    invariant every key: Text, end: Int {
+      if key == event.key and starts[..at].any(done => done + grid.size == end) {
+        tally_of(@windows.ledger.get((key, end)))
+          == combined(tally_of((old @windows).ledger.get((key, end))), single(event))
+      } else {
+        @windows.ledger.get((key, end)) == (old @windows).ledger.get((key, end))
+      }
+    }
+
     invariant @shape == old @shape
       and @marker == old @marker
       and @windows.grace == old @windows.grace
@@ -93,16 +101,32 @@ fn Stream.add_to_grid(edit self, grid: Grid, event: Event, room: Size) -> Outcom
     }
   }
 
+  prove every end: Int {
+    starts.any(start => start + grid.size == end) == grid.is_start_for(end - grid.size, event.time)
+  }
+
+  proof grid_stays_exact((old @windows).ledger, @windows.ledger, grid, @accepted, event)
+  @accepted = proof_only(@accepted + [event])
   :accepted(notices)
 }
 
 fn Stream.add_with_gap(edit self, gap: Length, event: Event, room: Size) -> Outcome {
   proved require @shape == :gap(gap)
+  claim is_outcome(result, old self, self, event)
 
   nearest = @windows.first_ending_after(event.key, event.time)?.window
   if nearest is some(around) and around.start <= event.time and not @is_past_grace(around.end) {
     if event.time + gap <= around.end {
       correction = count_in(edit @windows, event, around.start, around.end)
+      proof gap_stays_exact(
+        (old @windows).ledger,
+        @windows.ledger,
+        gap,
+        @accepted,
+        event,
+        around.end,
+      )
+      @accepted = proof_only(@accepted + [event])
       return :accepted(if correction is some(notice) { [notice] } else { [] })
     }
   } else if @is_past_grace(event.time + 1) {
@@ -112,7 +136,9 @@ fn Stream.add_with_gap(edit self, gap: Length, event: Event, room: Size) -> Outc
 
   has_neighbor = nearest is some(window) and window.start < event.time + gap
   if room == 0 and not has_neighbor { return :full }
-  :accepted(join_neighbors(edit @windows, event, gap))
+  withdrawals = join_neighbors(edit @windows, event, gap, @accepted)
+  @accepted = proof_only(@accepted + [event])
+  :accepted(withdrawals)
 }
 
 // Counts an event in the window with these edges, which is opened if it's new. Returns a correction
@@ -135,13 +161,22 @@ fn count_in(edit windows: OpenWindows, event: Event, start: Edge, end: Edge) -> 
 
 // Opens a window that covers an event, the gap after it and the windows that those overlap, which
 // it replaces. Returns a withdrawal for each of them that had been reported.
-fn join_neighbors(edit windows: OpenWindows, event: Event, gap: Length) -> List<Notice> {
+fn join_neighbors(
+  edit windows: OpenWindows,
+  event: Event,
+  gap: Length,
+  accepted: ProofOnly<List<Event>>,
+) -> List<Notice> {
+  proved require is_exact(windows.ledger, accepted),
+    is_complete(windows.ledger, :gap(gap), accepted)
   proved require is_laid_out(windows.ledger, :gap(gap))
   proved require every end: Int {
     if end > event.time { not is_final(windows, event.key, end) }
   }
 
   claim windows.grace == old windows.grace and is_laid_out(windows.ledger, :gap(gap))
+  claim is_exact(windows.ledger, accepted + [event])
+    and is_complete(windows.ledger, :gap(gap), accepted + [event])
   claim has_same_finals(old windows, windows) and tells_change(result, old windows, windows)
   claim every notice in result { notice.kind is :withdrawal and follows(notice, old windows) }
   claim every key: Text, end: Int {
@@ -152,6 +187,7 @@ fn join_neighbors(edit windows: OpenWindows, event: Event, gap: Length) -> List<
   spec var reached: Int = event.time
   var joined = Window { start: event.time, end: event.time + gap, totals: Totals.of(event.value) }
   var withdrawals = List<Notice>()
+  proof tally_of_nothing(accepted, event.key, event.time, event.time)
   while windows.first_ending_after(event.key, event.time) is some(neighbor)
       and neighbor.window.start < event.time + gap {
     invariant windows.grace == old windows.grace and event.time <= reached
@@ -177,6 +213,33 @@ fn join_neighbors(edit windows: OpenWindows, event: Event, gap: Length) -> List<
       notice.kind is :withdrawal and follows(notice, old windows)
     }
 
+    invariant every end: Int {
+      if event.time < end <= reached
+          and (old windows).ledger.get((event.key, end)) is some(window) {
+        joined.start <= window.start
+      }
+    }
+
+    invariant reached > event.time or joined.start == event.time
+    invariant tally_of(joined)
+      == combined(tally(accepted, event.key, joined.start, reached), single(event))
+
+    proof nothing_between(
+      (old windows).ledger,
+      gap,
+      accepted,
+      event.key,
+      reached,
+      neighbor.window.start,
+    )
+    prove if reached <= neighbor.window.start {
+      tally(accepted, event.key, joined.start, neighbor.window.end)
+        == combined(tally(accepted, event.key, joined.start, reached), tally_of(neighbor.window))
+    } by {
+      tally_splits(accepted, event.key, joined.start, reached, neighbor.window.start)
+      tally_splits(accepted, event.key, joined.start, neighbor.window.start, neighbor.window.end)
+    }
+
     spec reached = neighbor.window.end
     windows.remove(event.key, neighbor.window.end)
     joined = joined.join(neighbor.window)
@@ -186,6 +249,9 @@ fn join_neighbors(edit windows: OpenWindows, event: Event, gap: Length) -> List<
   }
 
   windows.put(event.key, OpenWindow { window: joined, is_reported: false })
+  proof nothing_between((old windows).ledger, gap, accepted, event.key, reached, joined.end)
+  proof tally_splits(accepted, event.key, joined.start, reached, joined.end)
+  proof join_stays_exact((old windows).ledger, windows.ledger, gap, accepted, event, joined)
   withdrawals
 }
 
@@ -196,7 +262,7 @@ pub fn Stream.advance(edit self, marker: Int) { @marker = max(@marker, marker) }
 
 // Reports a window that has finished, or closes one whose grace period is over.
 pub fn Stream.next_notice(edit self) -> Notice? {
-  claim @marker == old @marker
+  claim @marker == old @marker and @accepted == old @accepted
   claim match result {
     some(notice) => notice.kind is :result | :final
       and follows(notice, old @windows)

@@ -1,0 +1,139 @@
+// Lemmas for the claim that a stream's totals are exact.
+part of stream
+
+proof fn tally_of_nothing(events: [Event], key: Text, start: Int, end: Int) {
+  require every event in events { not is_within(event, key, start, end) }
+  claim tally(events, key, start, end) is none
+}
+
+proof fn tally_splits(events: [Event], key: Text, start: Int, middle: Int, end: Int) {
+  require start <= middle <= end
+  claim tally(events, key, start, end)
+    == combined(tally(events, key, start, middle), tally(events, key, middle, end))
+
+  if events.size > 0 {
+    tally_splits(events[..events.size - 1], key, start, middle, end)
+  }
+}
+
+proof fn tally_gains(events: [Event], event: Event) {
+  claim every key: Text, start: Int, end: Int {
+    tally(events + [event], key, start, end)
+      == if is_within(event, key, start, end) {
+        combined(tally(events, key, start, end), single(event))
+      } else {
+        tally(events, key, start, end)
+      }
+  }
+}
+
+// Whether `now` is `was` with `event` counted in each window that holds it, and no edge moved.
+spec fn has_gained(was: Ledger, now: Ledger, event: Event) -> Bool {
+  every key: Text, end: Int {
+    if now.get((key, end)) is some(window) and is_within(event, key, window.start, end) {
+      tally_of(window) == combined(tally_of(was.get((key, end))), single(event))
+        and if was.get((key, end)) is some(earlier) { earlier.start == window.start }
+    } else {
+      now.get((key, end)) == was.get((key, end))
+    }
+  }
+}
+
+proof fn grid_stays_exact(was: Ledger, now: Ledger, grid: Grid, events: [Event], event: Event) {
+  require is_exact(was, events), is_complete(was, :grid(grid), events)
+  require is_laid_out(now, :grid(grid)), has_gained(was, now, event)
+  require is_complete(now, :grid(grid), [event])
+  claim is_exact(now, events + [event])
+  claim is_complete(now, :grid(grid), events + [event])
+
+  tally_gains(events, event)
+  prove every key: Text, end: Int {
+    if now.get((key, end)) is some(window) and was.get((key, end)) is none {
+      tally(events, key, window.start, end) is none
+    }
+  } by {
+    tally_of_nothing(events, key, end - grid.size, end)
+  }
+}
+
+proof fn gap_stays_exact(
+  was: Ledger,
+  now: Ledger,
+  gap: Length,
+  events: [Event],
+  event: Event,
+  end: Int,
+) {
+  require is_exact(was, events), is_complete(was, :gap(gap), events)
+  require has_gained(was, now, event), is_laid_out(was, :gap(gap)), is_laid_out(now, :gap(gap))
+  require covers(was.get((event.key, end)), event, gap)
+  require every key: Text, other: Int {
+    (now.get((key, other)) is none) == (was.get((key, other)) is none)
+  }
+
+  claim is_exact(now, events + [event])
+  claim is_complete(now, :gap(gap), events + [event])
+
+  tally_gains(events, event)
+  prove covers(now.get((event.key, end)), event, gap)
+  prove every other in events, at: Int {
+    if covers(was.get((other.key, at)), other, gap) { covers(now.get((other.key, at)), other, gap) }
+  }
+}
+
+// A stretch of time that no window overlaps has no events.
+proof fn nothing_between(
+  ledger: Ledger,
+  gap: Length,
+  events: [Event],
+  key: Text,
+  start: Int,
+  end: Int,
+) {
+  require is_complete(ledger, :gap(gap), events), is_laid_out(ledger, :gap(gap))
+  require start >= end or every later: Int {
+    if later > start and ledger.get((key, later)) is some(window) { end <= window.start }
+  }
+
+  claim tally(events, key, start, end) is none
+
+  tally_of_nothing(events, key, start, end)
+}
+
+// Whether `now` is `was` with `joined` in place of the key's windows that lie inside it.
+spec fn has_joined(was: Ledger, now: Ledger, key: Text, joined: Window) -> Bool {
+  now.get((key, joined.end)) == joined and every other: Text, end: Int {
+    if other == key and joined.start < end <= joined.end {
+      (end == joined.end or now.get((other, end)) is none)
+        and if was.get((other, end)) is some(window) { joined.start <= window.start }
+    } else {
+      now.get((other, end)) == was.get((other, end))
+    }
+  }
+}
+
+proof fn join_stays_exact(
+  was: Ledger,
+  now: Ledger,
+  gap: Length,
+  events: [Event],
+  event: Event,
+  joined: Window,
+) {
+  require is_exact(was, events), is_complete(was, :gap(gap), events)
+  require is_laid_out(was, :gap(gap)), is_laid_out(now, :gap(gap))
+  require has_joined(was, now, event.key, joined), covers(joined, event, gap)
+  require tally_of(joined)
+    == combined(tally(events, event.key, joined.start, joined.end), single(event))
+  claim is_exact(now, events + [event])
+  claim is_complete(now, :gap(gap), events + [event])
+
+  tally_gains(events, event)
+  prove covers(now.get((event.key, joined.end)), event, gap)
+  prove every other in events, at: Int {
+    if covers(was.get((other.key, at)), other, gap) {
+      covers(now.get((other.key, at)), other, gap)
+        or covers(now.get((other.key, joined.end)), other, gap)
+    }
+  }
+}
