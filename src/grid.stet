@@ -26,6 +26,7 @@ pub fn Grid.starts_holding(self, time: Time) -> List<Edge> {
     if @is_start_for(start, time) { result.has(start) }
   }
 
+  claim (result.size - 1) * @step < @size
   claim every i in 0..result.size {
     every j in 0..i { result[j] < result[i] }
   }
@@ -34,6 +35,8 @@ pub fn Grid.starts_holding(self, time: Time) -> List<Edge> {
   var start = ((time - @size).floor_div(@step) + 1) * @step
   while start <= time {
     invariant start % @step == 0 and time - @size < start
+    invariant time - @size < start - starts.size * @step
+      and (starts.is_empty() or start - @step <= time)
     invariant every earlier in starts { @is_start_for(earlier, time) and earlier < start }
     invariant every other: Int {
       if @is_start_for(other, time) and other < start { starts.has(other) }

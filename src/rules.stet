@@ -35,9 +35,35 @@ spec fn follows(notice: Notice, was: OpenWindows) -> Bool {
   }
 }
 
-// An accepted event is recorded, and its notices tell the caller all that changed. Any other event
-// leaves the stream as it was.
-spec fn is_outcome(outcome: Outcome, was: Stream, now: Stream, event: Event) -> Bool {
+// On a grid, all of an event's windows have to be within their grace periods. With a gap, either
+// the event itself has to be, or else an open window that holds it.
+spec fn is_in_time(stream: Stream, event: Event) -> Bool {
+  horizon = stream.marker - stream.windows.grace
+  match stream.shape {
+    :grid(grid) => every start: Int {
+      if grid.is_start_for(start, event.time) { start + grid.size > horizon }
+    }
+    :gap(_) => event.time >= horizon or any end: Int {
+      stream.windows.get(event.key, end) is some(open)
+        and open.window.start <= event.time < end
+        and end > horizon
+    }
+  }
+}
+
+// Whether there's room for all the windows that one event can be in.
+spec fn is_enough(room: Int, shape: Shape) -> Bool {
+  match shape {
+    :grid(grid) => room * grid.step >= grid.size
+    :gap(_) => room >= 1
+  }
+}
+
+// An event is accepted if it's in time and there's room. It's then recorded, and its notices tell
+// the caller all that changed. Any other event leaves the stream as it was.
+spec fn is_outcome(outcome: Outcome, was: Stream, now: Stream, event: Event, room: Int) -> Bool {
+  if (outcome is :late) == is_in_time(was, event) { return false }
+  if outcome is :full and is_enough(room, was.shape) { return false }
   :accepted(notices) = outcome else return identical(now, was)
   now.accepted == was.accepted + [event]
     and now.marker == was.marker

@@ -51,7 +51,7 @@ pub fn Stream.open_count(self) -> Size { @windows.size() }
 //
 // `room` is how many more windows the stream may hold after this event.
 pub fn Stream.add(edit self, event: Event, room: Size) -> Outcome {
-  claim is_outcome(result, old self, self, event)
+  claim is_outcome(result, old self, self, event, room)
 
   match @shape {
     :grid(grid) => @add_to_grid(grid, event, room)
@@ -61,7 +61,7 @@ pub fn Stream.add(edit self, event: Event, room: Size) -> Outcome {
 
 fn Stream.add_to_grid(edit self, grid: Grid, event: Event, room: Size) -> Outcome {
   proved require @shape == :grid(grid)
-  claim is_outcome(result, old self, self, event)
+  claim is_outcome(result, old self, self, event, room)
 
   starts = grid.starts_holding(event.time)
   if starts.any(start => @is_past_grace(start + grid.size)) { return :late }
@@ -112,7 +112,7 @@ fn Stream.add_to_grid(edit self, grid: Grid, event: Event, room: Size) -> Outcom
 
 fn Stream.add_with_gap(edit self, gap: Length, event: Event, room: Size) -> Outcome {
   proved require @shape == :gap(gap)
-  claim is_outcome(result, old self, self, event)
+  claim is_outcome(result, old self, self, event, room)
 
   nearest = @windows.first_ending_after(event.key, event.time)?.window
   if nearest is some(around) and around.start <= event.time and not @is_past_grace(around.end) {
