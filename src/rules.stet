@@ -172,3 +172,21 @@ spec fn is_complete(ledger: Ledger, shape: Shape, events: [Event]) -> Bool {
 spec fn covers(window: Window?, event: Event, gap: Int) -> Bool {
   window is some(found) and found.start <= event.time and event.time + gap <= found.end
 }
+
+// Whether gap-separated windows reach no further than their events do, so that two are only joined
+// when an event bridges them.
+spec fn is_tight(ledger: Ledger, shape: Shape, events: [Event]) -> Bool {
+  :gap(gap) = shape else return true
+  every key: Text, end: Int {
+    if ledger.get((key, end)) is some(window) { is_unbroken(events, key, window.start, end, gap) }
+  }
+}
+
+// Whether each time between `start` and `end` is less than a gap after one of the events there.
+spec fn is_unbroken(events: [Event], key: Text, start: Int, end: Int, gap: Int) -> Bool {
+  every time in start + 1..end {
+    any event in events {
+      is_within(event, key, start, time) and time < event.time + gap
+    }
+  }
+}

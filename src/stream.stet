@@ -29,6 +29,7 @@ pub type Stream {
   claim is_exact(@windows.ledger, @accepted)
   claim is_complete(@windows.ledger, @shape, @accepted)
   claim is_laid_out(@windows.ledger, @shape)
+  claim is_tight(@windows.ledger, @shape, @accepted)
   claim is_never_early(@windows, @marker)
 
   // **Finality.** Nothing changes a final window, and time never goes back.
@@ -126,6 +127,7 @@ fn Stream.add_with_gap(edit self, gap: Length, event: Event, room: Size) -> Outc
         event,
         around.end,
       )
+      proof stays_unbroken(@accepted, event, gap)
       @accepted = proof_only(@accepted + [event])
       return :accepted(if correction is some(notice) { [notice] } else { [] })
     }
@@ -169,7 +171,8 @@ fn join_neighbors(
 ) -> List<Notice> {
   proved require is_exact(windows.ledger, accepted),
     is_complete(windows.ledger, :gap(gap), accepted)
-  proved require is_laid_out(windows.ledger, :gap(gap))
+  proved require is_laid_out(windows.ledger, :gap(gap)),
+    is_tight(windows.ledger, :gap(gap), accepted)
   proved require every end: Int {
     if end > event.time { not is_final(windows, event.key, end) }
   }
@@ -177,6 +180,7 @@ fn join_neighbors(
   claim windows.grace == old windows.grace and is_laid_out(windows.ledger, :gap(gap))
   claim is_exact(windows.ledger, accepted + [event])
     and is_complete(windows.ledger, :gap(gap), accepted + [event])
+  claim is_tight(windows.ledger, :gap(gap), accepted + [event])
   claim has_same_finals(old windows, windows) and tells_change(result, old windows, windows)
   claim every notice in result { notice.kind is :withdrawal and follows(notice, old windows) }
   claim every key: Text, end: Int {
@@ -187,6 +191,7 @@ fn join_neighbors(
   spec var reached: Int = event.time
   var joined = Window { start: event.time, end: event.time + gap, totals: Totals.of(event.value) }
   var withdrawals = List<Notice>()
+  proof stays_unbroken(accepted, event, gap)
   proof tally_of_nothing(accepted, event.key, event.time, event.time)
   while windows.first_ending_after(event.key, event.time) is some(neighbor)
       and neighbor.window.start < event.time + gap {
@@ -220,6 +225,7 @@ fn join_neighbors(
       }
     }
 
+    invariant is_unbroken(accepted + [event], event.key, joined.start, joined.end, gap)
     invariant reached > event.time or joined.start == event.time
     invariant tally_of(joined)
       == combined(tally(accepted, event.key, joined.start, reached), single(event))
@@ -240,6 +246,7 @@ fn join_neighbors(
       tally_splits(accepted, event.key, joined.start, neighbor.window.start, neighbor.window.end)
     }
 
+    proof overlap_is_unbroken(accepted + [event], event.key, joined, neighbor.window, gap)
     spec reached = neighbor.window.end
     windows.remove(event.key, neighbor.window.end)
     joined = joined.join(neighbor.window)

@@ -137,3 +137,21 @@ proof fn join_stays_exact(
     }
   }
 }
+
+proof fn stays_unbroken(events: [Event], event: Event, gap: Length) {
+  claim is_unbroken(events + [event], event.key, event.time, event.time + gap, gap)
+  claim every key: Text, start: Int, end: Int {
+    if is_unbroken(events, key, start, end, gap) {
+      is_unbroken(events + [event], key, start, end, gap)
+    }
+  }
+
+  prove (events + [event])[events.size] == event
+}
+
+proof fn overlap_is_unbroken(events: [Event], key: Text, a: Window, b: Window, gap: Length) {
+  require is_unbroken(events, key, a.start, a.end, gap),
+    is_unbroken(events, key, b.start, b.end, gap)
+  require a.start < b.end and b.start < a.end
+  claim is_unbroken(events, key, min(a.start, b.start), max(a.end, b.end), gap)
+}
