@@ -117,6 +117,26 @@ test "a sum is exact beyond 64 bits" with scenarios {
   })
 }
 
+test "the earliest and latest times work with the longest windows" with scenarios {
+  e18 = 1_000_000_000_000_000_000
+  shape = each("FIXED {e18}", "SLIDING {e18} {e18}", "GAP {e18}")
+  with_server(() => {
+    expect send("a", ["{shape} {e18}", "EVENT k {4 * e18} 1", "EVENT k {-4 * e18} 2"]) == ["OK"]
+    earliest = "k {-4 * e18} {-3 * e18} 1 2 2 2"
+    expect send("a", ["MARK {4 * e18}"])
+      == ["RESULT {earliest}", "FINAL {earliest}", "MARK {4 * e18}"]
+    latest = "k {4 * e18} {5 * e18} 1 1 1 1"
+    expect send("a", ["END"]) == ["RESULT {latest}", "FINAL {latest}", "END"]
+  })
+}
+
+test "a line may arrive in pieces, and end in CR LF" with scenarios {
+  with_server(() => {
+    expect write_bytes("a", "FIXED 10 5\r\nEVENT k 1 2", 1s).bytes() == "OK\n"
+    expect send("a", ["3\r", "MARK 10\r"]) == ["RESULT k 0 10 1 23 23 23", "MARK 10"]
+  })
+}
+
 test "a refused line comes back with the reason, and the stream carries on" with scenarios {
   with_server(() => {
     expect send("a", ["EVENT k 1 1"]) == ["ERR no_windows EVENT k 1 1"]
