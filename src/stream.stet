@@ -127,7 +127,6 @@ fn Stream.add_with_gap(edit self, gap: Length, event: Event, room: Size) -> Outc
         event,
         around.end,
       )
-      proof stays_unbroken(@accepted, event, gap)
       @accepted = proof_only(@accepted + [event])
       return :accepted(if correction is some(notice) { [notice] } else { [] })
     }

@@ -16,17 +16,6 @@ proof fn tally_splits(events: [Event], key: Text, start: Int, middle: Int, end: 
   }
 }
 
-proof fn tally_gains(events: [Event], event: Event) {
-  claim every key: Text, start: Int, end: Int {
-    tally(events + [event], key, start, end)
-      == if is_within(event, key, start, end) {
-        combined(tally(events, key, start, end), single(event))
-      } else {
-        tally(events, key, start, end)
-      }
-  }
-}
-
 // Whether `now` is `was` with `event` counted in each window that holds it, and no edge moved.
 spec fn has_gained(was: Ledger, now: Ledger, event: Event) -> Bool {
   every key: Text, end: Int {
@@ -46,7 +35,6 @@ proof fn grid_stays_exact(was: Ledger, now: Ledger, grid: Grid, events: [Event],
   claim is_exact(now, events + [event])
   claim is_complete(now, :grid(grid), events + [event])
 
-  tally_gains(events, event)
   prove every key: Text, end: Int {
     if now.get((key, end)) is some(window) and was.get((key, end)) is none {
       tally(events, key, window.start, end) is none
@@ -73,12 +61,6 @@ proof fn gap_stays_exact(
 
   claim is_exact(now, events + [event])
   claim is_complete(now, :gap(gap), events + [event])
-
-  tally_gains(events, event)
-  prove covers(now.get((event.key, end)), event, gap)
-  prove every other in events, at: Int {
-    if covers(was.get((other.key, at)), other, gap) { covers(now.get((other.key, at)), other, gap) }
-  }
 }
 
 // A stretch of time that no window overlaps has no events.
@@ -96,8 +78,6 @@ proof fn nothing_between(
   }
 
   claim tally(events, key, start, end) is none
-
-  tally_of_nothing(events, key, start, end)
 }
 
 // Whether `now` is `was` with `joined` in place of the key's windows that lie inside it.
@@ -127,15 +107,6 @@ proof fn join_stays_exact(
     == combined(tally(events, event.key, joined.start, joined.end), single(event))
   claim is_exact(now, events + [event])
   claim is_complete(now, :gap(gap), events + [event])
-
-  tally_gains(events, event)
-  prove covers(now.get((event.key, joined.end)), event, gap)
-  prove every other in events, at: Int {
-    if covers(was.get((other.key, at)), other, gap) {
-      covers(now.get((other.key, at)), other, gap)
-        or covers(now.get((other.key, joined.end)), other, gap)
-    }
-  }
 }
 
 proof fn stays_unbroken(events: [Event], event: Event, gap: Length) {
@@ -145,8 +116,6 @@ proof fn stays_unbroken(events: [Event], event: Event, gap: Length) {
       is_unbroken(events + [event], key, start, end, gap)
     }
   }
-
-  prove (events + [event])[events.size] == event
 }
 
 proof fn overlap_is_unbroken(events: [Event], key: Text, a: Window, b: Window, gap: Length) {
