@@ -145,6 +145,13 @@ spec fn tally(events: [Event], key: Text, start: Int, end: Int) -> Tally? {
   if is_within(last, key, start, end) { combined(before, single(last)) } else { before }
 }
 
+spec fn is_right(ledger: Ledger, shape: Shape, events: [Event]) -> Bool {
+  is_exact(ledger, events)
+    and is_complete(ledger, shape, events)
+    and is_laid_out(ledger, shape)
+    and is_tight(ledger, shape, events)
+}
+
 // Whether each window has exactly the totals of the events between its edges.
 spec fn is_exact(ledger: Ledger, events: [Event]) -> Bool {
   every key: Text, end: Int {

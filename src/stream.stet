@@ -26,10 +26,7 @@ pub type Stream {
   accepted: ProofOnly<List<Event>> = proof_only([]),
 }
   // **Exact totals.** The windows, open and final, hold the accepted events and nothing else.
-  claim is_exact(@windows.ledger, @accepted)
-  claim is_complete(@windows.ledger, @shape, @accepted)
-  claim is_laid_out(@windows.ledger, @shape)
-  claim is_tight(@windows.ledger, @shape, @accepted)
+  claim is_right(@windows.ledger, @shape, @accepted)
   claim is_never_early(@windows, @marker)
 
   // **Finality.** Nothing changes a final window, and time never goes back.
@@ -73,29 +70,10 @@ fn Stream.add_to_grid(edit self, grid: Grid, event: Event, room: Size) -> Outcom
 
   var notices = List<Notice>()
   for at, start in starts {
-    invariant @accepted == old @accepted
-    invariant every key: Text, end: Int {
-      if key == event.key and starts[..at].any(done => done + grid.size == end) {
-        tally_of(@windows.ledger.get((key, end)))
-          == combined(tally_of((old @windows).ledger.get((key, end))), single(event))
-      } else {
-        @windows.ledger.get((key, end)) == (old @windows).ledger.get((key, end))
-      }
-    }
-
-    invariant @shape == old @shape
-      and @marker == old @marker
-      and @windows.grace == old @windows.grace
+    invariant identical(self, Stream { ..old self, windows: @windows })
     invariant is_laid_out(@windows.ledger, @shape) and is_never_early(@windows, @marker)
-    invariant has_same_finals(old @windows, @windows)
-      and tells_change(notices, old @windows, @windows)
-    invariant every notice in notices {
-      notice.kind is :correction and follows(notice, old @windows)
-    }
-
-    invariant every key: Text, end: Int {
-      (shown(@windows, key, end) is none) == (shown(old @windows, key, end) is none)
-    }
+    invariant has_counted((old @windows).ledger, @windows.ledger, event, starts[..at], grid.size)
+    invariant has_corrected(notices, old @windows, @windows)
 
     if count_in(edit @windows, event, start, start + grid.size) is some(notice) {
       notices.push(notice)
@@ -168,23 +146,15 @@ fn join_neighbors(
   gap: Length,
   accepted: ProofOnly<List<Event>>,
 ) -> List<Notice> {
-  proved require is_exact(windows.ledger, accepted),
-    is_complete(windows.ledger, :gap(gap), accepted)
-  proved require is_laid_out(windows.ledger, :gap(gap)),
-    is_tight(windows.ledger, :gap(gap), accepted)
+  proved require is_right(windows.ledger, :gap(gap), accepted)
   proved require every end: Int {
     if end > event.time { not is_final(windows, event.key, end) }
   }
 
-  claim windows.grace == old windows.grace and is_laid_out(windows.ledger, :gap(gap))
-  claim is_exact(windows.ledger, accepted + [event])
-    and is_complete(windows.ledger, :gap(gap), accepted + [event])
-  claim is_tight(windows.ledger, :gap(gap), accepted + [event])
-  claim has_same_finals(old windows, windows) and tells_change(result, old windows, windows)
-  claim every notice in result { notice.kind is :withdrawal and follows(notice, old windows) }
-  claim every key: Text, end: Int {
-    if shown(windows, key, end) is not none { shown(old windows, key, end) is not none }
-  }
+  claim is_right(windows.ledger, :gap(gap), accepted + [event])
+  claim has_withdrawn(result, old windows, windows)
+
+  spec was = windows.ledger
 
   // The windows that end after the event, and by this time, are joined.
   spec var reached: Int = event.time
@@ -194,58 +164,11 @@ fn join_neighbors(
   proof tally_of_nothing(accepted, event.key, event.time, event.time)
   while windows.first_ending_after(event.key, event.time) is some(neighbor)
       and neighbor.window.start < event.time + gap {
-    invariant windows.grace == old windows.grace and event.time <= reached
-    invariant joined.start <= event.time and joined.end == max(event.time + gap, reached)
-    invariant reached == event.time or (old windows).ledger.get((event.key, reached)) is not none
-    invariant every key: Text, end: Int {
-      if key == event.key and event.time < end <= reached {
-        windows.get(key, end) is none and windows.ledger.get((key, end)) is none
-      } else {
-        windows.get(key, end) == (old windows).get(key, end)
-          and windows.ledger.get((key, end)) == (old windows).ledger.get((key, end))
-      }
-    }
+    invariant has_removed(old windows, windows, event.key, event.time, reached)
+    invariant is_joined_until(joined, reached, was, gap, accepted, event)
+    invariant has_withdrawn(withdrawals, old windows, windows)
 
-    invariant every end: Int {
-      if end <= event.time and (old windows).ledger.get((event.key, end)) is not none {
-        end <= joined.start
-      }
-    }
-
-    invariant tells_change(withdrawals, old windows, windows)
-    invariant every notice in withdrawals {
-      notice.kind is :withdrawal and follows(notice, old windows)
-    }
-
-    invariant every end: Int {
-      if event.time < end <= reached
-          and (old windows).ledger.get((event.key, end)) is some(window) {
-        joined.start <= window.start
-      }
-    }
-
-    invariant is_unbroken(accepted + [event], event.key, joined.start, joined.end, gap)
-    invariant reached > event.time or joined.start == event.time
-    invariant tally_of(joined)
-      == combined(tally(accepted, event.key, joined.start, reached), single(event))
-
-    proof nothing_between(
-      (old windows).ledger,
-      gap,
-      accepted,
-      event.key,
-      reached,
-      neighbor.window.start,
-    )
-    prove if reached <= neighbor.window.start {
-      tally(accepted, event.key, joined.start, neighbor.window.end)
-        == combined(tally(accepted, event.key, joined.start, reached), tally_of(neighbor.window))
-    } by {
-      tally_splits(accepted, event.key, joined.start, reached, neighbor.window.start)
-      tally_splits(accepted, event.key, joined.start, neighbor.window.start, neighbor.window.end)
-    }
-
-    proof overlap_is_unbroken(accepted + [event], event.key, joined, neighbor.window, gap)
+    proof join_reaches(joined, reached, neighbor.window, was, gap, accepted, event)
     spec reached = neighbor.window.end
     windows.remove(event.key, neighbor.window.end)
     joined = joined.join(neighbor.window)
@@ -255,9 +178,9 @@ fn join_neighbors(
   }
 
   windows.put(event.key, OpenWindow { window: joined, is_reported: false })
-  proof nothing_between((old windows).ledger, gap, accepted, event.key, reached, joined.end)
+  proof nothing_between(was, gap, accepted, event.key, reached, joined.end)
   proof tally_splits(accepted, event.key, joined.start, reached, joined.end)
-  proof join_stays_exact((old windows).ledger, windows.ledger, gap, accepted, event, joined)
+  proof join_stays_exact(was, windows.ledger, gap, accepted, event, joined)
   withdrawals
 }
 

@@ -1,4 +1,4 @@
-// Lemmas for the claim that a stream's totals are exact.
+// The loop invariants and lemmas behind a stream's claims.
 part of stream
 
 proof fn tally_of_nothing(events: [Event], key: Text, start: Int, end: Int) {
@@ -123,4 +123,123 @@ proof fn overlap_is_unbroken(events: [Event], key: Text, a: Window, b: Window, g
     is_unbroken(events, key, b.start, b.end, gap)
   require a.start < b.end and b.start < a.end
   claim is_unbroken(events, key, min(a.start, b.start), max(a.end, b.end), gap)
+}
+
+// ## The loop in `add_to_grid`
+
+// Whether `now` is `was` with `event` counted in the windows that start at `starts`.
+spec fn has_counted(was: Ledger, now: Ledger, event: Event, starts: [Edge], size: Int) -> Bool {
+  every key: Text, end: Int {
+    if key == event.key and starts.any(start => start + size == end) {
+      tally_of(now.get((key, end))) == combined(tally_of(was.get((key, end))), single(event))
+    } else {
+      now.get((key, end)) == was.get((key, end))
+    }
+  }
+}
+
+// Whether all that has changed for the caller is the corrections in `notices`.
+spec fn has_corrected(notices: [Notice], was: OpenWindows, now: OpenWindows) -> Bool {
+  now.grace == was.grace
+    and has_same_finals(was, now)
+    and tells_change(notices, was, now)
+    and (every notice in notices { notice.kind is :correction and follows(notice, was) })
+    and every key: Text, end: Int {
+      (shown(now, key, end) is none) == (shown(was, key, end) is none)
+    }
+}
+
+// ## The loop in `join_neighbors`
+
+// Whether all that has changed for the caller is the withdrawals in `notices`.
+spec fn has_withdrawn(notices: [Notice], was: OpenWindows, now: OpenWindows) -> Bool {
+  now.grace == was.grace
+    and has_same_finals(was, now)
+    and tells_change(notices, was, now)
+    and (every notice in notices { notice.kind is :withdrawal and follows(notice, was) })
+    and every key: Text, end: Int {
+      if shown(was, key, end) is none { shown(now, key, end) is none }
+    }
+}
+
+// Whether `now` is `was` without the key's windows that end after `time` and by `reached`.
+spec fn has_removed(
+  was: OpenWindows,
+  now: OpenWindows,
+  key: Text,
+  time: Int,
+  reached: Int,
+) -> Bool {
+  every other: Text, end: Int {
+    if other == key and time < end <= reached {
+      now.get(other, end) is none and now.ledger.get((other, end)) is none
+    } else {
+      now.get(other, end) == was.get(other, end)
+        and now.ledger.get((other, end)) == was.ledger.get((other, end))
+    }
+  }
+}
+
+// Whether `joined` is made of `event` and its key's windows that end after it and by `reached`.
+spec fn is_joined_until(
+  joined: Window,
+  reached: Int,
+  was: Ledger,
+  gap: Int,
+  events: [Event],
+  event: Event,
+) -> Bool {
+  joined.start <= event.time <= reached
+    and joined.end == max(event.time + gap, reached)
+    and (if reached == event.time {
+      joined.start == event.time
+    } else {
+      was.get((event.key, reached)) is not none
+    })
+    and tally_of(joined) == combined(tally(events, event.key, joined.start, reached), single(event))
+    and is_unbroken(events + [event], event.key, joined.start, joined.end, gap)
+    and every end: Int {
+      if end <= reached and was.get((event.key, end)) is some(window) {
+        if end <= event.time { end <= joined.start } else { joined.start <= window.start }
+      }
+    }
+}
+
+// There are no events between `reached` and the next window, so joining that one misses none.
+proof fn join_reaches(
+  joined: Window,
+  reached: Int,
+  next: Window,
+  was: Ledger,
+  gap: Length,
+  events: [Event],
+  event: Event,
+) {
+  require is_right(was, :gap(gap), events),
+    is_joined_until(joined, reached, was, gap, events, event)
+  require was.get((event.key, next.end)) == next, reached < next.end, next.start < event.time + gap
+  require every end: Int {
+    if reached < end < next.end { was.get((event.key, end)) is none }
+  }
+
+  claim tally(events, event.key, min(joined.start, next.start), next.end)
+    == combined(tally(events, event.key, joined.start, reached), tally_of(next))
+  claim is_unbroken(
+    events + [event],
+    event.key,
+    min(joined.start, next.start),
+    max(joined.end, next.end),
+    gap,
+  )
+
+  nothing_between(was, gap, events, event.key, reached, next.start)
+  if reached <= next.start {
+    tally_splits(events, event.key, joined.start, reached, next.start)
+    tally_splits(events, event.key, joined.start, next.start, next.end)
+  } else {
+    tally_of_nothing(events, event.key, joined.start, reached)
+  }
+
+  stays_unbroken(events, event, gap)
+  overlap_is_unbroken(events + [event], event.key, joined, next, gap)
 }
