@@ -29,6 +29,10 @@ pub type Stream {
   claim is_right(@windows.ledger, @shape, @accepted)
   claim is_never_early(@windows, @marker)
 
+  claim every method {
+    @shape == old @shape and @windows.grace == old @windows.grace
+  }
+
   // **Finality.** Nothing changes a final window, and time never goes back.
   claim every method {
     @marker >= old @marker and every key: Text, end: Int {
@@ -39,6 +43,8 @@ pub type Stream {
   }
 
 pub fn Stream.new(shape: Shape, grace: Grace) -> Stream {
+  claim result.shape == shape and result.windows.grace == grace and result.accepted.is_empty()
+
   Stream { shape, windows: OpenWindows.new(grace) }
 }
 
@@ -47,7 +53,7 @@ pub fn Stream.open_count(self) -> Size { @windows.size() }
 // Counts an event, and returns the changes to what the caller has already been told. A window that
 // replaces others is new, so it's left to `next_notice`, and comes after their withdrawals.
 //
-// `room` is how many more windows the stream may hold after this event.
+// `room` is how many windows this event may add to the stream.
 pub fn Stream.add(edit self, event: Event, room: Size) -> Outcome {
   claim is_outcome(result, old self, self, event, room)
 
@@ -93,6 +99,7 @@ fn Stream.add_with_gap(edit self, gap: Length, event: Event, room: Size) -> Outc
   proved require @shape == :gap(gap)
   claim is_outcome(result, old self, self, event, room)
 
+  // An event inside an open window is in time for as long as that window is.
   nearest = @windows.first_ending_after(event.key, event.time)?.window
   if nearest is some(around) and around.start <= event.time and not @is_past_grace(around.end) {
     if event.time + gap <= around.end {
@@ -187,7 +194,11 @@ fn join_neighbors(
 fn Stream.is_past_grace(self, end: Edge) -> Bool { end + @windows.grace <= @marker }
 
 // Time never goes back, so an earlier marker changes nothing.
-pub fn Stream.advance(edit self, marker: Int) { @marker = max(@marker, marker) }
+pub fn Stream.advance(edit self, marker: Int) {
+  claim identical(self, Stream { ..old self, marker: max(old @marker, marker) })
+
+  @marker = max(@marker, marker)
+}
 
 // Reports a window that has finished, or closes one whose grace period is over.
 pub fn Stream.next_notice(edit self) -> Notice? {
