@@ -12,5 +12,14 @@
 2. Once I'm told that a window is final, it never changes, and I never hear of it again.
 3. When a straggler joins two windows that I've been sent, both are withdrawn before their replacement arrives, so I never count an event twice.
 4. A straggler within the grace period is counted. Anything later comes back exactly as I sent it, and changes nothing.
-5. I get a window's result as soon as my marker reaches its end, and it's final as soon as my marker passes the grace period, never sooner.
+5. I get a window's result as soon as my marker reaches its end, and it's final as soon as my marker reaches the end of its grace period, never sooner.
 6. What other callers send never shows up in my totals.
+
+## Other rules
+- A window with no events is never reported. If its first event is a straggler, it gets a `RESULT` at once.
+- Notices that a marker causes come in the order that they fell due, and then by key and end.
+- With no grace, a window still gets a `RESULT` and then a `FINAL`.
+- A marker that goes back changes nothing. An event far in the future doesn't move time.
+- Commands are in capitals. Lines may end in LF or CR LF, blank ones are skipped, and a last line with no ending is ignored.
+- A connection is closed after a minute of silence before it has chosen its windows, and after an hour once it has. Repeating a marker keeps it open.
+- Past 55% of the server's memory limit, a stream can only grow to 1,000 open windows, and past 65% none can grow. Events that need no more windows are still accepted.
