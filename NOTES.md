@@ -18,6 +18,7 @@
 ## Other rules
 - A window with no events is never reported. If its first event is a straggler, it gets a `RESULT` at once.
 - Notices that a marker causes come in the order that they fell due, and then by key and end.
+- An event causes one correction or withdrawal for each reported window that it changes, earliest first, and then any results. A window is only withdrawn if its edges moved.
 - With no grace, a window still gets a `RESULT` and then a `FINAL`.
 - A marker that goes back changes nothing. An event far in the future doesn't move time.
 - Commands are in capitals. Lines may end in LF or CR LF, blank ones are skipped, and a last line with no ending is ignored.
