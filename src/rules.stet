@@ -35,6 +35,24 @@ spec fn follows(notice: Notice, was: OpenWindows) -> Bool {
   }
 }
 
+// Whether an event's notice is called for. A window that kept its edges is corrected, and only if
+// it holds the event. One is withdrawn only if no window has those edges any more.
+spec fn is_called_for(notice: Notice, event: Event, now: OpenWindows) -> Bool {
+  Window { start, end, .. } = notice.window
+  notice.key == event.key and match notice.kind {
+    :correction => start <= event.time < end and shown(now, notice.key, end) == notice.window
+    :withdrawal => not (now.ledger.get((notice.key, end)) is some(window) and window.start == start)
+    :result | :final => false
+  }
+}
+
+// Whether each notice is about a later window than those before it, so that none is repeated.
+spec fn is_earliest_first(notices: [Notice]) -> Bool {
+  every i in 0..notices.size {
+    every j in 0..i { notices[j].window.end < notices[i].window.end }
+  }
+}
+
 // On a grid, all of an event's windows have to be within their grace periods. With a gap, either
 // the event itself has to be, or else an open window that holds it.
 spec fn is_in_time(stream: Stream, event: Event) -> Bool {
@@ -60,7 +78,7 @@ spec fn is_enough(room: Int, shape: Shape) -> Bool {
 }
 
 // An event is accepted if it's in time and there's room. It's then recorded, and its notices tell
-// the caller all that changed. Any other event leaves the stream as it was.
+// the caller all that changed, once, and nothing else. Any other event changes nothing.
 spec fn is_outcome(outcome: Outcome, was: Stream, now: Stream, event: Event, room: Int) -> Bool {
   if (outcome is :late) == is_in_time(was, event) { return false }
   if outcome is :full and is_enough(room, was.shape) { return false }
@@ -69,8 +87,9 @@ spec fn is_outcome(outcome: Outcome, was: Stream, now: Stream, event: Event, roo
     and now.marker == was.marker
     and has_same_finals(was.windows, now.windows)
     and tells_change(notices, was.windows, now.windows)
+    and is_earliest_first(notices)
     and every notice in notices {
-      notice.kind is :correction | :withdrawal and follows(notice, was.windows)
+      follows(notice, was.windows) and is_called_for(notice, event, now.windows)
     }
 }
 

@@ -80,6 +80,7 @@ fn Stream.add_to_grid(edit self, grid: Grid, event: Event, room: Size) -> Outcom
     invariant is_laid_out(@windows.ledger, @shape) and is_never_early(@windows, @marker)
     invariant has_counted((old @windows).ledger, @windows.ledger, event, starts[..at], grid.size)
     invariant has_corrected(notices, old @windows, @windows)
+    invariant is_about(notices, starts[..at], grid.size, event, @windows)
 
     if count_in(edit @windows, event, start, start + grid.size) is some(notice) {
       notices.push(notice)
@@ -158,8 +159,12 @@ fn join_neighbors(
     if end > event.time { not is_final(windows, event.key, end) }
   }
 
+  // No window covers the event already, so each one that's replaced has its edges moved.
+  proved require every end: Int { not covers(windows.ledger.get((event.key, end)), event, gap) }
+
   claim is_right(windows.ledger, :gap(gap), accepted + [event])
-  claim has_withdrawn(result, old windows, windows)
+  claim has_withdrawn(result, old windows, windows) and is_earliest_first(result)
+  claim every notice in result { is_called_for(notice, event, windows) }
 
   spec was = windows.ledger
 
@@ -174,6 +179,7 @@ fn join_neighbors(
     invariant has_removed(old windows, windows, event.key, event.time, reached)
     invariant is_joined_until(joined, reached, was, gap, accepted, event)
     invariant has_withdrawn(withdrawals, old windows, windows)
+    invariant is_about_neighbors(withdrawals, event, reached)
 
     proof join_reaches(joined, reached, neighbor.window, was, gap, accepted, event)
     spec reached = neighbor.window.end

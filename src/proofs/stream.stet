@@ -149,7 +149,30 @@ spec fn has_corrected(notices: [Notice], was: OpenWindows, now: OpenWindows) -> 
     }
 }
 
+// Whether `notices` are earliest first and called for, and about windows that start at `starts`.
+spec fn is_about(
+  notices: [Notice],
+  starts: [Edge],
+  size: Int,
+  event: Event,
+  now: OpenWindows,
+) -> Bool {
+  is_earliest_first(notices) and every notice in notices {
+    is_called_for(notice, event, now)
+      and starts.size > 0
+      and notice.window.end <= starts[starts.size - 1] + size
+  }
+}
+
 // ## The loop in `join_neighbors`
+
+// Whether `notices` are earliest first, and about windows that the event's gap overlaps, which end
+// by `reached`.
+spec fn is_about_neighbors(notices: [Notice], event: Event, reached: Int) -> Bool {
+  is_earliest_first(notices) and every notice in notices {
+    notice.key == event.key and event.time < notice.window.end <= reached
+  }
+}
 
 // Whether all that has changed for the caller is the withdrawals in `notices`.
 spec fn has_withdrawn(notices: [Notice], was: OpenWindows, now: OpenWindows) -> Bool {
