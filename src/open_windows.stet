@@ -133,11 +133,20 @@ pub fn OpenWindows.close(edit self, key: Text, end: Int) {
   }
 }
 
-// Returns the window that's due first, with its key, if it's due by `marker`.
+// Returns the window that's due first, with its key, if it's due by `marker`. Ties go by key, and
+// then by end.
 pub fn OpenWindows.first_due(self, marker: Int) -> (Text, OpenWindow)? {
   claim never panics
   claim if result is some((key, open)) {
     @get(key, open.window.end) == open and due_time(open, @grace) <= marker
+  }
+
+  claim if result is some((first_key, first)) {
+    every key: Text, end: Int {
+      if @get(key, end) is some(open) {
+        (due_time(first, @grace), first_key, first.window.end) <= (due_time(open, @grace), key, end)
+      }
+    }
   }
 
   claim if result is none {

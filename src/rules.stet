@@ -1,4 +1,4 @@
-// The terms in which a stream's claims are written. None of this runs.
+// The terms in which a stream's claims are written, and a claim about two calls. None of this runs.
 part of stream
 
 // What the caller should be showing for the key's window that ends at `end`.
@@ -126,6 +126,25 @@ spec fn is_laid_out(ledger: Ledger, shape: Shape) -> Bool {
       }
     }
   }
+}
+
+// ## Order
+
+// When a result or a final notice falls due, and then what breaks a tie.
+spec fn place(notice: Notice, grace: Int) -> (Int, Text, Int, Bool) {
+  is_last = notice.kind is :final
+  end = notice.window.end
+  (if is_last { end + grace } else { end }, notice.key, end, is_last)
+}
+
+// **Order.** Of two notices in a row, the second fell due later, or else has a later key or end, or
+// else is the final notice of the window that the first reported.
+pub fn takes_notices_in_order(take stream: Stream) -> ProofOnly<Bool> {
+  claim result
+
+  first = stream.next_notice() else return proof_only(true)
+  second = stream.next_notice() else return proof_only(true)
+  proof_only(place(first, stream.windows.grace) < place(second, stream.windows.grace))
 }
 
 // ## Totals
