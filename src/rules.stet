@@ -24,6 +24,14 @@ spec fn tells_change(notices: [Notice], was: OpenWindows, now: OpenWindows) -> B
   }
 }
 
+// Whether a window has become final if, and only if, `notice` says so.
+spec fn tells_finals(notice: Notice, was: OpenWindows, now: OpenWindows) -> Bool {
+  every key: Text, end: Int {
+    is_told = notice.kind is :final and notice.key == key and notice.window.end == end
+    is_final(now, key, end) == (is_final(was, key, end) or is_told)
+  }
+}
+
 // Whether a notice makes sense to a caller that's up to date with `was`, and leaves its final
 // windows alone.
 spec fn follows(notice: Notice, was: OpenWindows) -> Bool {

@@ -213,7 +213,7 @@ pub fn Stream.next_notice(edit self) -> Notice? {
     some(notice) => notice.kind is :result | :final
       and follows(notice, old @windows)
       and tells_change([notice], old @windows, @windows)
-      and (notice.kind is :final) == is_final(@windows, notice.key, notice.window.end)
+      and tells_finals(notice, old @windows, @windows)
     none => identical(self, old self)
   }
 
