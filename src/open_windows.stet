@@ -92,6 +92,8 @@ pub fn OpenWindows.first_ending_after(self, key: Text, time: Time) -> OpenWindow
 // Adds a window, or replaces the key's window that has the same end.
 pub fn OpenWindows.put(edit self, key: Text, open: OpenWindow) {
   claim @grace == old @grace
+  claim @size()
+    == (old self).size() + if (old self).get(key, open.window.end) is none { 1 } else { 0 }
   claim identical(@ledger, (old @ledger).with_entry((key, open.window.end), open.window))
   claim every other: Text, other_end: Int {
     @get(other, other_end)
@@ -123,6 +125,7 @@ pub fn OpenWindows.remove(edit self, key: Text, end: Int) {
 // Forgets a window that's final. It stays in the ledger.
 pub fn OpenWindows.close(edit self, key: Text, end: Int) {
   claim @grace == old @grace and identical(@ledger, old @ledger)
+  claim @size() == (old self).size() - if (old self).get(key, end) is none { 0 } else { 1 }
   claim every other: Text, other_end: Int {
     @get(other, other_end)
       == if other == key and other_end == end { none } else { (old self).get(other, other_end) }

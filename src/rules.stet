@@ -85,14 +85,37 @@ spec fn is_enough(room: Int, shape: Shape) -> Bool {
   }
 }
 
-// An event is accepted if it's in time and there's room. It's then recorded, and its notices tell
-// the caller all that changed, once, and nothing else. Any other event changes nothing.
+// Whether an event needs more windows than `room`. On a grid it needs those of its windows that
+// aren't open yet. With a gap it needs one, unless it overlaps an open window.
+spec fn needs_more(room: Int, stream: Stream, event: Event) -> Bool {
+  match stream.shape {
+    :grid(grid) => grid.starts_holding(event.time)
+        .count(start => stream.windows.get(event.key, start + grid.size) is none)
+      > room
+    :gap(gap) => room == 0 and not overlaps_any(stream.windows, event, gap)
+  }
+}
+
+// Whether an event, with the gap after it, overlaps one of its key's open windows.
+spec fn overlaps_any(windows: OpenWindows, event: Event, gap: Int) -> Bool {
+  any end: Int {
+    windows.get(event.key, end) is some(open)
+      and event.time < end
+      and open.window.start < event.time + gap
+  }
+}
+
+// An event is accepted if it's in time and there's room. It's then recorded, the stream grows by no
+// more than `room`, and its notices tell the caller all that changed, once, and nothing else. Any
+// other event leaves the stream as it was.
 spec fn is_outcome(outcome: Outcome, was: Stream, now: Stream, event: Event, room: Int) -> Bool {
   if (outcome is :late) == is_in_time(was, event) { return false }
   if outcome is :full and is_enough(room, was.shape) { return false }
+  if outcome is not :late and (outcome is :full) != needs_more(room, was, event) { return false }
   :accepted(notices) = outcome else return identical(now, was)
   now.accepted == was.accepted + [event]
     and now.marker == was.marker
+    and now.windows.size() <= was.windows.size() + room
     and has_same_finals(was.windows, now.windows)
     and tells_change(notices, was.windows, now.windows)
     and is_earliest_first(notices)

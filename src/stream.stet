@@ -81,6 +81,9 @@ fn Stream.add_to_grid(edit self, grid: Grid, event: Event, room: Size) -> Outcom
     invariant has_counted((old @windows).ledger, @windows.ledger, event, starts[..at], grid.size)
     invariant has_corrected(notices, old @windows, @windows)
     invariant is_about(notices, starts[..at], grid.size, event, @windows)
+    invariant @windows.size()
+      == (old @windows).size()
+        + starts[..at].count(done => (old @windows).get(event.key, done + grid.size) is none)
 
     if count_in(edit @windows, event, start, start + grid.size) is some(notice) {
       notices.push(notice)
@@ -165,6 +168,8 @@ fn join_neighbors(
   claim is_right(windows.ledger, :gap(gap), accepted + [event])
   claim has_withdrawn(result, old windows, windows) and is_earliest_first(result)
   claim every notice in result { is_called_for(notice, event, windows) }
+  claim windows.size()
+    <= (old windows).size() + if overlaps_any(old windows, event, gap) { 0 } else { 1 }
 
   spec was = windows.ledger
 
@@ -180,6 +185,7 @@ fn join_neighbors(
     invariant is_joined_until(joined, reached, was, gap, accepted, event)
     invariant has_withdrawn(withdrawals, old windows, windows)
     invariant is_about_neighbors(withdrawals, event, reached)
+    invariant windows.size() <= (old windows).size() - if reached == event.time { 0 } else { 1 }
 
     proof join_reaches(joined, reached, neighbor.window, was, gap, accepted, event)
     spec reached = neighbor.window.end
