@@ -1,6 +1,6 @@
 // Sends streams through a connection to the real main, and compares every reply with the model.
 import tasks
-import server/scenarios { write_bytes }
+import server/scenarios { wait, write_bytes }
 import ./events { Event }
 import ./main
 import ./model { Choice, Model, Slack, Step, long_run }
@@ -103,4 +103,63 @@ test "callers that stream the same keys at once each get the model's replies" {
   with_server(() => simulate(only: [], () => {
     _ = tasks.map_index(3, i => play_in_pieces("caller-{i}", callers[i], 100))
   }))
+}
+
+// ## Replies that take many batches
+
+// Two events, 100 apart, are in 600 windows each. With the longest key, each reply is over 160 KB.
+fn wide_conversation() -> List<Exchange> {
+  key = "k".repeat(256)
+  results = lines_for("RESULT", key, -599, 0, "1 1 1 1")
+  changes = lines_for("CORRECTION", key, -599, -100, "2 3 1 2")
+  finals = lines_for("FINAL", key, -699, -600, "1 2 2 2")
+    + lines_for("FINAL", key, -599, -100, "2 3 1 2")
+    + lines_for("FINAL", key, -99, 0, "1 1 1 1")
+  [
+    Exchange { line: "SLIDING 600 1 2000", replies: ["OK"] },
+    Exchange { line: "EVENT {key} 0 1", replies: [] },
+    Exchange { line: "MARK 600", replies: results + ["MARK 600"] },
+    Exchange {
+      line: "EVENT {key} -100 2",
+      replies: changes + lines_for("RESULT", key, -699, -600, "1 2 2 2"),
+    },
+    Exchange { line: "END", replies: finals + ["END"] },
+  ]
+}
+
+// A line for each window of size 600, from the one that starts at `first` to the one at `last`.
+fn lines_for(kind: Str, key: Str, first: Int, last: Int, totals: Str) -> List<Text> {
+  List.filled_by(last - first + 1, i => "{kind} {key} {first + i} {first + i + 600} {totals}")
+}
+
+test "a reply that takes many batches has every line once, in order" {
+  with_server(() => {
+    play_in_turn("in turn", wide_conversation())
+    play_in_pieces("at once", wide_conversation(), 1 << 20)
+  })
+}
+
+// Sends all the lines, and reads none of the replies.
+fn send_without_reading(connection: Str, exchanges: [Exchange]) {
+  expect write_bytes(connection, input_of(exchanges), 0s).bytes().is_empty()
+}
+
+test "a caller that stops reading holds up nobody else, and misses nothing" {
+  with_server(() => {
+    send_without_reading("slow", wide_conversation())
+    play_in_turn("other", wide_conversation())
+    wait(55s)
+    expect write_bytes("slow", "", 1s).bytes().utf8() == output_of(wide_conversation())
+  })
+}
+
+test "a caller that reads nothing for a minute is cut off, and isn't told that it has everything" {
+  with_server(() => {
+    send_without_reading("slow", wide_conversation())
+    wait(65s)
+    reply = write_bytes("slow", "", 1s)
+    expect reply.is_closed()
+    expect output_of(wide_conversation()[..3]).bytes.starts_with(reply.bytes())
+    expect not reply.bytes().contains("MARK")
+  })
 }
