@@ -1,6 +1,6 @@
 // These tests run the real main on a simulated network and clock.
 import tasks
-import server/scenarios { checkpoint, send_sigterm, wait, write_bytes }
+import server/scenarios { checkpoint, close, send_sigterm, wait, write_bytes }
 
 fn with_server(scenario: fn()) {
   scenarios.run(main, settings: ["--listen", "127.0.0.1:8090"], scenario)
@@ -109,6 +109,66 @@ test "a stream outlasts a quiet spell, but not an hour of silence" with scenario
   })
 }
 
+test "repeating a marker keeps a stream open" with scenarios {
+  with_server(() => {
+    _ = send("a", ["FIXED 60 10", "EVENT k 5 1"])
+    for _ in 0..3 {
+      wait(50m)
+      expect send("a", ["MARK 0"]) == ["MARK 0"]
+    }
+
+    expect send("a", ["END"]) == ["RESULT k 0 60 1 1 1 1", "FINAL k 0 60 1 1 1 1", "END"]
+  })
+}
+
+test "a caller that hasn't chosen its windows is closed after a minute of silence" with scenarios {
+  said = each("", "FIXED 0 0\n", "FIXED 10")
+  with_server(() => {
+    _ = write_bytes("a", said, 100ms)
+    wait(58s)
+    before = write_bytes("a", "", 100ms)
+    expect before.bytes().is_empty() and not before.is_closed()
+    wait(4s)
+    after = write_bytes("a", "", 1s)
+    expect after.bytes() == "BYE idle\n" and after.is_closed()
+  })
+}
+
+test "a line that needs windows is refused until they're chosen, and changes nothing"
+    with scenarios {
+  line = each("MARK 100", "END", "EVENT k 1 1")
+  with_server(() => {
+    expect send("a", [line]) == ["ERR no_windows {line}"]
+    expect send("a", ["FIXED 10 0", "EVENT k 1 2", "MARK 10"])
+      == ["OK", "RESULT k 0 10 1 2 2 2", "FINAL k 0 10 1 2 2 2", "MARK 10"]
+  })
+}
+
+test "choosing again keeps the stream's windows, marker and grace" with scenarios {
+  with_server(() => {
+    _ = send("a", ["FIXED 10 5", "EVENT k 1 1", "MARK 10"])
+    expect send("a", ["GAP 3 0"]) == ["ERR already_chosen GAP 3 0"]
+    expect send("a", ["EVENT k 9 2", "MARK 0"]) == ["CORRECTION k 0 10 2 3 1 2", "MARK 10"]
+  })
+}
+
+test "an event far in the future doesn't move time" with scenarios {
+  shape = each("FIXED 10", "GAP 10")
+  with_server(() => {
+    expect send("a", ["{shape} 0", "EVENT k 4000000000000000000 1", "EVENT k 0 2", "MARK 10"])
+      == ["OK", "RESULT k 0 10 1 2 2 2", "FINAL k 0 10 1 2 2 2", "MARK 10"]
+  })
+}
+
+test "a stream ends with its connection, and the next one starts with nothing" with scenarios {
+  with_server(() => {
+    _ = send("a", ["FIXED 10 0", "EVENT k 25 1", "MARK 20"])
+    close("a")
+    expect send("a", ["FIXED 10 0", "EVENT k 1 2", "END"])
+      == ["OK", "RESULT k 0 10 1 2 2 2", "FINAL k 0 10 1 2 2 2", "END"]
+  })
+}
+
 test "a sum is exact beyond 64 bits" with scenarios {
   with_server(() => {
     top = Int.max_value()
@@ -155,6 +215,26 @@ test "a line that isn't a command, or is too long, closes the connection" with s
 
     rambler = write_bytes("b", "EVENT {"k".repeat(1019)}\n", 1s)
     expect rambler.bytes() == "BYE line_too_long\n" and rambler.is_closed()
+  })
+}
+
+test "the lines before one that closes the connection are answered first" with scenarios {
+  (line, reason) =
+    each(("mark 20", "unknown_command"), ("EVENT {"k".repeat(1019)}", "line_too_long"))
+  with_server(() => {
+    expect send("a", ["FIXED 10 5", "EVENT k 1 1", "MARK 10", line, "END"])
+      == ["OK", "RESULT k 0 10 1 1 1 1", "MARK 10", "BYE {reason}"]
+  })
+}
+
+test "the longest line is accepted, and comes back whole if it's late" with scenarios {
+  ending = each("\n", "\r\n")
+  line = "EVENT\tcafé 1 {"1".pad_start(1010, '0')}"
+  expect line.size == 1024
+  with_server(() => {
+    _ = send("a", ["FIXED 10 0"])
+    expect write_bytes("a", "{line}{ending}MARK 10\n{line}{ending}", 1s).bytes()
+      == "RESULT café 0 10 1 1 1 1\nFINAL café 0 10 1 1 1 1\nMARK 10\nLATE {line}\n"
   })
 }
 
