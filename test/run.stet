@@ -113,7 +113,116 @@ fn serve_many_callers(port: net.Port) {
   }
 }
 
+// A scene can't close just the sending side of a connection.
+fn stop_in_mid_line(port: net.Port) {
+  var caller = connect(port)
+  caller.socket.add("FIXED 10 5\nEVENT k 1 1\nMARK 10\nEND")
+  Net.shutdown(caller.socket)
+  lines = read_until(caller.socket, edit caller.reader, "END")
+  check("a last line with no ending", lines, ["OK", "RESULT k 0 10 1 1 1 1", "MARK 10"])
+}
+
 // ## Short of memory
+
+// Sends an event with a new key of the longest size, and adds that to `keys` unless it's refused.
+fn try_new_key(edit caller: Caller, edit keys: List<Text>) -> Bool {
+  key = keys.size.zero_pad(256)
+  lines = caller.ask("EVENT {key} 0 1\nMARK 0\n")
+  if lines != ["MARK 0"] {
+    check("a growing stream", lines, ["ERR full EVENT {key} 0 1", "MARK 0"])
+    return false
+  }
+
+  keys.push(key)
+  true
+}
+
+// Opens a stream, and sends new keys until one is refused. Each is in `size` windows, which end
+// from 1 to `size`. Returns the stream, and the keys that it accepted.
+fn grow_until_full(port: net.Port, size: Int) -> (Caller, List<Text>) {
+  var caller = connect(port), keys = List<Text>()
+  check("a new stream", caller.ask("SLIDING {size} 1 0\nMARK 0\n"), ["OK", "MARK 0"])
+  while try_new_key(edit caller, edit keys) {}
+  (caller, keys)
+}
+
+// Checks that a stream from `grow_until_full` still counts an event that needs no new window, and
+// has lost nothing.
+fn check_kept(edit caller: Caller, keys: [Text], size: Int) {
+  var input = "", expected = List<Text>()
+  if keys.first() is some(key) { input.add("EVENT {key} 0 1\n") }
+  for end in 1..=size {
+    for at, key in keys {
+      count = if at == 0 { 2 } else { 1 }
+      add_closed(edit expected, "{key} {end - size} {end} {count} {count} 1 1")
+    }
+  }
+
+  expected.push("END")
+  check("a stream that was full", caller.ask(input + "END\n"), expected)
+}
+
+// A large stream has taken all that it may. A small one still gets its thousand windows, and can
+// have more once the large one has ended.
+fn carry_on_beside_a_large_stream(port: net.Port, size: Int) {
+  var (large, large_keys) = grow_until_full(port, size)
+  if large_keys.size * size <= 1000 { panic("the large stream only got {large_keys.size} events") }
+  var (small, small_keys) = grow_until_full(port, 100)
+  if small_keys.size < 10 { panic("the small stream only got {small_keys.size} events") }
+
+  check_kept(edit large, large_keys, size)
+
+  // The large stream is freed after its last reply, so the first tries may still be refused.
+  goal = small_keys.size + 20
+  var refusals = 0
+  while small_keys.size < goal {
+    if try_new_key(edit small, edit small_keys) { continue }
+    refusals += 1
+    if refusals > 100 { panic("the large stream's memory wasn't freed") }
+    _ = tasks.sleep(100ms)
+  }
+
+  check_kept(edit small, small_keys, 100)
+}
+
+// Streams are added until one can't have any windows at all. None of them loses what it has.
+fn fill_with_small_streams(port: net.Port) {
+  var callers: List<(Caller, List<Text>)> = []
+  loop {
+    (caller, keys) = grow_until_full(port, 100)
+    if keys.is_empty() { break }
+    if callers.size > 0 and keys.size > 10 { panic("a later stream got {keys.size * 100} windows") }
+    callers.push((caller, keys))
+  }
+
+  if callers.size < 3 { panic("only {callers.size} streams fit") }
+  for edit filled in callers { check_kept(edit filled.0, filled.1, 100) }
+}
+
+// Callers connect until there's no place for one. The others carry on, and make room as they leave.
+fn turn_a_caller_away(port: net.Port) {
+  var callers = List<Caller>()
+  loop {
+    var caller = connect(port)
+    lines = caller.ask("FIXED 10 0\nEVENT k 1 {callers.size}\nMARK 0\n")
+    if lines != ["OK", "MARK 0"] {
+      check("caller {callers.size}", lines, ["BYE busy"])
+      break
+    }
+
+    callers.push(caller)
+    if callers.size > 800 { panic("nobody was turned away") }
+  }
+
+  if callers.size < 100 { panic("only {callers.size} callers fit") }
+  while callers.pop() is some(last) {
+    var caller = last, expected = List<Text>()
+    add_closed(edit expected, "k 0 10 1 {callers.size} {callers.size} {callers.size}")
+    check("caller {callers.size}", caller.ask("END\n"), expected + ["END"])
+  }
+
+  check("a later caller", replies_to(port, "GAP 1 0\nEND\n"), ["OK", "END"])
+}
 
 // The server has too little memory for these windows. It has to refuse some, and keep the others.
 fn run_out_of_memory(port: net.Port) {
@@ -164,7 +273,11 @@ fn main() {
     fill_a_stream(port)
     join_many_windows(port)
     serve_many_callers(port)
+    stop_in_mid_line(port)
   })
 
   with_server("200M", port => run_out_of_memory(port))
+  with_server("32M", port => carry_on_beside_a_large_stream(port, 100))
+  with_server("32M", port => fill_with_small_streams(port))
+  with_server("16M", port => turn_a_caller_away(port))
 }
