@@ -23,4 +23,4 @@
 - A marker that goes back changes nothing. An event far in the future doesn't move time.
 - Commands are in capitals. Lines may end in LF or CR LF, blank ones are skipped, and a last line with no ending is ignored.
 - A connection is closed after a minute of silence before it has chosen its windows, and after an hour once it has. Repeating a marker keeps it open.
-- Past 55% of the server's memory limit, a stream can only grow to 1,000 open windows, and past 65% none can grow. Events that need no more windows are still accepted.
+- A stream can only grow past 1,000 open windows while that leaves the server within 55% of its memory limit, and no stream can grow past 65%. Each new window is reckoned at 1 KB. Events that need no more windows are still accepted.

@@ -278,6 +278,7 @@ fn main() {
 
   with_server("200M", port => run_out_of_memory(port))
   with_server("32M", port => carry_on_beside_a_large_stream(port, 100))
+  with_server("32M", port => carry_on_beside_a_large_stream(port, 10_000))
   with_server("32M", port => fill_with_small_streams(port))
   with_server("16M", port => turn_a_caller_away(port))
 }
