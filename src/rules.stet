@@ -17,6 +17,22 @@ spec fn applied(notices: [Notice], key: Text, end: Int, before: Window?) -> Wind
   if last.kind is :withdrawal { none } else { last.window }
 }
 
+// The notice that a change stands for. For a correction of a window that isn't open, it's one that
+// no event may cause.
+spec fn notice_for(change: Change, key: Text, now: OpenWindows) -> Notice {
+  match change {
+    :corrected(end) => match now.get(key, end) {
+      some(open) => Notice { kind: :correction, key, window: open.window }
+      none => Notice { kind: :final, key, window: Window { start: end, end, totals: Totals.of(0) } }
+    }
+    :withdrawn(window) => Notice { kind: :withdrawal, key, window }
+  }
+}
+
+spec fn notices_for(changes: [Change], key: Text, now: OpenWindows) -> [Notice] {
+  changes.map(change => notice_for(change, key, now))
+}
+
 // Whether applying `notices` in order brings a caller up to date.
 spec fn tells_change(notices: [Notice], was: OpenWindows, now: OpenWindows) -> Bool {
   every key: Text, end: Int {
@@ -112,7 +128,8 @@ spec fn is_outcome(outcome: Outcome, was: Stream, now: Stream, event: Event, roo
   if (outcome is :late) == is_in_time(was, event) { return false }
   if outcome is :full and is_enough(room, was.shape) { return false }
   if outcome is not :late and (outcome is :full) != needs_more(room, was, event) { return false }
-  :accepted(notices) = outcome else return identical(now, was)
+  :accepted(changes) = outcome else return identical(now, was)
+  notices = notices_for(changes, event.key, now.windows)
   now.accepted == was.accepted + [event]
     and now.marker == was.marker
     and now.windows.size() <= was.windows.size() + room

@@ -1,6 +1,7 @@
 // One caller's windows, and the rules for changing them. Nothing here waits or uses a port.
 //
-// After each `add` or `advance`, call `next_notice` until it returns none.
+// After each `add`, call `notice_of` for each of its changes. Then, and after each `advance`, call
+// `next_notice` until it returns none.
 part rules, proofs/stream
 
 import ./events { Edge, Event, Grace, Length }
@@ -17,7 +18,12 @@ pub type NoticeKind = result | correction | withdrawal | final
 // What the caller is told about one window.
 pub data Notice { kind: NoticeKind, key: Text, window: Window }
 
-pub type Outcome = accepted(List<Notice>) | late | full
+// What an event did to a window that the caller has. One event can correct thousands of windows,
+// and their notices would take nearly as much memory as they do while a slow caller read them. So a
+// change is kept small, and `notice_of` makes its notice when that's about to be sent.
+pub type Change = corrected(end: Edge) | withdrawn(Frozen<Window>)
+
+pub type Outcome = accepted(List<Change>) | late | full
 
 pub type Stream {
   shape: Shape,
@@ -74,19 +80,22 @@ fn Stream.add_to_grid(edit self, grid: Grid, event: Event, room: Size) -> Outcom
     return :full
   }
 
-  var notices = List<Notice>()
+  var changes = List<Change>()
+  spec var notices = List<Notice>()
   for at, start in starts {
     invariant identical(self, Stream { ..old self, windows: @windows })
     invariant is_laid_out(@windows.ledger, @shape) and is_never_early(@windows, @marker)
     invariant has_counted((old @windows).ledger, @windows.ledger, event, starts[..at], grid.size)
+    invariant are_notices_for(notices, changes, event.key, @windows)
     invariant has_corrected(notices, old @windows, @windows)
     invariant is_about(notices, starts[..at], grid.size, event, @windows)
     invariant @windows.size()
       == (old @windows).size()
         + starts[..at].count(done => (old @windows).get(event.key, done + grid.size) is none)
 
-    if count_in(edit @windows, event, start, start + grid.size) is some(notice) {
-      notices.push(notice)
+    if count_in(edit @windows, event, start, start + grid.size) is some(change) {
+      spec notices = notices + [notice_for(change, event.key, @windows)]
+      changes.push(change)
     }
   }
 
@@ -96,7 +105,7 @@ fn Stream.add_to_grid(edit self, grid: Grid, event: Event, room: Size) -> Outcom
 
   proof grid_stays_exact((old @windows).ledger, @windows.ledger, grid, @accepted, event)
   @accepted = proof_only(@accepted + [event])
-  :accepted(notices)
+  :accepted(changes)
 }
 
 fn Stream.add_with_gap(edit self, gap: Length, event: Event, room: Size) -> Outcome {
@@ -117,7 +126,7 @@ fn Stream.add_with_gap(edit self, gap: Length, event: Event, room: Size) -> Outc
         around.end,
       )
       @accepted = proof_only(@accepted + [event])
-      return :accepted(if correction is some(notice) { [notice] } else { [] })
+      return :accepted(if correction is some(change) { [change] } else { [] })
     }
   } else if @is_past_grace(event.time + 1) {
     // Final windows are forgotten, and one of them may have held this time.
@@ -133,7 +142,7 @@ fn Stream.add_with_gap(edit self, gap: Length, event: Event, room: Size) -> Outc
 
 // Counts an event in the window with these edges, which is opened if it's new. Returns a correction
 // if that window has been reported.
-fn count_in(edit windows: OpenWindows, event: Event, start: Edge, end: Edge) -> Notice? {
+fn count_in(edit windows: OpenWindows, event: Event, start: Edge, end: Edge) -> Change? {
   fresh = Window { start, end, totals: Totals.of(event.value) }
   var open = OpenWindow { window: fresh, is_reported: false }
   if windows.get(event.key, end) is some(existing) {
@@ -142,11 +151,7 @@ fn count_in(edit windows: OpenWindows, event: Event, start: Edge, end: Edge) -> 
   }
 
   windows.put(event.key, open)
-  if open.is_reported {
-    Notice { kind: :correction, key: event.key, window: open.window }
-  } else {
-    none
-  }
+  if open.is_reported { Change.corrected(end) } else { none }
 }
 
 // Opens a window that covers an event, the gap after it and the windows that those overlap, which
@@ -156,7 +161,7 @@ fn join_neighbors(
   event: Event,
   gap: Length,
   accepted: ProofOnly<List<Event>>,
-) -> List<Notice> {
+) -> List<Change> {
   proved require is_right(windows.ledger, :gap(gap), accepted)
   proved require every end: Int {
     if end > event.time { not is_final(windows, event.key, end) }
@@ -166,8 +171,12 @@ fn join_neighbors(
   proved require every end: Int { not covers(windows.ledger.get((event.key, end)), event, gap) }
 
   claim is_right(windows.ledger, :gap(gap), accepted + [event])
-  claim has_withdrawn(result, old windows, windows) and is_earliest_first(result)
-  claim every notice in result { is_called_for(notice, event, windows) }
+  claim has_withdrawn(notices_for(result, event.key, windows), old windows, windows)
+  claim is_earliest_first(notices_for(result, event.key, windows))
+  claim every notice in notices_for(result, event.key, windows) {
+    is_called_for(notice, event, windows)
+  }
+
   claim windows.size()
     <= (old windows).size() + if overlaps_any(old windows, event, gap) { 0 } else { 1 }
 
@@ -176,15 +185,17 @@ fn join_neighbors(
   // The windows that end after the event, and by this time, are joined.
   spec var reached: Int = event.time
   var joined = Window { start: event.time, end: event.time + gap, totals: Totals.of(event.value) }
-  var withdrawals = List<Notice>()
+  var withdrawals = List<Change>()
+  spec var notices = List<Notice>()
   proof stays_unbroken(accepted, event, gap)
   proof tally_of_nothing(accepted, event.key, event.time, event.time)
   while windows.first_ending_after(event.key, event.time) is some(neighbor)
       and neighbor.window.start < event.time + gap {
     invariant has_removed(old windows, windows, event.key, event.time, reached)
     invariant is_joined_until(joined, reached, was, gap, accepted, event)
-    invariant has_withdrawn(withdrawals, old windows, windows)
-    invariant is_about_neighbors(withdrawals, event, reached)
+    invariant are_notices_for(notices, withdrawals, event.key, windows)
+    invariant has_withdrawn(notices, old windows, windows)
+    invariant is_about_neighbors(notices, event, reached)
     invariant windows.size() <= (old windows).size() - if reached == event.time { 0 } else { 1 }
 
     proof join_reaches(joined, reached, neighbor.window, was, gap, accepted, event)
@@ -192,7 +203,9 @@ fn join_neighbors(
     windows.remove(event.key, neighbor.window.end)
     joined = joined.join(neighbor.window)
     if neighbor.is_reported {
-      withdrawals.push(Notice { kind: :withdrawal, key: event.key, window: neighbor.window })
+      withdrawals.push(:withdrawn(Frozen.of(neighbor.window)))
+      spec notices =
+        notices + [Notice { kind: :withdrawal, key: event.key, window: neighbor.window }]
     }
   }
 
@@ -201,6 +214,19 @@ fn join_neighbors(
   proof tally_splits(accepted, event.key, joined.start, reached, joined.end)
   proof join_stays_exact(was, windows.ledger, gap, accepted, event, joined)
   withdrawals
+}
+
+// Returns the notice for a change that `add` has just returned, given the event's key.
+pub fn Stream.notice_of(self, key: Text, change: Change) -> Notice {
+  claim result == notice_for(change, key, @windows)
+
+  match change {
+    :corrected(end) => {
+      open = @windows.get(key, end) else panic("a window that was just corrected is open")
+      Notice { kind: :correction, key, window: open.window }
+    }
+    :withdrawn(window) => Notice { kind: :withdrawal, key, window }
+  }
 }
 
 fn Stream.is_past_grace(self, end: Edge) -> Bool { end + @windows.grace <= @marker }

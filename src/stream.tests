@@ -85,7 +85,8 @@ fn compare(choice: Choice, grace: Slack, steps: [Step]) {
         outcome = stream.add(event, free)
         expect (outcome is :full) == (model.is_in_time(event) and model.growth(event) > free)
         expect (outcome is :late) == not model.is_in_time(event)
-        if outcome is :accepted(notices) {
+        if outcome is :accepted(changes) {
+          notices = changes.map(change => stream.notice_of(event.key, change))
           expect catch_up(edit stream, edit caller, notices) == model.accept(event)
         } else {
           expect stream.next_notice() is none

@@ -4,9 +4,10 @@ import tasks
 import server/listener { Connection }
 import ./protocol { Refusal }
 import ./quota
-import ./stream { Notice, Stream }
+import ./stream { Change, Notice, Stream }
 
-const batch_size = 16 << 10  // in bytes
+// In bytes. Each slow caller holds a batch, and with one more line this still fits in 8 KB.
+const batch_size = 7 << 10
 
 // Closing a connection loses its open windows, and a live stream may be quiet for minutes.
 const stream_idle_timeout = 1h
@@ -47,7 +48,7 @@ fn run_line(edit connection: Connection, edit chosen: Stream?, line: [u8]) -> Ne
     :event(event) => {
       edit stream = chosen else fail Refusal.no_windows
       match stream.add(event, quota.room_for_windows(stream.open_count())) {
-        :accepted(notices) => send_notices(edit connection, edit stream, notices)
+        :accepted(changes) => send_notices(edit connection, edit stream, event.key, changes)
         :late => connection.send(protocol.late_line(line))
         :full => fail Refusal.full
       }
@@ -70,21 +71,31 @@ fn run_line(edit connection: Connection, edit chosen: Stream?, line: [u8]) -> Ne
   :keep_reading
 }
 
-// Sends `first`, and then whatever is due. One marker can finish every open window, so this works
-// in batches, and lets other connections run between them.
-fn send_notices(edit connection: Connection, edit stream: Stream, first: [Notice] = []) {
+// Sends the notices of an event's changes, and then whatever is due. One event can correct
+// thousands of windows, and one marker can finish them all, so this works in batches.
+fn send_notices(
+  edit connection: Connection,
+  edit stream: Stream,
+  key: Text = "",
+  changes: [Change] = [],
+) {
   var batch = ""
-  for notice in first { batch.add(protocol.notice_line(notice)) }
-  while stream.next_notice() is some(notice) {
-    batch.add(protocol.notice_line(notice))
-    if batch.size >= batch_size {
-      connection.send(batch)
-      batch.clear()
-      if not tasks.yield_now() { fail listener.EndReason.aborted }
-    }
+  for change in changes {
+    add_notice(edit connection, edit batch, stream.notice_of(key, change))
   }
 
+  while stream.next_notice() is some(notice) { add_notice(edit connection, edit batch, notice) }
   if not batch.is_empty() { connection.send(batch) }
+}
+
+// Sends the batch if this fills it, and then lets other connections run.
+fn add_notice(edit connection: Connection, edit batch: Text, notice: Notice) {
+  batch.add(protocol.notice_line(notice))
+  if batch.size < batch_size { return }
+  connection.send(batch)
+  connection.flush()  // Otherwise the connection would gather up to 64 KB of batches.
+  batch.clear()
+  if not tasks.yield_now() { fail listener.EndReason.aborted }
 }
 
 // The listener calls this whenever a connection ends, unless handle_connection returned normally.

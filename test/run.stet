@@ -199,6 +199,39 @@ fn fill_with_small_streams(port: net.Port) {
   for edit filled in callers { check_kept(edit filled.0, filled.1, 100) }
 }
 
+// The server is full of streams that each have one key's `size` windows. They all correct every
+// window at once, and are slow to read the corrections. None of them is stopped for lack of memory.
+fn correct_everything_at_once(port: net.Port, key: Str, size: Int) {
+  event = "EVENT {key} 0 1\n"
+  mark = "MARK {size}\n"
+  var callers = List<Caller>()
+  loop {
+    var caller = connect(port)
+    lines = caller.ask("SLIDING {size} 1 {size}\n{event}{mark}")
+    if lines.size != size + 2 {
+      check("the last stream", lines, ["OK", "ERR full EVENT {key} 0 1", "MARK {size}"])
+      break
+    }
+
+    callers.push(caller)
+  }
+
+  if callers.size < 4 { panic("only {callers.size} streams fit") }
+  rounds = 2 + 10_000 / size  // This is more than the system holds for a caller that isn't reading.
+  for caller in callers { caller.socket.add(event.repeat(rounds)) }
+  _ = tasks.sleep(1s)
+
+  var expected = List<Text>()
+  for count in 2..=rounds + 1 {
+    for end in 1..=size {
+      expected.push("CORRECTION {key} {end - size} {end} {count} {count} 1 1")
+    }
+  }
+
+  expected.push("MARK {size}")
+  for edit caller in callers { check("corrections", caller.ask(mark), expected) }
+}
+
 // Callers connect until there's no place for one. The others carry on, and make room as they leave.
 fn turn_a_caller_away(port: net.Port) {
   var callers = List<Caller>()
@@ -280,5 +313,7 @@ fn main() {
   with_server("32M", port => carry_on_beside_a_large_stream(port, 100))
   with_server("32M", port => carry_on_beside_a_large_stream(port, 10_000))
   with_server("32M", port => fill_with_small_streams(port))
+  with_server("64M", port => correct_everything_at_once(port, "k".repeat(256), 10_000))
+  with_server("32M", port => correct_everything_at_once(port, "k", 1000))
   with_server("16M", port => turn_a_caller_away(port))
 }

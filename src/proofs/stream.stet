@@ -125,6 +125,12 @@ proof fn overlap_is_unbroken(events: [Event], key: Text, a: Window, b: Window, g
   claim is_unbroken(events, key, min(a.start, b.start), max(a.end, b.end), gap)
 }
 
+// The loops keep `notices` beside `changes`, since a correction's notice depends on the windows.
+spec fn are_notices_for(notices: [Notice], changes: [Change], key: Text, now: OpenWindows) -> Bool {
+  notices.size == changes.size
+    and every i in 0..changes.size { notices[i] == notice_for(changes[i], key, now) }
+}
+
 // ## The loop in `add_to_grid`
 
 // Whether `now` is `was` with `event` counted in the windows that start at `starts`.
