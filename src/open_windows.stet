@@ -114,6 +114,43 @@ pub fn OpenWindows.put(edit self, key: Text, open: OpenWindow) {
   _ = @by_due.put((due_time(open, @grace), key, end), ())
 }
 
+// Adds `fresh`'s totals to the key's window that has the same end, or else opens it. Returns
+// whether that window has been reported. Most events find their window, and then this is a single
+// search.
+pub fn OpenWindows.add_to(edit self, key: Text, fresh: Window) -> Bool {
+  claim @grace == old @grace
+  claim @size() == (old self).size() + if (old self).get(key, fresh.end) is none { 1 } else { 0 }
+  claim @get(key, fresh.end) is some(now)
+    and has_added((old self).get(key, fresh.end), fresh, now)
+    and result == now.is_reported
+    and identical(@ledger, (old @ledger).with_entry((key, fresh.end), now.window))
+  claim every other: Text, end: Int {
+    if other != key or end != fresh.end { @get(other, end) == (old self).get(other, end) }
+  }
+
+  if edit @by_key.get((key, fresh.end)) is some(open) {
+    open.window.totals = open.window.totals.plus(fresh.totals)
+    @ledger = proof_only(@ledger.with_entry((key, fresh.end), open.window))
+    return open.is_reported
+  }
+
+  @put(key, OpenWindow { window: fresh, is_reported: false })
+  false
+}
+
+pub spec fn has_added(was: OpenWindow?, fresh: Window, now: OpenWindow) -> Bool {
+  open = was else return now.window == fresh and not now.is_reported
+  a = open.window.totals
+  b = fresh.totals
+  totals = now.window.totals
+  now.is_reported == open.is_reported
+    and now.window.start == open.window.start
+    and totals.count == a.count + b.count
+    and totals.sum == a.sum + b.sum
+    and totals.min == min(a.min, b.min)
+    and totals.max == max(a.max, b.max)
+}
+
 // Takes out a window that's being replaced, as if it had never been opened.
 pub fn OpenWindows.remove(edit self, key: Text, end: Int) {
   claim identical(@ledger, (old @ledger).without((key, end)))

@@ -144,14 +144,7 @@ fn Stream.add_with_gap(edit self, gap: Length, event: Event, room: Size) -> Outc
 // if that window has been reported.
 fn count_in(edit windows: OpenWindows, event: Event, start: Edge, end: Edge) -> Change? {
   fresh = Window { start, end, totals: Totals.of(event.value) }
-  var open = OpenWindow { window: fresh, is_reported: false }
-  if windows.get(event.key, end) is some(existing) {
-    open.window.totals = existing.window.totals.plus(fresh.totals)
-    open.is_reported = existing.is_reported
-  }
-
-  windows.put(event.key, open)
-  if open.is_reported { Change.corrected(end) } else { none }
+  if windows.add_to(event.key, fresh) { Change.corrected(end) } else { none }
 }
 
 // Opens a window that covers an event, the gap after it and the windows that those overlap, which
