@@ -1,13 +1,10 @@
 // Handles one connection, which has a stream of its own. Connections share nothing.
 import net
-import tasks
 import server/listener { Connection }
+import ./outbox { Outbox }
 import ./protocol { Refusal }
 import ./quota
-import ./stream { Change, Notice, Stream }
-
-// In bytes. Each slow caller holds a batch, and with one more line this still fits in 8 KB.
-const batch_size = 7 << 10
+import ./stream { Change, Stream }
 
 // Closing a connection loses its open windows, and a live stream may be quiet for minutes.
 const stream_idle_timeout = 1h
@@ -18,13 +15,13 @@ pub const options: listener.Options = listener.Options {
 }
 
 pub fn handle_connection(edit connection: Connection) {
-  var stream: Stream? = none
+  var stream: Stream? = none, outbox = Outbox.new()
   loop {
     connection.mark_idle()  // A shutdown doesn't wait for a connection that is between lines.
     line = connection.read_line(protocol.max_line_size)
     if line.trim().is_empty() { continue }
 
-    next = run_line(edit connection, edit stream, line) catch Refusal(refusal) {
+    next = run_line(edit connection, edit outbox, edit stream, line) catch Refusal(refusal) {
       // A caller that sends something else may be speaking another protocol.
       if refusal is :unknown_command { return connection.send("BYE unknown_command\n") }
       connection.send(protocol.refusal_line(refusal, line))
@@ -37,7 +34,12 @@ pub fn handle_connection(edit connection: Connection) {
 
 type Next = keep_reading | hang_up
 
-fn run_line(edit connection: Connection, edit chosen: Stream?, line: [u8]) -> Next {
+fn run_line(
+  edit connection: Connection,
+  edit outbox: Outbox,
+  edit chosen: Stream?,
+  line: [u8],
+) -> Next {
   match protocol.parse_command(line) {
     :choose(shape, grace) => {
       if chosen is not none { fail Refusal.already_chosen }
@@ -48,7 +50,8 @@ fn run_line(edit connection: Connection, edit chosen: Stream?, line: [u8]) -> Ne
     :event(event) => {
       edit stream = chosen else fail Refusal.no_windows
       match stream.add(event, quota.room_for_windows(stream.open_count())) {
-        :accepted(changes) => send_notices(edit connection, edit stream, event.key, changes)
+        :accepted(changes) =>
+          send_notices(edit connection, edit outbox, edit stream, event.key, changes)
         :late => connection.send(protocol.late_line(line))
         :full => fail Refusal.full
       }
@@ -56,13 +59,13 @@ fn run_line(edit connection: Connection, edit chosen: Stream?, line: [u8]) -> Ne
     :mark(time) => {
       edit stream = chosen else fail Refusal.no_windows
       stream.advance(time)
-      send_notices(edit connection, edit stream)
+      send_notices(edit connection, edit outbox, edit stream)
       connection.send("MARK {stream.marker}\n")
     }
     :end => {
       edit stream = chosen else fail Refusal.no_windows
       stream.advance(Int.max_value())
-      send_notices(edit connection, edit stream)
+      send_notices(edit connection, edit outbox, edit stream)
       connection.send("END\n")
       return :hang_up
     }
@@ -71,31 +74,18 @@ fn run_line(edit connection: Connection, edit chosen: Stream?, line: [u8]) -> Ne
   :keep_reading
 }
 
-// Sends the notices of an event's changes, and then whatever is due. One event can correct
-// thousands of windows, and one marker can finish them all, so this works in batches.
+// Sends the notices of an event's changes, and then whatever is due.
 fn send_notices(
   edit connection: Connection,
+  edit outbox: Outbox,
   edit stream: Stream,
   key: Text = "",
   changes: [Change] = [],
 ) {
-  var batch = ""
-  for change in changes {
-    add_notice(edit connection, edit batch, stream.notice_of(key, change))
-  }
+  for change in changes { outbox.add(edit connection, stream.notice_of(key, change)) }
 
-  while stream.next_notice() is some(notice) { add_notice(edit connection, edit batch, notice) }
-  if not batch.is_empty() { connection.send(batch) }
-}
-
-// Sends the batch if this fills it, and then lets other connections run.
-fn add_notice(edit connection: Connection, edit batch: Text, notice: Notice) {
-  batch.add(protocol.notice_line(notice))
-  if batch.size < batch_size { return }
-  connection.send(batch)
-  connection.flush()  // Otherwise the connection would gather up to 64 KB of batches.
-  batch.clear()
-  if not tasks.yield_now() { fail listener.EndReason.aborted }
+  while stream.next_notice() is some(notice) { outbox.add(edit connection, notice) }
+  outbox.finish(edit connection)
 }
 
 // The listener calls this whenever a connection ends, unless handle_connection returned normally.
