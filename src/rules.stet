@@ -43,9 +43,12 @@ spec fn tells_change(notices: [Notice], was: OpenWindows, now: OpenWindows) -> B
 // Whether a window has become final if, and only if, `notice` says so.
 spec fn tells_finals(notice: Notice, was: OpenWindows, now: OpenWindows) -> Bool {
   every key: Text, end: Int {
-    is_told = notice.kind is :final and notice.key == key and notice.window.end == end
-    is_final(now, key, end) == (is_final(was, key, end) or is_told)
+    is_final(now, key, end) == (is_final(was, key, end) or closes(notice, key, end))
   }
+}
+
+spec fn closes(notice: Notice, key: Text, end: Int) -> Bool {
+  notice.kind is :final and notice.key == key and notice.window.end == end
 }
 
 // Whether a notice makes sense to a caller that's up to date with `was`, and leaves its final
@@ -174,6 +177,46 @@ spec fn is_laid_out(ledger: Ledger, shape: Shape) -> Bool {
       }
     }
   }
+}
+
+// ## All that a caller has been told
+
+// Whether a caller that has applied `told` from the start shows the windows that the stream has
+// reported, and has had a final notice for just those that it has closed.
+pub spec fn Stream.agrees_with(self, told: [Notice]) -> Bool {
+  every key: Text, end: Int {
+    applied(told, key, end, none) == shown(@windows, key, end)
+      and told.any(notice => closes(notice, key, end)) == is_final(@windows, key, end)
+  }
+}
+
+// Whether every window that's due has been reported or closed.
+pub spec fn Stream.is_caught_up(self) -> Bool {
+  every key: Text, end: Int {
+    if @windows.ledger.get((key, end)) is some(window) {
+      (if end <= @marker { shown(@windows, key, end) == window })
+        and (if end + @windows.grace <= @marker { is_final(@windows, key, end) })
+    }
+  }
+}
+
+pub spec fn Stream.notices_of(self, key: Text, changes: [Change]) -> [Notice] {
+  notices_for(changes, key, @windows)
+}
+
+// A caller that agreed with the stream before an event does so again after that event's notices.
+pub proof fn Stream.agrees_after(
+  self,
+  was: Stream,
+  event: Event,
+  room: Int,
+  changes: List<Change>,
+  told: [Notice],
+) {
+  require was.agrees_with(told), is_outcome(:accepted(changes), was, self, event, room)
+  claim @agrees_with(told + @notices_of(event.key, changes))
+
+  applied_in_turn(told, @notices_of(event.key, changes))
 }
 
 // ## Order

@@ -50,6 +50,7 @@ pub type Stream {
 
 pub fn Stream.new(shape: Shape, grace: Grace) -> Stream {
   claim result.shape == shape and result.windows.grace == grace and result.accepted.is_empty()
+  claim result.agrees_with([]) and result.is_caught_up()
 
   Stream { shape, windows: OpenWindows.new(grace) }
 }
@@ -243,13 +244,10 @@ pub fn Stream.next_notice(edit self) -> Notice? {
   }
 
   // **Promptness.** When this returns none, every window that's due has been reported or closed.
-  claim if result is none {
-    every key: Text, end: Int {
-      if @windows.ledger.get((key, end)) is some(window) {
-        (if end <= @marker { shown(@windows, key, end) == window })
-          and (if end + @windows.grace <= @marker { is_final(@windows, key, end) })
-      }
-    }
+  claim if result is none { @is_caught_up() }
+
+  claim every told: [Notice] {
+    if result is some(notice) and (old self).agrees_with(told) { @agrees_with(told + [notice]) }
   }
 
   (key, open) = try @windows.first_due(@marker)

@@ -14,9 +14,21 @@ pub const options: listener.Options = listener.Options {
   files_per_connection: 0,
 }
 
-pub fn handle_connection(edit connection: Connection) {
+// Whether the caller has been sent a line for each notice, and those give exactly the windows that
+// have finished, and call final just those whose grace period is over.
+spec fn is_up_to_date(outbox: Outbox, chosen: Stream?) -> Bool {
+  outbox.has_sent_all() and match chosen {
+    some(stream) => stream.agrees_with(outbox.notices) and stream.is_caught_up()
+    none => outbox.notices.is_empty()
+  }
+}
+
+// **Callers are kept apart.** None of these ports holds data that another connection could read.
+pub fn handle_connection(edit connection: Connection) uses network.io, tasks, Clock, Log {
   var stream: Stream? = none, outbox = Outbox.new()
   loop {
+    invariant is_up_to_date(outbox, stream)
+
     connection.mark_idle()  // A shutdown doesn't wait for a connection that is between lines.
     line = connection.read_line(protocol.max_line_size)
     if line.trim().is_empty() { continue }
@@ -40,6 +52,9 @@ fn run_line(
   edit chosen: Stream?,
   line: [u8],
 ) -> Next {
+  proved require is_up_to_date(outbox, chosen)
+  claim if succeeds or fails Refusal(_) { is_up_to_date(outbox, chosen) }
+
   match protocol.parse_command(line) {
     :choose(shape, grace) => {
       if chosen is not none { fail Refusal.already_chosen }
@@ -49,9 +64,13 @@ fn run_line(
     }
     :event(event) => {
       edit stream = chosen else fail Refusal.no_windows
-      match stream.add(event, quota.room_for_windows(stream.open_count())) {
-        :accepted(changes) =>
+      room = quota.room_for_windows(stream.open_count())
+      spec was = stream
+      match stream.add(event, room) {
+        :accepted(changes) => {
+          proof stream.agrees_after(was, event, room, changes, outbox.notices)
           send_notices(edit connection, edit outbox, edit stream, event.key, changes)
+        }
         :late => connection.send(protocol.late_line(line))
         :full => fail Refusal.full
       }
@@ -82,9 +101,21 @@ fn send_notices(
   key: Text = "",
   changes: [Change] = [],
 ) {
-  for change in changes { outbox.add(edit connection, stream.notice_of(key, change)) }
+  proved require stream.agrees_with(outbox.notices + stream.notices_of(key, changes))
+  claim if succeeds { is_up_to_date(outbox, stream) }
 
-  while stream.next_notice() is some(notice) { outbox.add(edit connection, notice) }
+  for at, change in changes {
+    invariant outbox.notices == old outbox.notices + stream.notices_of(key, changes[..at])
+
+    outbox.add(edit connection, stream.notice_of(key, change))
+  }
+
+  while stream.next_notice() is some(notice) {
+    invariant stream.agrees_with(outbox.notices)
+
+    outbox.add(edit connection, notice)
+  }
+
   outbox.finish(edit connection)
 }
 

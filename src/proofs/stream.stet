@@ -125,6 +125,14 @@ proof fn overlap_is_unbroken(events: [Event], key: Text, a: Window, b: Window, g
   claim is_unbroken(events, key, min(a.start, b.start), max(a.end, b.end), gap)
 }
 
+proof fn applied_in_turn(first: [Notice], then: [Notice]) {
+  claim every key: Text, end: Int {
+    applied(first + then, key, end, none) == applied(then, key, end, applied(first, key, end, none))
+  }
+
+  if then.size > 0 { applied_in_turn(first, then[..then.size - 1]) }
+}
+
 // The loops keep `notices` beside `changes`, since a correction's notice depends on the windows.
 spec fn are_notices_for(notices: [Notice], changes: [Change], key: Text, now: OpenWindows) -> Bool {
   notices.size == changes.size
