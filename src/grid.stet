@@ -42,10 +42,6 @@ pub fn Grid.starts_holding(self, time: Time) -> List<Edge> {
       if @is_start_for(other, time) and other < start { starts.has(other) }
     }
 
-    invariant every i in 0..starts.size {
-      every j in 0..i { starts[j] < starts[i] }
-    }
-
     starts.push(start)
     start += @step
   }

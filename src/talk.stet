@@ -27,6 +27,7 @@ spec fn is_up_to_date(outbox: Outbox, chosen: Stream?) -> Bool {
 pub fn handle_connection(edit connection: Connection) uses network.io, tasks, Clock, Log {
   var stream: Stream? = none, outbox = Outbox.new()
   loop {
+    // No line is read until all that's due has been sent.
     invariant is_up_to_date(outbox, stream)
 
     connection.mark_idle()  // A shutdown doesn't wait for a connection that is between lines.

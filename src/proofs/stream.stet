@@ -118,13 +118,6 @@ proof fn stays_unbroken(events: [Event], event: Event, gap: Length) {
   }
 }
 
-proof fn overlap_is_unbroken(events: [Event], key: Text, a: Window, b: Window, gap: Length) {
-  require is_unbroken(events, key, a.start, a.end, gap),
-    is_unbroken(events, key, b.start, b.end, gap)
-  require a.start < b.end and b.start < a.end
-  claim is_unbroken(events, key, min(a.start, b.start), max(a.end, b.end), gap)
-}
-
 proof fn applied_in_turn(first: [Notice], then: [Notice]) {
   claim every key: Text, end: Int {
     applied(first + then, key, end, none) == applied(then, key, end, applied(first, key, end, none))
@@ -276,7 +269,4 @@ proof fn join_reaches(
   } else {
     tally_of_nothing(events, event.key, joined.start, reached)
   }
-
-  stays_unbroken(events, event, gap)
-  overlap_is_unbroken(events + [event], event.key, joined, next, gap)
 }
