@@ -6,6 +6,7 @@
 - **What if a straggler falls outside every open gap-separated window?** It's accepted if it's no more than the grace behind the marker. An older one might belong to a window that's already final, so it's handed back.
 - **What is a value?** A whole number, so that sums are exact in any order. Callers scale fractions themselves.
 - **Who sees a stream?** Only the connection that feeds it. Nothing is saved, and a stream ends with its connection.
+- **How many callers should fit?** We admit one for each 40 KB of the memory limit, which suits callers that keep up. One that's behind with its reading holds about 100 KB, so a crowd of those can run the server out of memory and be reset. A larger `memory_per_connection` in src/talk.stet would make that rarer, and admit fewer callers.
 
 ## Rules that must always hold
 1. If I apply every result, correction and withdrawal in order, I have exactly the totals of my accepted events, for every window that has finished.
