@@ -30,6 +30,7 @@ pub fn Outbox.new() -> Outbox {
 // Sends the batch if this fills it, and then lets other connections run.
 pub fn Outbox.add(edit self, edit connection: Connection, notice: Notice) {
   claim @notices == old @notices + [notice]
+  claim never uses Connection.send except [Outbox.send_batch]
 
   @batch.add(protocol.notice_line(notice))
   @notices = proof_only(@notices + [notice])
@@ -42,6 +43,7 @@ pub fn Outbox.add(edit self, edit connection: Connection, notice: Notice) {
 pub fn Outbox.finish(edit self, edit connection: Connection) {
   claim @notices == old @notices
   claim if succeeds { @has_sent_all() }
+  claim never uses Connection.send except [Outbox.send_batch]
 
   if not @batch.is_empty() { @send_batch(edit connection) }
   @batch = ""  // An idle connection keeps no buffer.
