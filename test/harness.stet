@@ -1,0 +1,62 @@
+// What the scripts share: a built server, and callers that talk to it. The program's path is in
+// PROGRAM, and a free port in PORT.
+import error
+import exec
+import net
+import settings
+import streams
+import tasks
+
+pub fn with_server(memory: Str, scenario: fn(net.Port) fails error.Error) {
+  program = Env.get("PROGRAM") else panic("PROGRAM isn't set")
+  port = settings.port("PORT") else panic("PORT isn't set")
+  command = exec.any_program("env", [
+    "STET_MEMORY={memory}",
+    copy Str(program),
+    "--listen",
+    "127.0.0.1:{port}",
+  ])
+  :started(server) = exec.start(command, exec.Start { output: :pipe, error: :inherit })
+    else panic("the server didn't start")
+  if Exec.stream(server, :output)?.next() is none { panic("the server didn't start") }
+
+  scenario(port)
+  if exec.stop(server, :term, 10s) is not :exited(0) { panic("the server didn't stop cleanly") }
+}
+
+pub data Caller { socket: net.Conn, reader: streams.LineReader }
+
+pub fn connect(port: net.Port) -> Caller {
+  Caller { socket: net.connect("127.0.0.1", port), reader: streams.LineReader.new_fail_fast(2048) }
+}
+
+// Returns the replies up to and including `last`, or until the server hangs up.
+pub fn read_until(socket: net.Conn, edit reader: streams.LineReader, last: Str) -> List<Text> {
+  var lines = List<Text>()
+  while socket.next_line(edit reader) {
+    lines.push(reader.line().utf8_lossy())
+    if reader.line() == last.bytes { break }
+  }
+
+  lines
+}
+
+// Sends `input`, and reads the replies meanwhile. The last line has to be one that's repeated.
+pub fn Caller.ask(edit self, input: Str) -> List<Text> {
+  last = input.trim_end().cut_last('\n').1 else input.trim_end()
+  tasks.all(() => read_until(@socket, edit @reader, last), () => @socket.add(input)).0
+}
+
+// Sends a whole stream on a new connection.
+pub fn replies_to(port: net.Port, input: Str) -> List<Text> {
+  var caller = connect(port)
+  caller.ask(input)
+}
+
+pub fn check(name: Str, lines: [Text], expected: [Text]) {
+  for at in 0..max(lines.size, expected.size) {
+    line = lines.get(at) else "nothing"
+    wanted = expected.get(at) else "nothing"
+    if line != wanted { panic("{name}: line {at + 1} is {line}, and not {wanted}") }
+  }
+}
