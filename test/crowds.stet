@@ -1,6 +1,7 @@
 // Crowds a built server that has little memory. It may turn a caller away or refuse an event, but a
 // stream that it has taken on has to get every reply, whatever the other callers do.
 import net
+import random
 import tasks
 import ./harness { Caller, check, connect, read_until, with_server }
 
@@ -130,6 +131,33 @@ fn wide_corrections() -> List<Wave> {
   ]
 }
 
+// ## Any crowd
+
+fn drawn_habit(edit rng: random.Rng) -> Habit {
+  sizes = [1, 20, 100, 513, 1030, 4100]
+  Habit {
+    size: sizes[rng.below(sizes.size)],
+    key_size: [1, 40, 256][rng.below(3)],
+    keys: [0, 1, 1, 3][rng.below(4)],
+    burst: [Burst.quiet, Burst.stragglers, Burst.stragglers, Burst.late_events][rng.below(4)],
+  }
+}
+
+// Two small waves and an endless one, with a large stream before, between or after them. Then
+// callers who need no windows take any places that are left.
+fn drawn_crowd(seed: Int) -> List<Wave> {
+  var rng = random.new(seed)
+  var waves = List.filled_by(3, i => {
+    count = if i == 2 { unlimited } else { rng.below(60) }
+    Wave { habit: drawn_habit(edit rng), count }
+  })
+
+  large = Habit { ..drawn_habit(edit rng), size: 100, keys: unlimited }
+  waves.insert(rng.below(4), Wave { habit: large, count: 1 })
+  waves.push(Wave { habit: Habit { ..drawn_habit(edit rng), keys: 0 }, count: unlimited })
+  waves
+}
+
 fn check_crowd(memory: Str, waves: [Wave], at_least: Int) {
   with_server(memory, port => {
     count = crowd(port, waves)
@@ -141,4 +169,5 @@ fn main() {
   check_crowd("32M", newcomers_at_a_full_server(), at_least: 10)
   check_crowd("32M", slow_readers_beside_a_large_stream(), at_least: 50)
   check_crowd("64M", wide_corrections(), at_least: 50)
+  for seed in 0..12 { check_crowd("32M", drawn_crowd(seed), at_least: 2) }
 }
