@@ -1,14 +1,17 @@
-// Sends a connection's notices in batches, since a write for each would take most of the time.
+// Sends all of a connection's replies, and holds little memory while the caller is slow to read
+// them. Notices go in batches, since a write for each would take most of the time.
 import tasks
 import server/listener { Connection }
 import ./protocol
 import ./stream { Notice }
 
-// In bytes. Each slow caller holds a batch, and with one more line this still fits in 8 KB.
-const batch_size = 7 << 10
+// In bytes. Replies are written once this many have gathered, where a connection left alone would
+// hold back 64 KB of them. The quota sets memory aside for each caller to match.
+const batch_size = 3500
 
 pub type Outbox {
   batch: Text = "",
+  unflushed: Size = 0,  // at least as many bytes as the connection is holding back
   pub readonly notices: ProofOnly<List<Notice>> = proof_only([]),  // all that have been added
   sent: ProofOnly<List<u8>> = proof_only([]),
 }
@@ -27,6 +30,13 @@ pub fn Outbox.new() -> Outbox {
   Outbox {}
 }
 
+// Sends a line that isn't a notice.
+pub fn Outbox.reply(edit self, edit connection: Connection, line: [u8]) {
+  claim @notices == old @notices and @has_sent_all() == (old self).has_sent_all()
+
+  send(edit connection, edit @unflushed, line)
+}
+
 // Sends the batch if this fills it, and then lets other connections run.
 pub fn Outbox.add(edit self, edit connection: Connection, notice: Notice) {
   claim @notices == old @notices + [notice]
@@ -36,7 +46,6 @@ pub fn Outbox.add(edit self, edit connection: Connection, notice: Notice) {
   @notices = proof_only(@notices + [notice])
   if @batch.size < batch_size { return }
   @send_batch(edit connection)
-  connection.flush()  // Otherwise the connection would gather up to 64 KB of batches.
   if not tasks.yield_now() { fail listener.EndReason.aborted }
 }
 
@@ -54,7 +63,15 @@ fn Outbox.send_batch(edit self, edit connection: Connection) {
   claim if succeeds { Connection.send.calls.size == 1 and @batch.is_empty() }
   claim @notices == old @notices
 
-  connection.send(@batch)
+  send(edit connection, edit @unflushed, @batch)
   @sent = proof_only(@sent + @batch.bytes)
   @batch.clear()
+}
+
+fn send(edit connection: Connection, edit unflushed: Size, bytes: [u8]) {
+  connection.send(bytes)
+  unflushed += bytes.size
+  if unflushed < batch_size { return }
+  connection.flush()
+  unflushed = 0
 }

@@ -96,6 +96,7 @@ fn Stream.add_to_grid(edit self, grid: Grid, event: Event, room: Size) -> Outcom
 
     if count_in(edit @windows, event, start, start + grid.size) is some(change) {
       spec notices = notices + [notice_for(change, event.key, @windows)]
+      if changes.is_empty() { changes.reserve(starts.size - at) }
       changes.push(change)
     }
   }

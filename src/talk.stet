@@ -25,6 +25,9 @@ spec fn is_up_to_date(outbox: Outbox, chosen: Stream?) -> Bool {
 
 // **Callers are kept apart.** None of these ports holds data that another connection could read.
 pub fn handle_connection(edit connection: Connection) uses network.io, tasks, Clock, Log {
+  // Only the outbox keeps a slow caller's replies from piling up.
+  claim never uses Connection.send except [Outbox.reply, Outbox.add, Outbox.finish]
+
   var stream: Stream? = none, outbox = Outbox.new()
   loop {
     // No line is read until all that's due has been sent.
@@ -36,8 +39,11 @@ pub fn handle_connection(edit connection: Connection) uses network.io, tasks, Cl
 
     next = run_line(edit connection, edit outbox, edit stream, line) catch Refusal(refusal) {
       // A caller that sends something else may be speaking another protocol.
-      if refusal is :unknown_command { return connection.send("BYE unknown_command\n") }
-      connection.send(protocol.refusal_line(refusal, line))
+      if refusal is :unknown_command {
+        return outbox.reply(edit connection, "BYE unknown_command\n")
+      }
+
+      outbox.reply(edit connection, protocol.refusal_line(refusal, line))
       continue
     }
 
@@ -61,7 +67,7 @@ fn run_line(
       if chosen is not none { fail Refusal.already_chosen }
       chosen = Stream.new(shape, grace)
       connection.idle_timeout = stream_idle_timeout
-      connection.send("OK\n")
+      outbox.reply(edit connection, "OK\n")
     }
     :event(event) => {
       edit stream = chosen else fail Refusal.no_windows
@@ -72,7 +78,7 @@ fn run_line(
           proof stream.agrees_after(was, event, room, changes, outbox.notices)
           send_notices(edit connection, edit outbox, edit stream, event.key, changes)
         }
-        :late => connection.send(protocol.late_line(line))
+        :late => outbox.reply(edit connection, protocol.late_line(line))
         :full => fail Refusal.full
       }
     }
@@ -80,13 +86,13 @@ fn run_line(
       edit stream = chosen else fail Refusal.no_windows
       stream.advance(time)
       send_notices(edit connection, edit outbox, edit stream)
-      connection.send("MARK {stream.marker}\n")
+      outbox.reply(edit connection, "MARK {stream.marker}\n")
     }
     :end => {
       edit stream = chosen else fail Refusal.no_windows
       stream.advance(Int.max_value())
       send_notices(edit connection, edit outbox, edit stream)
-      connection.send("END\n")
+      outbox.reply(edit connection, "END\n")
       return :hang_up
     }
   }
