@@ -8,6 +8,7 @@ import net
 import tasks
 import server/config
 import server/listener
+import ./quota { Callers, Headcount }
 import ./talk
 
 data Options is cli.Cli {
@@ -18,8 +19,10 @@ data Options is cli.Cli {
 fn main() {
   Options { listen: address } = cli.read<Options>("windows")
 
-  // Streams share nothing, so each core serves its own.
-  cores.each(config.core_count(address.port), _ => serve(address))
+  // Each core serves its own streams.
+  with Callers = Headcount {} {
+    cores.each(config.core_count(address.port), _ => serve(address))
+  }
 }
 
 fn serve(address: net.Address) {

@@ -1,50 +1,111 @@
-// How many windows a stream may open. Refusing an event is better than running out of memory, which
-// would end the connection and lose all of its windows.
+// How many windows a stream may open, and whether there's a place for another caller. A refusal is
+// better than running out of memory, which would end some stream and lose all of its windows.
+//
+// The runtime starts to stop connections at 75% of its limit. Large streams are refused first, at
+// 55%, so that one of them can't take the room that the small ones need. Those are refused at 65%,
+// and new callers at 68%. The rest is for callers that are being turned away.
 import runtime
 
 const max_open_windows = 1_000_000  // for each stream
 const max_small_stream = 1000       // in open windows
 const max_window_size = 1024        // in bytes. With the longest key, a window takes about 750.
 
-// The runtime starts to stop connections at 75% of its limit. Large streams are refused first, so
-// that one of them can't take the room that the small ones need. One event can open megabytes of
-// windows, so what counts is the memory that would be in use after it.
-fn room_at(open_count: Size, used: Size, limit: Size) -> Size {
+// In bytes. A caller that's behind with its reading takes up to about 24 KB more than an idle one.
+const max_backlog_size = 28 << 10
+
+// Cores share this count, and nothing else.
+pub locked port Callers = Headcount { join, leave, count }
+
+pub data Headcount { present: Set<Int> = Set(), last_id: Int = 0 }
+
+pub fn Headcount.join(edit self) -> Place {
+  @last_id += 1
+  @present.add(@last_id)
+  Place { id: @last_id }
+}
+
+// This goes by id, since a cleanup that's interrupted runs again.
+pub fn Headcount.leave(edit self, id: Int) { @present.swap_remove(id) }
+
+pub fn Headcount.count(self) -> Size { @present.size }
+
+// A caller is counted for as long as its connection holds one of these, however that ends.
+pub unique type Place { id: Int } cleanup Callers.leave(id)
+
+// The process's memory, in bytes, and how many callers it has.
+data Load { used: Size, limit: Size, callers: Size }
+
+// Returns none if the process has no limit. `config.has_memory_for_growth` won't do here, since it
+// leaves out what connections own.
+fn current_load() -> Load? {
+  Load {
+    used: try runtime.read(:memory),
+    limit: try runtime.read(:memory_limit),
+    callers: Callers.count(),
+  }
+}
+
+// The memory that's in use, and what callers could add to it with nothing that can be refused. Each
+// may fall behind with its reading. Each may also be waiting to read a correction of all its
+// windows, which takes under a tenth of the memory that those do.
+fn Load.committed(self) -> Int { @used + @used / 10 + @callers * max_backlog_size }
+
+// How many bytes can still be committed within this share of the limit.
+fn Load.left_within(self, percent: u8) -> Int { @limit * percent / 100 - @committed() }
+
+// One event can open megabytes of windows, so what counts is the memory that would be committed
+// after it.
+fn room_at(open_count: Size, load: Load) -> Size {
   claim every count: Int {
     total = open_count + count
     percent = if total <= 1000 { 65 } else { 55 }
+    needed = load.used + load.used / 10 + load.callers * 28 * 1024 + count * 1024
     if count >= 1 {
-      (count <= result) == (total <= 1_000_000 and (used + count * 1024) * 100 <= limit * percent)
+      (count <= result) == (total <= 1_000_000 and needed * 100 <= load.limit * percent)
     }
   }
 
-  as_large = min(max_open_windows - open_count, windows_within(55, used, limit))
-  as_small = min(max_small_stream - open_count, windows_within(65, used, limit))
+  as_large = min(max_open_windows - open_count, load.left_within(55) / max_window_size)
+  as_small = min(max_small_stream - open_count, load.left_within(65) / max_window_size)
   max(max(as_large, as_small), 0)
 }
 
-// How many more windows fit in this share of the limit.
-fn windows_within(percent: u8, used: Size, limit: Size) -> Int {
-  (limit * percent / 100 - used) / max_window_size
-}
+fn load_of(used: Size, callers: Size) -> Load { Load { used, limit: 1_100_000_000, callers } }
 
 test room_at {
-  999_999, 540_000_000, 1_000_000_000 => 1
-  999_999, 550_000_000, 1_000_000_000 => 0
-  400, 640_000_000, 1_000_000_000     => 600
-  0, 650_000_000, 1_000_000_000       => 0
-  30_000, 549_000_000, 1_000_000_000  => 976
-  0, 649_990_000, 1_000_000_000       => 9
-  0, 2_000_000_000, 1_000_000_000     => 0
+  999_999, load_of(540_000_000, 0) => 1
+  999_999, load_of(550_000_000, 0) => 0
+  400, load_of(640_000_000, 0)     => 600
+  0, load_of(650_000_000, 0)       => 0
+  30_000, load_of(549_000_000, 0)  => 1074
+  30_000, load_of(549_000_000, 10) => 794
+  0, load_of(649_990_000, 0)       => 10
+  0, load_of(649_990_000, 1)       => 0
+  0, load_of(2_000_000_000, 0)     => 0
 }
 
-// `config.has_memory_for_growth` won't do here, since it leaves out what connections own.
 pub fn room_for_windows(open_count: Size) -> Size {
   claim result == 0 or open_count + result <= 1_000_000
 
-  if runtime.read(:memory) is some(used) and runtime.read(:memory_limit) is some(limit) {
-    room_at(open_count, used, limit)
-  } else {
-    max(max_open_windows - open_count, 0)  // The process has no limit.
-  }
+  load = current_load() else return max(max_open_windows - open_count, 0)
+  room_at(open_count, load)
+}
+
+// Whether the last caller to join may stay.
+fn has_place_at(load: Load) -> Bool {
+  claim result == ((load.used + load.used / 10 + load.callers * 28 * 1024) * 100 <= load.limit * 68)
+
+  load.left_within(68) >= 0
+}
+
+test has_place_at {
+  load_of(679_000_000, 38) => true
+  load_of(679_000_000, 39) => false
+}
+
+// Returns none if there's too little memory for another caller.
+pub fn take_place() -> Place? {
+  place = Callers.join()  // This comes first, so that callers who arrive together count each other.
+  if current_load() is some(load) and not has_place_at(load) { return none }
+  place
 }

@@ -1,9 +1,9 @@
-// Handles one connection, which has a stream of its own. Connections share nothing.
+// Handles one connection, which has a stream of its own. Connections share only the quota.
 import net
 import server/listener { Connection }
 import ./outbox { Outbox }
 import ./protocol { Refusal }
-import ./quota
+import ./quota { Callers }
 import ./stream { Change, Stream }
 
 // Closing a connection loses its open windows, and a live stream may be quiet for minutes.
@@ -12,6 +12,7 @@ const stream_idle_timeout = 1h
 pub const options: listener.Options = listener.Options {
   shutdown_timeout: 4s,
   files_per_connection: 0,
+  memory_per_connection: 64 << 10,  // for a caller that's behind, and its first few windows
 }
 
 // Whether the caller has been sent a line for each notice, and those give exactly the windows that
@@ -23,11 +24,12 @@ spec fn is_up_to_date(outbox: Outbox, chosen: Stream?) -> Bool {
   }
 }
 
-// **Callers are kept apart.** None of these ports holds data that another connection could read.
-pub fn handle_connection(edit connection: Connection) uses network.io, tasks, Clock, Log {
+// **Callers are kept apart.** None of these ports holds another connection's events or windows.
+pub fn handle_connection(edit connection: Connection) uses network.io, tasks, Clock, Log, Callers {
   // Only the outbox keeps a slow caller's replies from piling up.
   claim never uses Connection.send except [Outbox.reply, Outbox.add, Outbox.finish]
 
+  _place = quota.take_place() else fail listener.EndReason.full
   var stream: Stream? = none, outbox = Outbox.new()
   loop {
     // No line is read until all that's due has been sent.

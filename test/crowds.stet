@@ -158,6 +158,23 @@ fn drawn_crowd(seed: Int) -> List<Wave> {
   waves
 }
 
+// ## Callers that have gone
+
+// However their connections ended, nothing is still set aside for them. It would add up to more
+// than the server's memory.
+fn come_and_go(port: net.Port) {
+  endings: List<Text> = ["END\n", "HELO\n", "{"k".repeat(2000)}\n", "EVENT k"]
+  _ = tasks.map(endings, last => {
+    for _ in 0..600 {
+      var caller = connect(port)
+      check("a passing caller", caller.ask("FIXED 10 0\nEVENT k 1 1\nMARK 0\n"), ["OK", "MARK 0"])
+      caller.socket.add(last)
+      Net.shutdown(caller.socket)
+      _ = read_until(caller.socket, edit caller.reader, "nothing")
+    }
+  })
+}
+
 fn check_crowd(memory: Str, waves: [Wave], at_least: Int) {
   with_server(memory, port => {
     count = crowd(port, waves)
@@ -167,7 +184,11 @@ fn check_crowd(memory: Str, waves: [Wave], at_least: Int) {
 
 fn main() {
   check_crowd("32M", newcomers_at_a_full_server(), at_least: 10)
-  check_crowd("32M", slow_readers_beside_a_large_stream(), at_least: 50)
+  check_crowd("32M", slow_readers_beside_a_large_stream(), at_least: 35)
   check_crowd("64M", wide_corrections(), at_least: 50)
   for seed in 0..12 { check_crowd("32M", drawn_crowd(seed), at_least: 2) }
+
+  // With this much memory, the server uses several cores.
+  for seed in 12..14 { check_crowd("128M", drawn_crowd(seed), at_least: 2) }
+  with_server("16M", port => come_and_go(port))
 }
