@@ -1,30 +1,39 @@
 # Notes
 
 ## Open questions about the spec
-- **When does the grace period start?** We run it from a window's end, so a window is final once the marker reaches its end plus the grace.
-- **What if only some of an event's sliding windows are final?** We hand the event back. Counting it in the rest would leave it neither accepted nor untouched.
-- **What if a straggler falls outside every open gap-separated window?** It's accepted if it's no more than the grace behind the marker. An older one might belong to a window that's already final, so it's handed back.
-- **What is a value?** A whole number, so that sums are exact in any order. Callers scale fractions themselves.
-- **Who sees a stream?** Only the connection that feeds it. Nothing is saved, and a stream ends with its connection.
-- **How many callers should fit?** We admit one for each 128 KB of the memory limit, and fewer when streams have taken the memory. We'd rather turn a newcomer away than have a stream lose its windows.
-- **Should each caller have a share of the memory?** There's no sign-in, so it goes to whoever asks first. One caller with several connections can take it all, and the others then get `ERR full` or `BYE busy`.
+- **Should a place be kept for a feeder that has dropped?** We can't tell it from any newcomer until it has a place, so on a crowded server it can get `BYE busy`, and its ten minutes keep running. Once it's in, it's never refused for lack of memory.
+- **Is an `EVENT` line that's too long counted in `OK n`?** No. It ends the connection unread, so a feeder has to shorten or skip it when it resumes.
+- **Has a watcher that closes its sending side left?** We can't tell until we write to it. We keep it while the server has plenty of places, and otherwise let it go once it has had all that's due.
 
 ## Rules that must always hold
+For a named stream, "my totals" are my stream's, "my marker" is its time, and the notices go to its watchers.
+
 1. If I apply every result, correction and withdrawal in order, I have exactly the totals of my accepted events, for every window that has finished.
 2. Once I'm told that a window is final, it never changes, and I never hear of it again.
 3. When a straggler joins two windows that I've been sent, both are withdrawn before their replacement arrives, so I never count an event twice.
 4. A straggler within the grace period is counted. Anything later comes back exactly as I sent it, and changes nothing.
 5. I get a window's result as soon as my marker reaches its end, and it's final as soon as my marker reaches the end of its grace period, never sooner.
-6. What other callers send never shows up in my totals.
+6. What callers send to other streams never shows up in my totals.
 7. Other callers may leave no room for my new windows, but they never cost me the ones that I have.
+8. Whenever I start watching, applying my lines in order gives exactly the totals of all feeders' accepted events, for every finished window that wasn't final when I arrived. No notice is skipped or repeated.
+9. If I reconnect to my stream and resume after my first n events, none is missed or counted twice.
+10. Time never advances past an active feeder's marker.
 
 ## Other rules
+- A grace period runs from a window's end. An event is handed back if any of its sliding windows is final, or if it's outside every open gap-separated window and more than the grace behind the marker.
+- An unnamed stream is seen only by its own connection, and ends with it. Anyone who knows a stream's name may feed or watch it.
+- Memory goes to whoever asks first. One caller with several connections can take it all, and the others then get `ERR full` or `BYE busy`.
 - A window with no events is never reported. If its first event is a straggler, it gets a `RESULT` at once.
 - Notices that a marker causes come in the order that they fell due, and then by key and end.
 - An event causes one correction or withdrawal for each reported window that it changes, earliest first, and then any results. A window is only withdrawn if its edges moved.
 - With no grace, a window still gets a `RESULT` and then a `FINAL`.
 - A marker that goes back changes nothing. An event far in the future doesn't move time.
 - Commands are in capitals. Lines may end in LF or CR LF, blank ones are skipped, and a last line with no ending is ignored.
-- A connection is closed after a minute of silence before it has chosen its windows, and after an hour once it has. Repeating a marker keeps it open.
+- A connection is closed after a minute of silence before it has chosen its windows, and after an hour once it has, or is a feeder. Repeating a marker keeps it open.
 - Memory counts as committed if it's in use, plus a tenth of that for corrections, plus 28 KB for each caller's unread replies.
 - A stream can only grow past 1,000 open windows while that commits no more than 55% of the memory limit, and no stream can grow past 65%. Each new window is reckoned at 1 KB. Events that need no more windows are still accepted. A new caller that would commit more than 68% gets `BYE busy`.
+- A `FEED` that adds a stream or a feeder's name is refused if that would commit more than 65%. A `FEED` that's refused replaces nobody.
+- `FIXED 10 5` and `SLIDING 10 10 5` are the same windows.
+- A feeder's name keeps its count and its highest marker for as long as the stream lasts, even after its `END` or its ten minutes, and still counts toward the 1,000.
+- A feeder's ten minutes start however its connection ends, unless that's by `END` or `BYE replaced`.
+- When the last feeder ends, watchers get no `MARK` before `END`. When a stream is abandoned, they first get the notices that were already due.
