@@ -1,6 +1,7 @@
 // Reads callers' lines and writes the server's. README.md describes them.
 import ./events { Event, Grace, Length, Time }
 import ./grid { Grid }
+import ./narrator { Line }
 import ./open_windows { Window }
 import ./stream { Notice, NoticeKind, Shape }
 import ./totals { Totals }
@@ -77,6 +78,15 @@ pub fn notice_line(notice: Notice) -> Text {
   Window { start, end, totals } = notice.window
   Totals { count, sum, min: least, max: most } = totals
   "{notice_word(notice.kind)} {notice.key} {start} {end} {count} {sum} {least} {most}\n"
+}
+
+pub fn watcher_line(line: Line) -> Text {
+  match line {
+    :notice(notice) => notice_line(notice)
+    :reached(:time(time)) => "MARK {time}\n"
+    :reached(:end) => "END\n"
+    :reached(:abandoned) => "BYE abandoned\n"
+  }
 }
 
 pub fn late_line(line: [u8]) -> List<u8> { concat(["LATE ", line, "\n"]) }
