@@ -8,6 +8,7 @@ import net
 import tasks
 import server/config
 import server/listener
+import ./hub { Hub }
 import ./quota { Callers, Headcount }
 import ./talk
 
@@ -19,19 +20,20 @@ data Options is cli.Cli {
 fn main() {
   Options { listen: address } = cli.read<Options>("windows")
 
-  // Each core serves its own streams.
-  with Callers = Headcount {} {
-    cores.each(config.core_count(address.port), _ => serve(address))
+  // Each core serves its own connections, and they share the named streams.
+  stripes = hub.new_hasher()
+  with Callers = Headcount {}, Hub = hub.new_stripes() {
+    cores.each(config.core_count(address.port), _ => serve(address, stripes))
   }
 }
 
-fn serve(address: net.Address) {
+fn serve(address: net.Address, stripes: cores.Stripes) {
   has_listened = listener.serve(
     address.host,
     address.port,
     talk.options,
     port => Console.line("listening on {address.line_with_port(port)}"),
-    connection => talk.handle_connection(edit connection),
+    connection => talk.handle_connection(edit connection, stripes),
     talk.send_goodbye,
   )
   if not has_listened { tasks.quit(1) }

@@ -9,7 +9,9 @@ import ./totals { Totals }
 const max_key_size = 256
 pub const max_line_size = 1024
 
-pub type Command = choose(shape: Shape, grace: Grace) | event(Event) | mark(Time) | end
+pub type Command = choose(shape: Shape, grace: Grace) | feed(Feed) | event(Event) | mark(Time) | end
+
+pub data Feed { stream: Text, feeder: Text, shape: Shape, grace: Grace }
 
 // Why a line was refused. Each name is sent as it's spelled here.
 pub type Refusal =
@@ -20,6 +22,7 @@ pub type Refusal =
   | bad_step
   | no_windows
   | already_chosen
+  | other_windows
   | full
 
 pub fn parse_command(line: [u8]) -> Command fails Refusal {
@@ -35,23 +38,41 @@ pub fn parse_command(line: [u8]) -> Command fails Refusal {
       [time] = arguments else fail Refusal.bad_arguments
       :mark(parse_time(time))
     }
+    "END" => if arguments.is_empty() { :end } else { fail Refusal.bad_arguments }
+    "FEED" => {
+      [stream, feeder, kind, ..] = arguments else fail Refusal.bad_arguments
+      (shape, grace) = parse_choice(kind, arguments[3..]) else fail Refusal.bad_arguments
+      :feed(Feed { stream: parse_key(stream), feeder: parse_key(feeder), shape, grace })
+    }
+    else => {
+      (shape, grace) = parse_choice(verb, arguments) else fail Refusal.unknown_command
+      :choose(shape, grace)
+    }
+  }
+}
+
+// Returns none if `kind` isn't a kind of window.
+fn parse_choice(kind: [u8], arguments: [[u8]]) -> (Shape, Grace)? {
+  match kind {
     "FIXED" => {
       [size, grace] = arguments else fail Refusal.bad_arguments
-      :choose(:grid(Grid.fixed(parse_length(size))), parse_grace(grace))
+      (Shape.grid(Grid.fixed(parse_length(size))), parse_grace(grace))
     }
     "SLIDING" => {
       [size, step, grace] = arguments else fail Refusal.bad_arguments
       grid = Grid.sliding(parse_length(size), parse_length(step)) else fail Refusal.bad_step
-      :choose(:grid(grid), parse_grace(grace))
+      (Shape.grid(grid), parse_grace(grace))
     }
     "GAP" => {
       [gap, grace] = arguments else fail Refusal.bad_arguments
-      :choose(:gap(parse_length(gap)), parse_grace(grace))
+      (Shape.gap(parse_length(gap)), parse_grace(grace))
     }
-    "END" => if arguments.is_empty() { :end } else { fail Refusal.bad_arguments }
-    else => fail Refusal.unknown_command
+    else => none
   }
 }
+
+// Whether a line counts as one of a feeder's events, even if it's refused.
+pub fn is_event_line(line: [u8]) -> Bool { line.words().first() is some(verb) and verb == "EVENT" }
 
 fn parse_key(word: [u8]) -> Text {
   key = word.utf8() else fail Refusal.bad_key

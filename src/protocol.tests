@@ -27,7 +27,19 @@ test "a command needs exactly its arguments" {
   expect parse_command(line) fails :bad_arguments
 }
 
+test "FEED needs two names that could be keys, and then a choice of windows" {
+  expect parse_command("FEED shop café GAP 3 4")
+    == :feed(Feed { stream: "shop", feeder: "café", shape: :gap(3), grace: 4 })
+  for rest in ["", "s", "s f", "s GAP 3 4", "s f GAP 3", "s f MARK 1", "s f FEED s f GAP 3 4"] {
+    expect parse_command("FEED {rest}") fails :bad_arguments
+  }
+
+  expect parse_command("FEED {"k".repeat(257)} f GAP 3 4") fails :bad_key
+  expect parse_command("FEED s {"k".repeat(257)} GAP 3 4") fails :bad_key
+  expect parse_command("FEED s f SLIDING 3 4 0") fails :bad_step
+}
+
 test "no bytes after a command make the parser panic" (rest: List<u8>) {
-  verb = each("EVENT ", "MARK ", "FIXED ", "SLIDING ", "GAP ", "END ")
+  verb = each("EVENT ", "MARK ", "FIXED ", "SLIDING ", "GAP ", "END ", "FEED ", "FEED s f ")
   _ = parse_command(concat([verb, rest])) catch refusal { expect refusal != :unknown_command }
 }

@@ -10,10 +10,13 @@ const max_open_windows = 1_000_000  // for each stream
 const max_small_stream = 1000       // in open windows
 const max_window_size = 1024        // in bytes. With the longest key, a window takes about 750.
 
+// In bytes, for a feeder's name and a stream that it starts.
+const max_feeder_size = 4 << 10
+
 // In bytes. A caller that's behind with its reading takes up to about 24 KB more than an idle one.
 const max_backlog_size = 28 << 10
 
-// Cores share this count, and nothing else.
+// All cores share this count.
 pub locked port Callers = Headcount { join, leave, count }
 
 pub data Headcount { present: Set<Int> = Set(), last_id: Int = 0 }
@@ -84,12 +87,27 @@ test room_at {
   0, load_of(2_000_000_000, 0)     => 0
 }
 
-pub fn room_for_windows(open_count: Size) -> Size {
+// A reading of the load, for code that holds a lock and can't take one itself.
+pub type Budget { load: Load? }
+
+pub const unlimited = Budget { load: none }
+
+pub fn current_budget() -> Budget { Budget { load: current_load() } }
+
+pub fn Budget.room_for_windows(self, open_count: Size) -> Size {
   claim result == 0 or open_count + result <= 1_000_000
 
-  load = current_load() else return max(max_open_windows - open_count, 0)
+  load = @load else return max(max_open_windows - open_count, 0)
   room_at(open_count, load)
 }
+
+pub fn Budget.has_room_for_feeder(self) -> Bool {
+  load = @load else return true
+  load.left_within(65) >= max_feeder_size
+}
+
+expect Budget { load: load_of(649_990_000, 0) }.has_room_for_feeder()
+expect not Budget { load: load_of(649_999_000, 0) }.has_room_for_feeder()
 
 // Whether the last caller to join may stay.
 fn has_place_at(load: Load) -> Bool {

@@ -1,6 +1,9 @@
-// Handles one connection, which has a stream of its own. Connections share only the quota.
+// Handles one connection, which has a stream of its own unless it turns to a named one.
+import cores
 import net
 import server/listener { Connection }
+import ./feeding
+import ./hub { FeederPass, Hub }
 import ./outbox { Outbox }
 import ./protocol { Refusal }
 import ./quota { Callers }
@@ -24,8 +27,10 @@ spec fn is_up_to_date(outbox: Outbox, chosen: Stream?) -> Bool {
   }
 }
 
-// **Callers are kept apart.** None of these ports holds another connection's events or windows.
-pub fn handle_connection(edit connection: Connection) uses network.io, tasks, Clock, Log, Callers {
+// **Callers are kept apart.** Of these ports, only Hub holds another connection's events or
+// windows, and only those of named streams.
+pub fn handle_connection(edit connection: Connection, stripes: cores.Stripes)
+    uses network.io, tasks, Clock, Log, Callers, Hub {
   // Only the outbox keeps a slow caller's replies from piling up.
   claim never uses Connection.send except [Outbox.reply, Outbox.add, Outbox.finish]
 
@@ -39,7 +44,13 @@ pub fn handle_connection(edit connection: Connection) uses network.io, tasks, Cl
     line = connection.read_line(protocol.max_line_size)
     if line.trim().is_empty() { continue }
 
-    next = run_line(edit connection, edit outbox, edit stream, line) catch Refusal(refusal) {
+    next = run_line(
+      edit connection,
+      edit outbox,
+      edit stream,
+      line,
+      stripes,
+    ) catch Refusal(refusal) {
       // A caller that sends something else may be speaking another protocol.
       if refusal is :unknown_command {
         return outbox.reply(edit connection, "BYE unknown_command\n")
@@ -49,17 +60,22 @@ pub fn handle_connection(edit connection: Connection) uses network.io, tasks, Cl
       continue
     }
 
-    if next is :hang_up { return }
+    match next {
+      :keep_reading => {}
+      :hang_up => return
+      :feed(pass) => return feeding.serve(edit connection, edit outbox, pass)
+    }
   }
 }
 
-type Next = keep_reading | hang_up
+type Next = keep_reading | hang_up | feed(FeederPass)
 
 fn run_line(
   edit connection: Connection,
   edit outbox: Outbox,
   edit chosen: Stream?,
   line: [u8],
+  stripes: cores.Stripes,
 ) -> Next {
   proved require is_up_to_date(outbox, chosen)
   claim if succeeds or fails Refusal(_) { is_up_to_date(outbox, chosen) }
@@ -71,9 +87,15 @@ fn run_line(
       connection.idle_timeout = stream_idle_timeout
       outbox.reply(edit connection, "OK\n")
     }
+    :feed(feed) => {
+      if chosen is not none { fail Refusal.already_chosen }
+      pass = Hub.feed(stripes.stripe_of(feed.stream), feed, quota.current_budget())
+      connection.idle_timeout = stream_idle_timeout
+      return :feed(pass)
+    }
     :event(event) => {
       edit stream = chosen else fail Refusal.no_windows
-      room = quota.room_for_windows(stream.open_count())
+      room = quota.current_budget().room_for_windows(stream.open_count())
       spec was = stream
       match stream.add(event, room) {
         :accepted(changes) => {

@@ -1,0 +1,85 @@
+// Handles a connection that feeds a named stream.
+import tasks
+import server/listener { Connection }
+import ./hub { FeederPass, Hub }
+import ./named_stream { Answer, Request }
+import ./outbox { Outbox }
+import ./protocol { Refusal }
+import ./quota
+
+type Replaced {}
+
+pub fn serve(edit connection: Connection, edit outbox: Outbox, pass: FeederPass) {
+  outbox.reply(edit connection, "OK {pass.event_count}\n")
+  run_lines(edit connection, edit outbox, pass) catch Replaced(_) {
+    outbox.reply(edit connection, "BYE replaced\n")
+  }
+}
+
+fn run_lines(edit connection: Connection, edit outbox: Outbox, pass: FeederPass) {
+  loop {
+    line = next_line(edit connection, pass)
+    if line.trim().is_empty() { continue }
+
+    request = request_of(line) catch refusal {
+      if protocol.is_event_line(line) { _ = submit(pass, :bad_event) }
+      if Hub.needs_feeder(pass.id, pass.seat) is some(:replaced) { fail Replaced {} }
+      if refusal is :unknown_command {
+        return outbox.reply(edit connection, "BYE unknown_command\n")
+      }
+
+      outbox.reply(edit connection, protocol.refusal_line(refusal, line))
+      continue
+    }
+
+    match submit(pass, request) {
+      :late => outbox.reply(edit connection, protocol.late_line(line))
+      :full => outbox.reply(edit connection, protocol.refusal_line(:full, line))
+      :marked(marker) => {
+        catch_up(pass.id)
+        outbox.reply(edit connection, "MARK {marker}\n")
+      }
+      else => if request is :end { return outbox.reply(edit connection, "END\n") }
+    }
+  }
+}
+
+// While the caller is quiet, this does any work that others have left.
+fn next_line(edit connection: Connection, pass: FeederPass) -> List<u8> {
+  loop {
+    connection.mark_idle()
+    line = connection.read_line_or(
+      protocol.max_line_size,
+      hub.news_for_feeders(pass.id),
+      () => Hub.needs_feeder(pass.id, pass.seat) is not none,
+    )
+    if take line is some(whole) { return whole }
+    if Hub.needs_feeder(pass.id, pass.seat) is some(:replaced) { fail Replaced {} }
+    catch_up(pass.id)
+  }
+}
+
+fn request_of(line: [u8]) -> Request fails Refusal {
+  match take protocol.parse_command(line) {
+    :event(event) => :event(event)
+    :mark(time) => :mark(time)
+    :end => :end
+    :choose(_, _) | :feed(_) => fail Refusal.already_chosen
+  }
+}
+
+// Returns once the stream has handled the request.
+fn submit(pass: FeederPass, request: Request) -> Answer {
+  loop {
+    answer = Hub.handle(pass.id, pass.seat, request, quota.current_budget())
+    if answer is :replaced { fail Replaced {} }
+    if answer is not :not_yet { return answer }
+    if not tasks.yield_now() { fail listener.EndReason.aborted }
+  }
+}
+
+fn catch_up(id: Int) {
+  while Hub.work(id) {
+    if not tasks.yield_now() { fail listener.EndReason.aborted }
+  }
+}

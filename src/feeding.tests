@@ -1,0 +1,80 @@
+import server/scenarios { close, wait, write_bytes }
+import ./scene { heard, send, with_server }
+
+with scenarios
+
+test "feeders share a time, and each is answered with its own marker" {
+  with_server(() => {
+    expect send("a", ["FEED shop a FIXED 10 5"]) == ["OK 0"]
+    expect send("b", ["FEED shop b FIXED 10 5"]) == ["OK 0"]
+    expect send("a", ["MARK 20", "EVENT k 1 1", "MARK 3"]) == ["MARK 20", "MARK 20"]
+    expect send("b", ["MARK 14", "EVENT k 1 1"]) == ["MARK 14"]
+    expect send("b", ["MARK 99", "EVENT k 1 1", "EVENT k 11 1"]) == ["MARK 99", "LATE EVENT k 1 1"]
+    expect send("a", ["END"]) == ["END", "closed"]
+    expect send("b", ["EVENT k 11 1"]) == ["LATE EVENT k 11 1"]
+  })
+}
+
+test "a feeder resumes after every EVENT line that was handled, accepted or not" {
+  with_server(() => {
+    _ = send("a", ["EVENT k 1 1", "FEED shop a FIXED 10 0", "MARK 10", "MARK x", ""])
+    expect send("a", ["EVENT k 11 1", "EVENT k 1 1", " EVENT k x 1", "EVENT"])
+      == ["LATE EVENT k 1 1", "ERR bad_number  EVENT k x 1", "ERR bad_arguments EVENT"]
+    _ = write_bytes("a", "EVENT k 11 1", 200ms)
+    close("a")
+    expect send("b", ["FEED shop b FIXED 10 0"]) == ["OK 0"]
+    expect send("a", ["FEED shop a FIXED 10 0", "MARK 0"]) == ["OK 4", "MARK 10"]
+    expect send("a", ["EVENT {"k".repeat(1019)}"]) == ["BYE line_too_long", "closed"]
+    expect send("again", ["FEED shop a FIXED 10 0", "END"]) == ["OK 4", "END", "closed"]
+    expect send("once more", ["FEED shop a FIXED 10 0"]) == ["OK 4"]
+  })
+}
+
+test "nothing more counts from a connection that's replaced" {
+  with_server(() => {
+    _ = write_bytes("old", "FEED shop a FIXED 10 0\nEVENT k 1 1\nEVENT k 2", 200ms)
+    expect send("new", ["FEED shop a FIXED 10 0"]) == ["OK 1"]
+    expect send("old", [" 1", "MARK 50", "END"]) == ["BYE replaced", "closed"]
+    expect send("newer", ["FEED shop a FIXED 10 0", "MARK 0"]) == ["OK 1", "MARK 0"]
+    expect heard("new") == ["BYE replaced", "closed"]
+  })
+}
+
+test "other windows are refused, and that replaces nobody" {
+  other = each("FIXED 10 6", "FIXED 11 5", "SLIDING 10 5 5", "GAP 10 5")
+  with_server(() => {
+    _ = send("a", ["FEED shop a FIXED 10 5"])
+    expect send("b", ["FEED shop a {other}"]) == ["ERR other_windows FEED shop a {other}"]
+    expect send("a", ["MARK 1"]) == ["MARK 1"]
+    expect send("b", ["FEED hall a {other}"]) == ["OK 0"]
+    expect send("c", ["FEED shop c SLIDING 10 10 5"]) == ["OK 0"]
+  })
+}
+
+test "a caller chooses once" {
+  first = each("FIXED 10 5", "FEED shop a FIXED 10 5")
+  second = each("GAP 1 1", "FEED shop a FIXED 10 5", "FEED hall a GAP 1 1")
+  with_server(() => {
+    _ = send("a", [first])
+    expect send("a", [second, "MARK 1"]) == ["ERR already_chosen {second}", "MARK 1"]
+    expect send("a", ["HELO"]) == ["BYE unknown_command", "closed"]
+  })
+}
+
+test "the name is free again once the last feeder has ended" {
+  with_server(() => {
+    _ = send("a", ["FEED shop a FIXED 10 0", "EVENT k 1 1", "MARK 50", "END"])
+    expect send("b", ["FEED shop a GAP 3 0", "EVENT k 1 1", "MARK 2"]) == ["OK 0", "MARK 2"]
+  })
+}
+
+test "a feeder is closed after an hour of silence" {
+  with_server(() => {
+    _ = send("a", ["FEED shop a FIXED 10 0"])
+    wait(59m)
+    expect send("b", ["FEED shop b FIXED 10 0"]) == ["OK 0"]
+    expect heard("a") == []
+    wait(6m)
+    expect heard("a") == ["BYE idle", "closed"]
+  })
+}
