@@ -78,3 +78,34 @@ test "a feeder is closed after an hour of silence" {
     expect heard("a") == ["BYE idle", "closed"]
   })
 }
+
+test "a feeder that drops holds time for ten minutes, and no longer" {
+  with_server(() => {
+    _ = send("a", ["FEED shop a FIXED 10 0"])
+    _ = send("b", ["FEED shop b FIXED 10 0", "EVENT k 1 1", "MARK 5"])
+    wait(3m)
+    close("b")
+    expect send("a", ["MARK 20"]) == ["MARK 20"]
+    wait(598s)
+    expect send("a", ["EVENT k 1 1"]) == []
+    wait(3s)
+    expect send("a", ["EVENT k 1 1"]) == ["LATE EVENT k 1 1"]
+    expect send("b", ["FEED shop b FIXED 10 0", "MARK 0"]) == ["OK 1", "MARK 5"]
+  })
+}
+
+test "coming back starts the ten minutes afresh, and being replaced doesn't start them" {
+  with_server(() => {
+    _ = send("a", ["FEED shop a FIXED 10 0", "EVENT k 1 1"])
+    close("a")
+    wait(9m)
+    expect send("a", ["FEED shop a FIXED 10 0"]) == ["OK 1"]
+    expect send("b", ["FEED shop a FIXED 10 0"]) == ["OK 1"]
+    wait(20m)
+    expect send("b", ["EVENT k 1 1", "HELO"]) == ["BYE unknown_command", "closed"]
+    wait(9m)
+    expect send("c", ["FEED shop c GAP 1 0"]) == ["ERR other_windows FEED shop c GAP 1 0"]
+    wait(61s)
+    expect send("d", ["FEED shop a GAP 1 0"]) == ["OK 0"]
+  })
+}

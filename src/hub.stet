@@ -1,7 +1,7 @@
 // The named streams, which all cores share. They're divided among stripes by name, and each stripe
 // has a lock of its own. No call does more than one event and one step of a stream's work.
 import cores
-import sorted { SortedMap }
+import sorted { SortedMap, SortedSet }
 import tasks
 import ./named_stream { Answer, NamedStream, Request }
 import ./protocol { Feed, Refusal }
@@ -12,12 +12,13 @@ const stripe_count = 16
 const feeders_news = tasks.Notify.new()
 
 // Each operation's first argument picks the stripe. A stream's id picks the one that it's in.
-pub locked port Hub = Stripe { feed, handle, needs_feeder, work }
+pub locked port Hub = Stripe { feed, handle, disconnect, expire_next, needs_feeder, work }
 
 // Sorted maps give their memory back as they shrink.
 pub type Stripe {
   ids: SortedMap<Text, Int> = SortedMap.new(),  // by name, until a stream ends
   streams: SortedMap<Int, NamedStream> = SortedMap.new(),
+  absences: SortedSet<(MonotonicTime, Int, Size)> = SortedSet.new(),  // by end, stream and feeder
   started_count: Int = 0,
 }
 
@@ -28,24 +29,36 @@ pub fn new_hasher() -> cores.Stripes { cores.Stripes.new(stripe_count) }
 // What a stream's feeders wait on.
 pub fn news_for_feeders(id: Int) -> tasks.Notify { feeders_news.derive(id) }
 
-// A connection's place as a feeder, and how many events its name had sent before.
-pub data FeederPass { id: Int, seat: Seat, event_count: Int }
+// A connection's place as a feeder, and how many events its name had sent before. However the
+// connection ends, this is dropped, and the feeder's ten minutes start.
+pub unique type FeederPass {
+  pub readonly id: Int,
+  pub readonly seat: Seat,
+  pub readonly event_count: Int,
+} cleanup Hub.disconnect(id, seat)
 
 pub fn Stripe.feed(edit self, stripe: Int, feed: Feed, budget: Budget) -> FeederPass fails Refusal {
-  id = @ids.get(feed.stream) else stripe + @started_count * stripe_count
-  if not @streams.has(id) {
-    var fresh = NamedStream.new(feed.stream, feed.shape, feed.grace)
-    seat = fresh.join(feed.feeder, feed.shape, feed.grace, budget)
-    @started_count += 1
-    _ = @ids.put(feed.stream, id)
-    _ = @streams.put(id, fresh)
-    return FeederPass { id, seat, event_count: 0 }
+  id = @ids.get(feed.stream) else return @start(stripe, feed, budget)
+  edit stream = @streams.get(id) else panic("a name's stream is kept")
+  was = stream.roster.find(feed.feeder).map(at => stream.roster.feeders[at].presence)
+  seat = stream.join(feed.feeder, feed.shape, feed.grace, budget)
+  match was {
+    some(:connected) => news_for_feeders(id).wake_all()
+    some(:away(until)) => _ = @absences.remove((until, id, seat.at))
+    some(:gone) | none => {}
   }
 
-  edit stream = @streams.get(id) else panic("a name's stream is kept")
-  seat = stream.join(feed.feeder, feed.shape, feed.grace, budget)
-  news_for_feeders(id).wake_all()  // One of them may have been replaced.
   FeederPass { id, seat, event_count: stream.roster.feeders[seat.at].event_count }
+}
+
+fn Stripe.start(edit self, stripe: Int, feed: Feed, budget: Budget) -> FeederPass fails Refusal {
+  var stream = NamedStream.new(feed.stream, feed.shape, feed.grace)
+  seat = stream.join(feed.feeder, feed.shape, feed.grace, budget)
+  id = stripe + @started_count * stripe_count
+  @started_count += 1
+  _ = @ids.put(feed.stream, id)
+  _ = @streams.put(id, stream)
+  FeederPass { id, seat, event_count: 0 }
 }
 
 pub fn Stripe.handle(edit self, id: Int, seat: Seat, request: Request, budget: Budget) -> Answer {
@@ -55,6 +68,34 @@ pub fn Stripe.handle(edit self, id: Int, seat: Seat, request: Request, budget: B
   stream.work()
   if request is :end { @after_leaving(id) }
   answer
+}
+
+pub fn Stripe.disconnect(edit self, id: Int, seat: Seat) {
+  edit stream = @streams.get(id) else return
+  until = stream.disconnect(seat, Clock.monotonic()) else return
+  _ = @absences.add((until, id, seat.at))
+  @after_leaving(id)
+}
+
+// Ends the first absence if it's over. Returns when to call this again.
+pub fn Stripe.expire_next(edit self, _stripe: Int) -> MonotonicTime {
+  now = Clock.monotonic()
+  (until, id, at) = @absences.first() else return now + roster.max_absence
+  if until > now { return until }
+
+  _ = @absences.pop_first()
+  edit stream = @streams.get(id) else panic("a stream with an active feeder is kept")
+  stream.give_up_on(at)
+  @after_leaving(id)
+  now
+}
+
+// Runs until it's canceled. An absence that starts during a sleep can't end before that does.
+pub fn expire_absences() {
+  loop {
+    next = List.filled_by(stripe_count, stripe => Hub.expire_next(stripe)).min() else return
+    if tasks.sleep(next - Clock.monotonic()) is not :woke { return }
+  }
 }
 
 // Frees the name of a stream that has ended, or else has the others carry on with its work.

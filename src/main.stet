@@ -35,6 +35,7 @@ fn serve(address: net.Address, stripes: cores.Stripes) {
     port => Console.line("listening on {address.line_with_port(port)}"),
     connection => talk.handle_connection(edit connection, stripes),
     talk.send_goodbye,
+    background: hub.expire_absences,
   )
   if not has_listened { tasks.quit(1) }
 }

@@ -3,7 +3,7 @@
 // One marker can close a million windows, so that's done in short steps. Whoever is connected calls
 // `work` for as long as `has_work`, and events and markers wait until it's done.
 import ./events { Event, Grace, Time }
-import ./narrator { Narrator }
+import ./narrator { Milestone, Narrator }
 import ./protocol { Refusal }
 import ./quota { Budget }
 import ./roster { Roster, Seat }
@@ -35,7 +35,6 @@ pub fn NamedStream.handle(edit self, seat: Seat, request: Request, budget: Budge
   if not @roster.is_current(seat) { return :replaced }
   if request is :event(_) | :mark(_) and @has_work() { return :not_yet }
 
-  time = @roster.time
   match request {
     :event(event) => {
       @roster.count_event(seat)
@@ -50,17 +49,30 @@ pub fn NamedStream.handle(edit self, seat: Seat, request: Request, budget: Budge
       :done
     }
     :mark(marker) => {
+      time = @roster.time
       @roster.mark(seat, marker)
       if @roster.time > time { @narrator.announce(:time(@roster.time)) }
       :marked(@roster.feeders[seat.at].marker)
     }
     :end => {
-      @roster.retire(seat.at)
-      if @roster.time > time { @narrator.announce(:time(@roster.time)) }
-      if @has_ended() { @narrator.announce(:end) }
+      @retire(seat.at, if_last: :end)
       :done
     }
   }
+}
+
+pub fn NamedStream.disconnect(edit self, seat: Seat, now: MonotonicTime) -> MonotonicTime? {
+  @roster.disconnect(seat, now)
+}
+
+// The feeder has been away for too long.
+pub fn NamedStream.give_up_on(edit self, at: Size) { @retire(at, if_last: :abandoned) }
+
+fn NamedStream.retire(edit self, at: Size, if_last: Milestone) {
+  time = @roster.time
+  @roster.retire(at)
+  if @roster.time > time { @narrator.announce(:time(@roster.time)) }
+  if @has_ended() { @narrator.announce(if_last) }
 }
 
 pub fn NamedStream.has_ended(self) -> Bool { not @roster.has_active_feeder() }

@@ -3,11 +3,13 @@
 import ./events { Time }
 
 const max_feeders = 1000
+pub const max_absence = 10m
 
 // The marker of a feeder that has sent none, and the time of a stream that has none yet.
 pub const no_time = Int.min_value()
 
-pub type Presence = connected | gone
+// A feeder that has been disconnected stays active for a while, so that it can come back.
+pub type Presence = connected | away(until: MonotonicTime) | gone
 
 // All that a stream keeps under one feeder's name.
 pub data Feeder {
@@ -64,6 +66,14 @@ pub fn Roster.mark(edit self, seat: Seat, marker: Time) {
   edit feeder = @feeders[seat.at]
   feeder.marker = max(feeder.marker, marker)
   @time = time_after(@time, @feeders)
+}
+
+// Returns when the feeder is to be retired, or none if the seat no longer counts anyway.
+pub fn Roster.disconnect(edit self, seat: Seat, now: MonotonicTime) -> MonotonicTime? {
+  if not @is_current(seat) { return none }
+  until = now + max_absence
+  @feeders[seat.at].presence = :away(until)
+  until
 }
 
 // The feeder no longer holds time back.

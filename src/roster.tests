@@ -48,3 +48,14 @@ test "only a new name needs room, and there's none for the 1,001st" {
   expect roster.join("1000", has_room: true) is none
   expect roster.join("999", has_room: false) is not none
 }
+
+test "a feeder that's disconnected still holds time, and an old seat disconnects nobody" {
+  var roster = Roster.new()
+  now = Clock.monotonic()
+  replaced = roster.seat("a")
+  a = roster.seat("a")
+  expect roster.disconnect(replaced, now) is none and roster.is_current(a)
+  expect roster.disconnect(a, now) == now + 10m and not roster.is_current(a)
+  roster.mark(roster.seat("b"), 20)
+  expect roster.time == no_time
+}
