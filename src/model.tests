@@ -97,6 +97,12 @@ fn Model.finished(self) -> List<Row> {
   @rows().keys().filter(row => row.end <= @marker).sorted_by(row => row.end)
 }
 
+// What a new watcher is told: each window that's finished and not final, by end and then key.
+pub fn Model.present_results(self) -> List<Text> {
+  open = @finished().filter(row => @marker < row.end + @grace)
+  open.sorted_by(row => (row.end, row.key[..])).map(row => row.line("RESULT"))
+}
+
 // Counts an event that's in time, and returns the notices that it causes, in order.
 pub fn Model.accept(edit self, event: Event) -> List<Text> {
   before = @finished()

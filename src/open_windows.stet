@@ -19,10 +19,13 @@ pub data OpenWindow { window: Window, is_reported: Bool }
 // Every window, whether it's open or closed, by key and end. Only proofs keep one.
 pub type Ledger = SpecMap<(Text, Int), Window>
 
+// A window's due time, key and end.
+pub type DuePlace = (Int, Text, Int)
+
 pub type OpenWindows {
   pub readonly grace: Grace,
   by_key: SortedMap<(Text, Int), OpenWindow>,  // by key and end
-  by_due: SortedMap<(Int, Text, Int), ()>,     // by due time, key and end
+  by_due: SortedMap<DuePlace, ()>,
   pub readonly ledger: ProofOnly<Ledger> = proof_only(SpecMap<(Text, Int), Window>()),
 }
   claim every key: Text, end: Int {
@@ -199,4 +202,11 @@ pub fn OpenWindows.first_due(self, marker: Int) -> (Text, OpenWindow)? {
   prove @by_due.has((due, key, end))
   if due > marker { return none }
   (key, @get(key, end) else panic("both maps hold the same windows"))
+}
+
+// Returns the window that's due next after `place`, with its own place.
+pub fn OpenWindows.next_due_after(self, place: DuePlace) -> (DuePlace, OpenWindow)? {
+  var later = @by_due.iter().greater_than(place)
+  next = (try later.next()).key
+  (next, @get(next.1, next.2) else panic("both maps hold the same windows"))
 }

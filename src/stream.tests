@@ -68,6 +68,17 @@ fn Caller.check_against(self, model: Model) {
   expect @final == Set.of(rows.keys().filter(row => row.end + model.grace <= model.marker))
 }
 
+fn walk_through(stream: Stream) -> List<Text> {
+  var lines = List<Text>(), walk = Walk {}
+  loop {
+    match stream.walk_on(edit walk) {
+      :finished(notice) => lines.push(protocol.notice_line(notice).trim_end())
+      :unfinished => {}
+      :no_more => return lines
+    }
+  }
+}
+
 fn compare(choice: Choice, grace: Slack, steps: [Step]) {
   var stream = Stream.new(shape_of(choice), grace), model = Model { choice, grace, marker: 0 }
   var caller = Caller { may_overlap: choice is :sliding(_, _) }
@@ -99,6 +110,7 @@ fn compare(choice: Choice, grace: Slack, steps: [Step]) {
     }
 
     caller.check_against(model)
+    expect walk_through(stream) == model.present_results()
   }
 
   stream.advance(Int.max_value())
