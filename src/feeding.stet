@@ -64,7 +64,7 @@ fn request_of(line: [u8]) -> Request fails Refusal {
     :event(event) => :event(event)
     :mark(time) => :mark(time)
     :end => :end
-    :choose(_, _) | :feed(_) => fail Refusal.already_chosen
+    :choose(_, _) | :feed(_) | :watch(_) => fail Refusal.already_chosen
   }
 }
 

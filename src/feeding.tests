@@ -53,7 +53,7 @@ test "other windows are refused, and that replaces nobody" {
 
 test "a caller chooses once" {
   first = each("FIXED 10 5", "FEED shop a FIXED 10 5")
-  second = each("GAP 1 1", "FEED shop a FIXED 10 5", "FEED hall a GAP 1 1")
+  second = each("GAP 1 1", "FEED shop a FIXED 10 5", "FEED hall a GAP 1 1", "WATCH shop")
   with_server(() => {
     _ = send("a", [first])
     expect send("a", [second, "MARK 1"]) == ["ERR already_chosen {second}", "MARK 1"]

@@ -10,9 +10,21 @@ import ./roster { Seat }
 
 const stripe_count = 16
 const feeders_news = tasks.Notify.new()
+const watchers_news = tasks.Notify.new()
 
 // Each operation's first argument picks the stripe. A stream's id picks the one that it's in.
-pub locked port Hub = Stripe { feed, handle, disconnect, expire_next, needs_feeder, work }
+pub locked port Hub = Stripe {
+  feed,
+  handle,
+  disconnect,
+  expire_next,
+  needs_feeder,
+  watch,
+  unwatch,
+  next_lines,
+  needs_watcher,
+  work,
+}
 
 // Sorted maps give their memory back as they shrink.
 pub type Stripe {
@@ -26,8 +38,11 @@ pub fn new_stripes() -> List<Stripe> { List.filled_by(stripe_count, _ => Stripe 
 
 pub fn new_hasher() -> cores.Stripes { cores.Stripes.new(stripe_count) }
 
-// What a stream's feeders wait on.
 pub fn news_for_feeders(id: Int) -> tasks.Notify { feeders_news.derive(id) }
+
+pub fn news_for_watchers(id: Int) -> tasks.Notify { watchers_news.derive(id) }
+
+// ## Feeders
 
 // A connection's place as a feeder, and how many events its name had sent before. However the
 // connection ends, this is dropped, and the feeder's ten minutes start.
@@ -65,7 +80,7 @@ pub fn Stripe.handle(edit self, id: Int, seat: Seat, request: Request, budget: B
   edit stream = @streams.get(id) else return :replaced
   answer = stream.handle(seat, request, budget)
   if answer is :replaced { return answer }
-  stream.work()
+  do_a_step(id, edit stream)
   if request is :end { @after_leaving(id) }
   answer
 }
@@ -98,17 +113,6 @@ pub fn expire_absences() {
   }
 }
 
-// Frees the name of a stream that has ended, or else has the others carry on with its work.
-fn Stripe.after_leaving(edit self, id: Int) {
-  stream = @streams.get(id) else return
-  if stream.has_ended() {
-    _ = @ids.remove(stream.name)
-    _ = @streams.remove(id)
-  } else if stream.has_work() {
-    news_for_feeders(id).wake_all()
-  }
-}
-
 // Whether a feeder that's waiting for its caller has been replaced, or has work to do.
 pub fn Stripe.needs_feeder(self, id: Int, seat: Seat) -> Need? {
   stream = @streams.get(id) else return :replaced
@@ -118,9 +122,58 @@ pub fn Stripe.needs_feeder(self, id: Int, seat: Seat) -> Need? {
 
 pub type Need = replaced | work
 
+// ## Watchers
+
+pub unique type WatcherPass { pub readonly id: Int, pub readonly watcher: Int }
+  cleanup Hub.unwatch(id, watcher)
+
+pub fn Stripe.watch(edit self, _stripe: Int, name: Text) -> WatcherPass? {
+  id = try @ids.get(name)
+  edit stream = @streams.get(id) else panic("a name's stream is kept")
+  WatcherPass { id, watcher: stream.watch() }
+}
+
+pub fn Stripe.unwatch(edit self, id: Int, watcher: Int) {
+  edit stream = @streams.get(id) else return
+  stream.unwatch(watcher)
+  @after_leaving(id)
+}
+
+// There may be no lines yet. Returns none once the watcher has had the stream's last.
+pub fn Stripe.next_lines(edit self, id: Int, watcher: Int) -> Text? {
+  edit stream = @streams.get(id) else panic("a stream with a watcher is kept")
+  do_a_step(id, edit stream)
+  stream.take_lines(watcher)
+}
+
+pub fn Stripe.needs_watcher(self, id: Int, watcher: Int) -> Bool {
+  stream = @streams.get(id) else panic("a stream with a watcher is kept")
+  stream.audience.has_lines_for(watcher) or stream.has_work() or stream.has_ended()
+}
+
+// ## A stream's work
+
 // Returns whether there's more to do.
 pub fn Stripe.work(edit self, id: Int) -> Bool {
   edit stream = @streams.get(id) else return false
-  stream.work()
+  do_a_step(id, edit stream)
   stream.has_work()
+}
+
+fn do_a_step(id: Int, edit stream: NamedStream) {
+  if stream.work() { news_for_watchers(id).wake_all() }
+}
+
+// Those who are left carry on with the work. A stream's name is free as soon as it has ended, but
+// it's kept until its watchers have had its last lines.
+fn Stripe.after_leaving(edit self, id: Int) {
+  stream = @streams.get(id) else return
+  if stream.has_work() {
+    news_for_feeders(id).wake_all()
+    news_for_watchers(id).wake_all()
+  }
+
+  if not stream.has_ended() { return }
+  if @ids.get(stream.name) == id { _ = @ids.remove(stream.name) }
+  if stream.audience.is_empty() { _ = @streams.remove(id) }
 }

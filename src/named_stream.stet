@@ -1,13 +1,15 @@
-// A stream that several callers feed. Nothing here waits or uses a port.
+// A stream that several callers feed and watch. Nothing here waits or uses a port.
 //
 // One marker can close a million windows, so that's done in short steps. Whoever is connected calls
 // `work` for as long as `has_work`, and events and markers wait until it's done.
+import ./audience { Audience }
 import ./events { Event, Grace, Time }
 import ./narrator { Milestone, Narrator }
+import ./outbox { batch_size }
 import ./protocol { Refusal }
 import ./quota { Budget }
-import ./roster { Roster, Seat }
-import ./stream { Shape, Stream }
+import ./roster { Roster, Seat, no_time }
+import ./stream { Shape, Stream, Walk }
 
 const max_lines_in_step = 200
 
@@ -18,10 +20,16 @@ pub type Request = event(Event) | bad_event | mark(Time) | end
 // After `not_yet` or `replaced`, the request has had no effect.
 pub type Answer = done | late | full | marked(Int) | not_yet | replaced
 
-pub type NamedStream { pub readonly name: Text, pub readonly roster: Roster, narrator: Narrator }
+pub type NamedStream {
+  pub readonly name: Text,
+  pub readonly roster: Roster = Roster.new(),
+  pub readonly audience: Audience = Audience.new(),
+  narrator: Narrator,
+  greeting: Walk? = none,  // how far the one that's under way has got
+}
 
 pub fn NamedStream.new(name: Str, shape: Shape, grace: Grace) -> NamedStream {
-  NamedStream { name, roster: Roster.new(), narrator: Narrator.new(Stream.new(shape, grace)) }
+  NamedStream { name, narrator: Narrator.new(Stream.new(shape, grace)) }
 }
 
 pub fn NamedStream.join(edit self, feeder: Str, shape: Shape, grace: Grace, budget: Budget) -> Seat
@@ -77,11 +85,67 @@ fn NamedStream.retire(edit self, at: Size, if_last: Milestone) {
 
 pub fn NamedStream.has_ended(self) -> Bool { not @roster.has_active_feeder() }
 
-pub fn NamedStream.has_work(self) -> Bool { @narrator.has_more_to_tell() }
+pub fn NamedStream.watch(edit self) -> Int { @audience.join() }
 
-pub fn NamedStream.work(edit self) {
-  @narrator.begin_story()
-  for _ in 0..max_lines_in_step {
-    if @narrator.next_line() is none { return }
+pub fn NamedStream.unwatch(edit self, watcher: Int) { @audience.leave(watcher) }
+
+// Returns none once the watcher has had the stream's last line.
+pub fn NamedStream.take_lines(edit self, watcher: Int) -> Text? {
+  if @has_ended() and not @has_work() and not @audience.has_lines_for(watcher) { return none }
+  @audience.take_lines(watcher)
+}
+
+pub fn NamedStream.has_work(self) -> Bool {
+  @greeting is not none or @audience.may_have_newcomers or @narrator.has_more_to_tell()
+}
+
+// Returns whether any watcher may have new lines.
+//
+// A greeting comes between two stories, so its results are those of all the stories before it. It
+// goes ahead of the next milestone, so no window that was open when a watcher arrived is missed.
+pub fn NamedStream.work(edit self) -> Bool {
+  if @greeting is none and @audience.may_have_newcomers and not @narrator.is_in_story() {
+    @audience.begin_greeting()
+    @greeting = Walk {}
   }
+
+  if @greeting is none { @narrate() } else { @greet() }
+}
+
+fn NamedStream.narrate(edit self) -> Bool {
+  @narrator.begin_story()
+  var lines = ""
+  for _ in 0..max_lines_in_step {
+    line = @narrator.next_line() else break
+    if not @audience.is_empty() { lines.add(protocol.watcher_line(line)) }
+    if lines.size >= batch_size { break }
+  }
+
+  @audience.send(:following, lines)
+  not lines.is_empty()
+}
+
+fn NamedStream.greet(edit self) -> Bool {
+  edit walk = @greeting else return false
+  var lines = "", is_over = not @audience.has_any(:being_greeted)
+  for _ in 0..max_lines_in_step {
+    if is_over or lines.size >= batch_size { break }
+    match @narrator.stream.walk_on(edit walk) {
+      :finished(notice) => lines.add(protocol.notice_line(notice))
+      :unfinished => {}
+      :no_more => {
+        time = @narrator.stream.marker
+        lines.add(if time == no_time { "OK\n" } else { "MARK {time}\nOK\n" })
+        is_over = true
+      }
+    }
+  }
+
+  @audience.send(:being_greeted, lines)
+  if is_over {
+    @audience.end_greeting()
+    @greeting = none
+  }
+
+  not lines.is_empty()
 }

@@ -7,7 +7,7 @@ import ./stream { Notice }
 
 // In bytes. Replies are written once this many have gathered, where a connection left alone would
 // hold back 64 KB of them. The quota sets memory aside for each caller to match.
-const batch_size = 3500
+pub const batch_size = 3500
 
 pub type Outbox {
   batch: Text = "",

@@ -9,7 +9,13 @@ import ./totals { Totals }
 const max_key_size = 256
 pub const max_line_size = 1024
 
-pub type Command = choose(shape: Shape, grace: Grace) | feed(Feed) | event(Event) | mark(Time) | end
+pub type Command =
+  | choose(shape: Shape, grace: Grace)
+  | feed(Feed)
+  | watch(Text)
+  | event(Event)
+  | mark(Time)
+  | end
 
 pub data Feed { stream: Text, feeder: Text, shape: Shape, grace: Grace }
 
@@ -23,6 +29,7 @@ pub type Refusal =
   | no_windows
   | already_chosen
   | other_windows
+  | no_stream
   | full
 
 pub fn parse_command(line: [u8]) -> Command fails Refusal {
@@ -43,6 +50,10 @@ pub fn parse_command(line: [u8]) -> Command fails Refusal {
       [stream, feeder, kind, ..] = arguments else fail Refusal.bad_arguments
       (shape, grace) = parse_choice(kind, arguments[3..]) else fail Refusal.bad_arguments
       :feed(Feed { stream: parse_key(stream), feeder: parse_key(feeder), shape, grace })
+    }
+    "WATCH" => {
+      [stream] = arguments else fail Refusal.bad_arguments
+      :watch(parse_key(stream))
     }
     else => {
       (shape, grace) = parse_choice(verb, arguments) else fail Refusal.unknown_command

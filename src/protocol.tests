@@ -8,6 +8,8 @@ test "a key is up to 256 bytes of UTF-8" {
   expect parse_command(concat(["EVENT ", [0xff], " 0 0"])) fails :bad_key
 }
 
+expect parse_command("WATCH {"k".repeat(257)}") fails :bad_key
+
 test "a number that's out of range is refused" {
   line = each(
     "EVENT k 4000000000000000001 0",
@@ -23,7 +25,16 @@ test "a number that's out of range is refused" {
 }
 
 test "a command needs exactly its arguments" {
-  line = each("EVENT k 1 2 3", "MARK", "FIXED 1", "SLIDING 2 1", "GAP 1 2 3", "END now")
+  line = each(
+    "EVENT k 1 2 3",
+    "MARK",
+    "FIXED 1",
+    "SLIDING 2 1",
+    "GAP 1 2 3",
+    "END now",
+    "WATCH",
+    "WATCH a b",
+  )
   expect parse_command(line) fails :bad_arguments
 }
 
@@ -40,6 +51,7 @@ test "FEED needs two names that could be keys, and then a choice of windows" {
 }
 
 test "no bytes after a command make the parser panic" (rest: List<u8>) {
-  verb = each("EVENT ", "MARK ", "FIXED ", "SLIDING ", "GAP ", "END ", "FEED ", "FEED s f ")
+  verb =
+    each("EVENT ", "MARK ", "FIXED ", "SLIDING ", "GAP ", "END ", "FEED ", "FEED s f ", "WATCH ")
   _ = parse_command(concat([verb, rest])) catch refusal { expect refusal != :unknown_command }
 }

@@ -3,11 +3,12 @@ import cores
 import net
 import server/listener { Connection }
 import ./feeding
-import ./hub { FeederPass, Hub }
+import ./hub { FeederPass, Hub, WatcherPass }
 import ./outbox { Outbox }
 import ./protocol { Refusal }
 import ./quota { Callers }
 import ./stream { Change, Stream }
+import ./watching
 
 // Closing a connection loses its open windows, and a live stream may be quiet for minutes.
 const stream_idle_timeout = 1h
@@ -64,11 +65,12 @@ pub fn handle_connection(edit connection: Connection, stripes: cores.Stripes)
       :keep_reading => {}
       :hang_up => return
       :feed(pass) => return feeding.serve(edit connection, edit outbox, pass)
+      :watch(pass) => return watching.serve(edit connection, edit outbox, pass)
     }
   }
 }
 
-type Next = keep_reading | hang_up | feed(FeederPass)
+type Next = keep_reading | hang_up | feed(FeederPass) | watch(WatcherPass)
 
 fn run_line(
   edit connection: Connection,
@@ -92,6 +94,10 @@ fn run_line(
       pass = Hub.feed(stripes.stripe_of(feed.stream), feed, quota.current_budget())
       connection.idle_timeout = stream_idle_timeout
       return :feed(pass)
+    }
+    :watch(name) => {
+      if chosen is not none { fail Refusal.already_chosen }
+      return :watch(Hub.watch(stripes.stripe_of(name), name) else fail Refusal.no_stream)
     }
     :event(event) => {
       edit stream = chosen else fail Refusal.no_windows

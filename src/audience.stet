@@ -1,0 +1,75 @@
+// A named stream's watchers, and the lines that each has yet to be sent. Nothing here waits or uses
+// a port.
+import ./outbox { batch_size }
+
+// A newcomer is *greeted* with the stream's present results, and only then follows its notices.
+pub type Stage = waiting | being_greeted | following
+
+// Watchers share each batch of lines.
+data Watcher { stage: Stage = :waiting, backlog: Deque<Frozen<Text>> = Deque() }
+
+pub type Audience {
+  watchers: Map<Int, Watcher> = Map(),
+  last_id: Int = 0,
+  pub readonly may_have_newcomers: Bool = false,
+}
+
+pub fn Audience.new() -> Audience { Audience {} }
+
+pub fn Audience.is_empty(self) -> Bool { @watchers.is_empty() }
+
+pub fn Audience.has_any(self, stage: Stage) -> Bool {
+  @watchers.any((_, watcher) => watcher.stage == stage)
+}
+
+pub fn Audience.join(edit self) -> Int {
+  @last_id += 1
+  @watchers[@last_id] = Watcher {}
+  @may_have_newcomers = true
+  @last_id
+}
+
+pub fn Audience.leave(edit self, id: Int) {
+  @watchers.swap_remove(id)
+  if @watchers.is_empty() { @watchers = Map() }  // A map keeps the memory that it once needed.
+}
+
+// All who are waiting share one greeting.
+pub fn Audience.begin_greeting(edit self) {
+  @move(:waiting, :being_greeted)
+  @may_have_newcomers = false
+}
+
+pub fn Audience.end_greeting(edit self) { @move(:being_greeted, :following) }
+
+fn Audience.move(edit self, from: Stage, to: Stage) {
+  for _, edit watcher in @watchers {
+    if watcher.stage == from { watcher.stage = to }
+  }
+}
+
+pub fn Audience.send(edit self, to: Stage, lines: Str) {
+  if lines.is_empty() { return }
+  batch = Frozen.of(copy lines)
+  for _, edit watcher in @watchers {
+    if watcher.stage == to { watcher.backlog.push_back(batch) }
+  }
+}
+
+pub fn Audience.has_lines_for(self, id: Int) -> Bool {
+  @watchers.get(id) is some(watcher) and not watcher.backlog.is_empty()
+}
+
+// Removes and returns about one batch of the watcher's next lines.
+pub fn Audience.take_lines(edit self, id: Int) -> Text {
+  edit watcher = @watchers.get(id) else panic("a watcher stays until its connection ends")
+  var lines = ""
+  while watcher.backlog.first() is some(batch)
+      and (lines.is_empty() or lines.size + batch.value.size <= batch_size) {
+    lines.add(batch.value)
+    watcher.backlog.pop_front()
+  }
+
+  if watcher.backlog.is_empty() { watcher.backlog = Deque() }
+  lines
+}

@@ -1,0 +1,145 @@
+import server/scenarios { checkpoint, close, send_sigterm, wait, write_bytes }
+import ./scene { heard, send, with_server }
+
+with scenarios
+
+// The ticket's cases 1 to 4.
+fn share_a_shop() {
+  expect send("A", ["FEED shop a FIXED 10 5"]) == ["OK 0"]
+  expect send("B", ["FEED shop b FIXED 10 5"]) == ["OK 0"]
+  expect send("W", ["WATCH shop"]) == ["OK"]
+  expect send("A", ["EVENT k 1 2", "MARK 20"]) == ["MARK 20"]
+  expect heard("W") == []
+  expect send("B", ["EVENT k 3 5", "MARK 12"]) == ["MARK 12"]
+  expect heard("W") == ["RESULT k 0 10 2 7 2 5", "MARK 12"]
+
+  expect send("A", ["EVENT k 4 1"]) == []
+  expect heard("W") == ["CORRECTION k 0 10 3 8 1 5"]
+  expect send("X", ["WATCH shop"]) == ["RESULT k 0 10 3 8 1 5", "MARK 12", "OK"]
+
+  expect send("B", ["EVENT k 15 4", "EVENT k x 1"]) == ["ERR bad_number EVENT k x 1"]
+  close("B")
+  expect send("A", ["MARK 30"]) == ["MARK 30"]
+  expect send("C", ["FEED shop b FIXED 10 6"]) == ["ERR other_windows FEED shop b FIXED 10 6"]
+  expect send("C", ["FEED shop b FIXED 10 5"]) == ["OK 3"]
+  expect send("D", ["FEED shop b FIXED 10 5"]) == ["OK 3"]
+  expect heard("C") == ["BYE replaced", "closed"]
+  expect send("D", ["MARK 7"]) == ["MARK 12"]
+  expect heard("W") == [] and heard("X") == []
+
+  expect send("D", ["END"]) == ["END", "closed"]
+  for watcher in ["W", "X"] {
+    expect heard(watcher)
+      == ["FINAL k 0 10 3 8 1 5", "RESULT k 10 20 1 4 4 4", "FINAL k 10 20 1 4 4 4", "MARK 30"]
+  }
+
+  expect send("A", ["EVENT k 19 1", "EVENT k 31 6", "END"])
+    == ["LATE EVENT k 19 1", "END", "closed"]
+  for watcher in ["W", "X"] {
+    expect heard(watcher) == ["RESULT k 30 40 1 6 6 6", "FINAL k 30 40 1 6 6 6", "END", "closed"]
+  }
+
+  expect send("Y", ["WATCH shop"]) == ["ERR no_stream WATCH shop"]
+}
+
+// The ticket's cases 5 and 6.
+fn abandon_a_hall() {
+  expect send("E", ["FEED hall e GAP 10 30", "EVENT door 0 1", "EVENT door 15 2", "MARK 25"])
+    == ["OK 0", "MARK 25"]
+  expect send("Y", ["WATCH hall"])
+    == ["RESULT door 0 10 1 1 1 1", "RESULT door 15 25 1 2 2 2", "MARK 25", "OK"]
+  expect send("F", ["FEED hall f GAP 10 30", "MARK 5", "EVENT door 8 4"]) == ["OK 0", "MARK 5"]
+  expect heard("Y")
+    == ["WITHDRAWAL door 0 10 1 1 1 1", "WITHDRAWAL door 15 25 1 2 2 2", "RESULT door 0 25 3 7 1 4"]
+
+  expect send("E", ["EVENT door 70 1", "MARK 60"]) == ["MARK 60"]
+  expect heard_ten_minutes_after_dropping("F") == ["FINAL door 0 25 3 7 1 4", "MARK 60"]
+  expect send("G", ["FEED hall f GAP 10 30", "END"]) == ["OK 1", "END", "closed"]
+  expect heard_ten_minutes_after_dropping("E") == ["BYE abandoned", "closed"]
+}
+
+fn heard_ten_minutes_after_dropping(feeder: Str) -> List<Text> {
+  close(feeder)
+  wait(599s)
+  expect heard("Y") == []
+  wait(1s)
+  heard("Y")
+}
+
+test "the ticket's cases" {
+  with_server(() => {
+    share_a_shop()
+    abandon_a_hall()
+    expect send("Z", ["WATCH hall"]) == ["ERR no_stream WATCH hall"]
+  })
+}
+
+test "a watcher's input is ignored, and it's never closed for silence" {
+  with_server(() => {
+    _ = send("a", ["FEED shop a FIXED 10 0"])
+    expect send("w", ["WATCH shop", "END", "HELO", "WATCH shop", "k".repeat(100_000)]) == ["OK"]
+    _ = write_bytes("w", "half a line", 200ms)
+    for time in 1..=3 {
+      wait(50m)
+      _ = send("a", ["MARK {-time}"])
+    }
+
+    expect heard("w") == ["MARK -1"]
+    expect send("a", ["MARK 5"]) == ["MARK 5"] and heard("w") == ["MARK 5"]
+  })
+}
+
+test "feeders that drop together are given up on in turn" {
+  with_server(() => {
+    _ = send("a", ["FEED shop a FIXED 10 5", "EVENT k 1 1", "EVENT k 11 1"])
+    _ = send("b", ["FEED shop b FIXED 10 5", "MARK 20"])
+    _ = send("w", ["WATCH shop"])
+    close("a")
+    close("b")
+    wait(11m)
+    expect heard("w") == [
+      "RESULT k 0 10 1 1 1 1",
+      "FINAL k 0 10 1 1 1 1",
+      "RESULT k 10 20 1 1 1 1",
+      "MARK 20",
+      "BYE abandoned",
+      "closed",
+    ]
+  })
+}
+
+test "a stream isn't ended while a feeder that dropped may come back" {
+  with_server(() => {
+    _ = send("a", ["FEED shop a FIXED 10 5", "EVENT k 1 1"])
+    close("a")
+    _ = send("w", ["WATCH shop"])
+    expect send("b", ["FEED shop b FIXED 10 5", "END"]) == ["OK 0", "END", "closed"]
+    expect heard("w") == []
+    expect send("a", ["FEED shop a FIXED 10 5", "END"]) == ["OK 1", "END", "closed"]
+    expect heard("w") == ["RESULT k 0 10 1 1 1 1", "FINAL k 0 10 1 1 1 1", "END", "closed"]
+  })
+}
+
+test "a name is free at once, while a watcher is still reading the stream that had it" {
+  with_server(() => {
+    _ = send("a", ["FEED shop a SLIDING 600 1 0", "EVENT {"k".repeat(256)} 0 1"])
+    _ = send("w", ["WATCH shop"])
+    expect send("a", ["END"]) == ["END", "closed"]
+    expect send("b", ["FEED shop a GAP 1 0", "MARK 7"]) == ["OK 0", "MARK 7"]
+    lines = heard("w")
+    expect lines.size == 1202 and lines[1200..] == ["END", "closed"]
+    expect send("x", ["WATCH shop"]) == ["MARK 7", "OK"]
+  })
+}
+
+test "a shutdown doesn't wait for feeders or watchers, or call their windows final" {
+  with_server(() => {
+    _ = send("a", ["FEED shop a FIXED 10 0", "EVENT k 1 1"])
+    _ = send("w", ["WATCH shop"])
+    since = checkpoint()
+    send_sigterm()
+    expect since.exit_codes() == [0]
+    expect checkpoint().at - since.at < 1000
+    for caller in ["a", "w"] { expect heard(caller) == ["BYE shutting_down", "closed"] }
+  })
+}
