@@ -5,18 +5,36 @@ import ./outbox { batch_size }
 // A newcomer is *greeted* with the stream's present results, and only then follows its notices.
 pub type Stage = waiting | being_greeted | following
 
-// Watchers share each batch of lines.
-data Watcher { stage: Stage = :waiting, backlog: Deque<Frozen<Text>> = Deque() }
+// Watchers share each batch. Its weight is the memory that it takes, with its place in every
+// backlog.
+data Batch { lines: Text, weight: Int }
+
+data Watcher { stage: Stage = :waiting, backlog: Deque<Frozen<Batch>> = Deque(), weight: Int = 0 }
 
 pub type Audience {
   watchers: Map<Int, Watcher> = Map(),
   last_id: Int = 0,
+  max_weight: Int = 0,
+  laggard: Int? = none,  // a watcher whose backlog weighs more than that
   pub readonly may_have_newcomers: Bool = false,
 }
 
 pub fn Audience.new() -> Audience { Audience {} }
 
 pub fn Audience.is_empty(self) -> Bool { @watchers.is_empty() }
+
+// Whether the stream has to wait for a watcher to catch up or leave.
+pub fn Audience.is_behind(self) -> Bool { @laggard is not none }
+
+fn Audience.find_laggard(edit self) {
+  @laggard = none
+  for id, watcher in @watchers {
+    if watcher.weight > @max_weight {
+      @laggard = id
+      return
+    }
+  }
+}
 
 pub fn Audience.has_any(self, stage: Stage) -> Bool {
   @watchers.any((_, watcher) => watcher.stage == stage)
@@ -32,6 +50,7 @@ pub fn Audience.join(edit self) -> Int {
 pub fn Audience.leave(edit self, id: Int) {
   @watchers.swap_remove(id)
   if @watchers.is_empty() { @watchers = Map() }  // A map keeps the memory that it once needed.
+  if @laggard == id { @find_laggard() }
 }
 
 // All who are waiting share one greeting.
@@ -48,12 +67,18 @@ fn Audience.move(edit self, from: Stage, to: Stage) {
   }
 }
 
-pub fn Audience.send(edit self, to: Stage, lines: Str) {
+// `max_backlog` is in bytes.
+pub fn Audience.send(edit self, to: Stage, lines: Str, max_backlog: Int) {
   if lines.is_empty() { return }
-  batch = Frozen.of(copy lines)
+  batch = Frozen.of(Batch { lines, weight: lines.size + 64 + 24 * @watchers.size })
   for _, edit watcher in @watchers {
-    if watcher.stage == to { watcher.backlog.push_back(batch) }
+    if watcher.stage != to { continue }
+    watcher.backlog.push_back(batch)
+    watcher.weight += batch.weight
   }
+
+  @max_weight = max(max_backlog, batch_size)
+  @find_laggard()
 }
 
 pub fn Audience.has_lines_for(self, id: Int) -> Bool {
@@ -65,11 +90,13 @@ pub fn Audience.take_lines(edit self, id: Int) -> Text {
   edit watcher = @watchers.get(id) else panic("a watcher stays until its connection ends")
   var lines = ""
   while watcher.backlog.first() is some(batch)
-      and (lines.is_empty() or lines.size + batch.value.size <= batch_size) {
-    lines.add(batch.value)
+      and (lines.is_empty() or lines.size + batch.lines.size <= batch_size) {
+    lines.add(batch.lines)
+    watcher.weight -= batch.weight
     watcher.backlog.pop_front()
   }
 
   if watcher.backlog.is_empty() { watcher.backlog = Deque() }
+  if @laggard == id { @find_laggard() }
   lines
 }

@@ -1,7 +1,7 @@
 // Handles a connection that feeds a named stream.
 import tasks
 import server/listener { Connection }
-import ./hub { FeederPass, Hub }
+import ./hub { FeederPass, FeederStatus, Hub }
 import ./named_stream { Answer, Request }
 import ./outbox { Outbox }
 import ./protocol { Refusal }
@@ -22,8 +22,8 @@ fn run_lines(edit connection: Connection, edit outbox: Outbox, pass: FeederPass)
     if line.trim().is_empty() { continue }
 
     request = request_of(line) catch refusal {
-      if protocol.is_event_line(line) { _ = submit(pass, :bad_event) }
-      if Hub.needs_feeder(pass.id, pass.seat) is some(:replaced) { fail Replaced {} }
+      if protocol.is_event_line(line) { _ = submit(edit connection, pass, :bad_event) }
+      if status(pass) is :replaced { fail Replaced {} }
       if refusal is :unknown_command {
         return outbox.reply(edit connection, "BYE unknown_command\n")
       }
@@ -32,7 +32,7 @@ fn run_lines(edit connection: Connection, edit outbox: Outbox, pass: FeederPass)
       continue
     }
 
-    match submit(pass, request) {
+    match submit(edit connection, pass, request) {
       :late => outbox.reply(edit connection, protocol.late_line(line))
       :full => outbox.reply(edit connection, protocol.refusal_line(:full, line))
       :marked(marker) => {
@@ -51,10 +51,10 @@ fn next_line(edit connection: Connection, pass: FeederPass) -> List<u8> {
     line = connection.read_line_or(
       protocol.max_line_size,
       hub.news_for_feeders(pass.id),
-      () => Hub.needs_feeder(pass.id, pass.seat) is not none,
+      () => status(pass) is :has_work | :replaced,
     )
     if take line is some(whole) { return whole }
-    if Hub.needs_feeder(pass.id, pass.seat) is some(:replaced) { fail Replaced {} }
+    if status(pass) is :replaced { fail Replaced {} }
     catch_up(pass.id)
   }
 }
@@ -69,17 +69,23 @@ fn request_of(line: [u8]) -> Request fails Refusal {
 }
 
 // Returns once the stream has handled the request.
-fn submit(pass: FeederPass, request: Request) -> Answer {
+fn submit(edit connection: Connection, pass: FeederPass, request: Request) -> Answer {
   loop {
     answer = Hub.handle(pass.id, pass.seat, request, quota.current_budget())
     if answer is :replaced { fail Replaced {} }
     if answer is not :not_yet { return answer }
+
+    connection.flush()
+    _ = hub.news_for_feeders(pass.id).wait_until(forever, () => status(pass) is not :held_up)
     if not tasks.yield_now() { fail listener.EndReason.aborted }
   }
 }
 
+fn status(pass: FeederPass) -> FeederStatus { Hub.feeder_status(pass.id, pass.seat) }
+
+// Does all the work that needn't wait for a watcher.
 fn catch_up(id: Int) {
-  while Hub.work(id) {
+  while Hub.work(id, quota.current_budget()) {
     if not tasks.yield_now() { fail listener.EndReason.aborted }
   }
 }

@@ -18,7 +18,7 @@ pub locked port Hub = Stripe {
   handle,
   disconnect,
   expire_next,
-  needs_feeder,
+  feeder_status,
   watch,
   unwatch,
   next_lines,
@@ -41,6 +41,11 @@ pub fn new_hasher() -> cores.Stripes { cores.Stripes.new(stripe_count) }
 pub fn news_for_feeders(id: Int) -> tasks.Notify { feeders_news.derive(id) }
 
 pub fn news_for_watchers(id: Int) -> tasks.Notify { watchers_news.derive(id) }
+
+fn wake_everyone(id: Int) {
+  news_for_feeders(id).wake_all()
+  news_for_watchers(id).wake_all()
+}
 
 // ## Feeders
 
@@ -80,7 +85,7 @@ pub fn Stripe.handle(edit self, id: Int, seat: Seat, request: Request, budget: B
   edit stream = @streams.get(id) else return :replaced
   answer = stream.handle(seat, request, budget)
   if answer is :replaced { return answer }
-  do_a_step(id, edit stream)
+  do_a_step(id, edit stream, budget)
   if request is :end { @after_leaving(id) }
   answer
 }
@@ -113,14 +118,19 @@ pub fn expire_absences() {
   }
 }
 
-// Whether a feeder that's waiting for its caller has been replaced, or has work to do.
-pub fn Stripe.needs_feeder(self, id: Int, seat: Seat) -> Need? {
+pub type FeederStatus = ready | has_work | held_up | replaced
+
+pub fn Stripe.feeder_status(self, id: Int, seat: Seat) -> FeederStatus {
   stream = @streams.get(id) else return :replaced
   if not stream.roster.is_current(seat) { return :replaced }
-  if stream.has_work() { :work } else { none }
+  if stream.audience.is_behind() {
+    :held_up
+  } else if stream.can_work() {
+    :has_work
+  } else {
+    :ready
+  }
 }
-
-pub type Need = replaced | work
 
 // ## Watchers
 
@@ -135,44 +145,45 @@ pub fn Stripe.watch(edit self, _stripe: Int, name: Text) -> WatcherPass? {
 
 pub fn Stripe.unwatch(edit self, id: Int, watcher: Int) {
   edit stream = @streams.get(id) else return
+  was_behind = stream.audience.is_behind()
   stream.unwatch(watcher)
+  if was_behind and not stream.audience.is_behind() { wake_everyone(id) }
   @after_leaving(id)
 }
 
 // There may be no lines yet. Returns none once the watcher has had the stream's last.
-pub fn Stripe.next_lines(edit self, id: Int, watcher: Int) -> Text? {
+pub fn Stripe.next_lines(edit self, id: Int, watcher: Int, budget: Budget) -> Text? {
   edit stream = @streams.get(id) else panic("a stream with a watcher is kept")
-  do_a_step(id, edit stream)
-  stream.take_lines(watcher)
+  was_behind = stream.audience.is_behind()
+  lines = stream.take_lines(watcher)
+  do_a_step(id, edit stream, budget)
+  if was_behind and not stream.audience.is_behind() { wake_everyone(id) }
+  lines
 }
 
 pub fn Stripe.needs_watcher(self, id: Int, watcher: Int) -> Bool {
   stream = @streams.get(id) else panic("a stream with a watcher is kept")
-  stream.audience.has_lines_for(watcher) or stream.has_work() or stream.has_ended()
+  stream.audience.has_lines_for(watcher) or stream.can_work() or stream.is_over()
 }
 
 // ## A stream's work
 
-// Returns whether there's more to do.
-pub fn Stripe.work(edit self, id: Int) -> Bool {
+// Returns whether more can be done at once.
+pub fn Stripe.work(edit self, id: Int, budget: Budget) -> Bool {
   edit stream = @streams.get(id) else return false
-  do_a_step(id, edit stream)
-  stream.has_work()
+  do_a_step(id, edit stream, budget)
+  stream.can_work()
 }
 
-fn do_a_step(id: Int, edit stream: NamedStream) {
-  if stream.work() { news_for_watchers(id).wake_all() }
+fn do_a_step(id: Int, edit stream: NamedStream, budget: Budget) {
+  if stream.work(budget) { news_for_watchers(id).wake_all() }
 }
 
 // Those who are left carry on with the work. A stream's name is free as soon as it has ended, but
 // it's kept until its watchers have had its last lines.
 fn Stripe.after_leaving(edit self, id: Int) {
   stream = @streams.get(id) else return
-  if stream.has_work() {
-    news_for_feeders(id).wake_all()
-    news_for_watchers(id).wake_all()
-  }
-
+  if stream.can_work() { wake_everyone(id) }
   if not stream.has_ended() { return }
   if @ids.get(stream.name) == id { _ = @ids.remove(stream.name) }
   if stream.audience.is_empty() { _ = @streams.remove(id) }

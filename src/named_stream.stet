@@ -1,7 +1,8 @@
 // A stream that several callers feed and watch. Nothing here waits or uses a port.
 //
 // One marker can close a million windows, so that's done in short steps. Whoever is connected calls
-// `work` for as long as `has_work`, and events and markers wait until it's done.
+// `work` for as long as `can_work`, and events and markers wait until it's done. The work stops
+// while a watcher is too far behind.
 import ./audience { Audience }
 import ./events { Event, Grace, Time }
 import ./narrator { Milestone, Narrator }
@@ -41,7 +42,7 @@ pub fn NamedStream.join(edit self, feeder: Str, shape: Shape, grace: Grace, budg
 // An event is counted in the same call that adds it, so that a feeder can resume from the count.
 pub fn NamedStream.handle(edit self, seat: Seat, request: Request, budget: Budget) -> Answer {
   if not @roster.is_current(seat) { return :replaced }
-  if request is :event(_) | :mark(_) and @has_work() { return :not_yet }
+  if request is :event(_) | :mark(_) and (@has_work() or @audience.is_behind()) { return :not_yet }
 
   match request {
     :event(event) => {
@@ -91,11 +92,16 @@ pub fn NamedStream.unwatch(edit self, watcher: Int) { @audience.leave(watcher) }
 
 // Returns none once the watcher has had the stream's last line.
 pub fn NamedStream.take_lines(edit self, watcher: Int) -> Text? {
-  if @has_ended() and not @has_work() and not @audience.has_lines_for(watcher) { return none }
+  if @is_over() and not @audience.has_lines_for(watcher) { return none }
   @audience.take_lines(watcher)
 }
 
-pub fn NamedStream.has_work(self) -> Bool {
+// Whether the last line has been handed to the watchers.
+pub fn NamedStream.is_over(self) -> Bool { @has_ended() and not @has_work() }
+
+pub fn NamedStream.can_work(self) -> Bool { @has_work() and not @audience.is_behind() }
+
+fn NamedStream.has_work(self) -> Bool {
   @greeting is not none or @audience.may_have_newcomers or @narrator.has_more_to_tell()
 }
 
@@ -103,16 +109,17 @@ pub fn NamedStream.has_work(self) -> Bool {
 //
 // A greeting comes between two stories, so its results are those of all the stories before it. It
 // goes ahead of the next milestone, so no window that was open when a watcher arrived is missed.
-pub fn NamedStream.work(edit self) -> Bool {
+pub fn NamedStream.work(edit self, budget: Budget) -> Bool {
+  if not @can_work() { return false }
   if @greeting is none and @audience.may_have_newcomers and not @narrator.is_in_story() {
     @audience.begin_greeting()
     @greeting = Walk {}
   }
 
-  if @greeting is none { @narrate() } else { @greet() }
+  if @greeting is none { @narrate(budget) } else { @greet(budget) }
 }
 
-fn NamedStream.narrate(edit self) -> Bool {
+fn NamedStream.narrate(edit self, budget: Budget) -> Bool {
   @narrator.begin_story()
   var lines = ""
   for _ in 0..max_lines_in_step {
@@ -121,11 +128,11 @@ fn NamedStream.narrate(edit self) -> Bool {
     if lines.size >= batch_size { break }
   }
 
-  @audience.send(:following, lines)
+  @audience.send(:following, lines, budget.max_watcher_lag())
   not lines.is_empty()
 }
 
-fn NamedStream.greet(edit self) -> Bool {
+fn NamedStream.greet(edit self, budget: Budget) -> Bool {
   edit walk = @greeting else return false
   var lines = "", is_over = not @audience.has_any(:being_greeted)
   for _ in 0..max_lines_in_step {
@@ -141,7 +148,7 @@ fn NamedStream.greet(edit self) -> Bool {
     }
   }
 
-  @audience.send(:being_greeted, lines)
+  @audience.send(:being_greeted, lines, budget.max_watcher_lag())
   if is_over {
     @audience.end_greeting()
     @greeting = none

@@ -109,6 +109,16 @@ pub fn Budget.has_room_for_feeder(self) -> Bool {
 expect Budget { load: load_of(649_990_000, 0) }.has_room_for_feeder()
 expect not Budget { load: load_of(649_999_000, 0) }.has_room_for_feeder()
 
+// How many bytes a watcher may fall behind before its stream waits for it. This shrinks as memory
+// fills, so that watchers never take all the room that's left for windows.
+pub fn Budget.max_watcher_lag(self) -> Int {
+  load = @load else return 32 << 20
+  max(load.left_within(55), 0) / 32
+}
+
+expect Budget { load: load_of(230_000_000, 0) }.max_watcher_lag() == 11_000_000
+expect Budget { load: load_of(600_000_000, 0) }.max_watcher_lag() == 0
+
 // Whether the last caller to join may stay.
 fn has_place_at(load: Load) -> Bool {
   claim result == ((load.used + load.used / 10 + load.callers * 28 * 1024) * 100 <= load.limit * 68)

@@ -4,15 +4,32 @@ import server/listener { Connection }
 import ./hub { Hub, WatcherPass }
 import ./outbox { Outbox }
 import ./protocol
+import ./quota
+
+// A watcher that's behind can hold up its stream, so we only wait this long for it to take its
+// lines. Time that it has used is given back as it reads, so a trickle isn't enough to stay.
+const max_patience = 4s
+const patience_per_byte = 10us
 
 pub fn serve(edit connection: Connection, edit outbox: Outbox, pass: WatcherPass) {
   connection.idle_timeout = forever
-  while Hub.next_lines(pass.id, pass.watcher) is some(lines) {
-    outbox.reply(edit connection, lines)
-    connection.flush()
+  var patience = max_patience
+  while Hub.next_lines(pass.id, pass.watcher, quota.current_budget()) is some(lines) {
+    if not lines.is_empty() { deliver(edit connection, edit outbox, lines, edit patience) }
     if not tasks.yield_now() { fail listener.EndReason.aborted }
     wait_for_news(edit connection, pass)
   }
+}
+
+fn deliver(edit connection: Connection, edit outbox: Outbox, lines: Str, edit patience: Duration) {
+  start = Clock.monotonic()
+  tasks.limit_waits(patience, () => {
+    outbox.reply(edit connection, lines)
+    connection.flush()
+  })
+
+  waited = Clock.monotonic() - start
+  patience = min(patience - waited + patience_per_byte * lines.size, max_patience)
 }
 
 // Input is thrown away as it comes, whether or not it's in lines.

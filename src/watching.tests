@@ -143,3 +143,60 @@ test "a shutdown doesn't wait for feeders or watchers, or call their windows fin
     for caller in ["a", "w"] { expect heard(caller) == ["BYE shutting_down", "closed"] }
   })
 }
+
+// ## Slow watchers
+
+// The event is in 600 windows, whose results take 170 KB. A scene holds 64 KB for a caller.
+fn feed_a_wide_event() {
+  _ = send("a", ["FEED shop a SLIDING 600 1 1000", "EVENT {"k".repeat(256)} 0 1"])
+}
+
+test "a watcher that pauses for three seconds misses nothing" {
+  with_server(() => {
+    feed_a_wide_event()
+    _ = send("w", ["WATCH shop"])
+    expect send("a", ["MARK 600"]) == ["MARK 600"]
+    wait(3s)
+    lines = heard("w")
+    expect lines.size == 601 and lines[600] == "MARK 600"
+  })
+}
+
+test "a watcher that stops reading is disconnected, having had the first of its lines" {
+  is_newcomer = each(false, true)
+  with_server(() => {
+    feed_a_wide_event()
+    if is_newcomer { _ = send("a", ["MARK 600"]) }
+    _ = write_bytes("stopped", "WATCH shop\n", 0s)
+    wait(10ms)
+    all = if is_newcomer {
+      write_bytes("reading", "WATCH shop\n", 200ms).bytes()
+    } else {
+      greeting = write_bytes("reading", "WATCH shop\n", 200ms).bytes()
+      _ = send("a", ["MARK 600"])
+      greeting + write_bytes("reading", "", 200ms).bytes()
+    }
+
+    expect all.utf8_lossy().lines().size == 602
+    wait(4s)
+    reply = write_bytes("stopped", "", 200ms)
+    expect reply.is_closed() and all.starts_with(reply.bytes()) and reply.bytes().size < all.size
+  })
+}
+
+test "reading now and then doesn't keep a watcher that's too slow" {
+  with_server(() => {
+    _ = send("a", ["FEED shop a SLIDING 300 1 1000", "MARK 300"])
+    _ = send("w", ["WATCH shop"])
+
+    // Each round has 85 KB of lines, which earns back under a second of the two that it takes.
+    var rounds = 0
+    while not heard("w").has("closed") and rounds < 10 {
+      _ = send("a", ["EVENT {"k".repeat(256)} 0 1"])
+      wait(2s)
+      rounds += 1
+    }
+
+    expect 2 <= rounds <= 4
+  })
+}
