@@ -176,7 +176,7 @@ pub fn Stripe.work(edit self, id: Int, budget: Budget) -> Bool {
 }
 
 fn do_a_step(id: Int, edit stream: NamedStream, budget: Budget) {
-  if stream.work(budget) { news_for_watchers(id).wake_all() }
+  if stream.work(budget, Clock.monotonic()) { news_for_watchers(id).wake_all() }
 }
 
 // Those who are left carry on with the work. A stream's name is free as soon as it has ended, but

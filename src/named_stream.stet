@@ -14,6 +14,10 @@ import ./stream { Shape, Stream, Walk }
 
 const max_lines_in_step = 200
 
+// Feeders wait during a greeting. So that a run of newcomers can't shut them out, they then have
+// the stream to themselves for as long as it took, up to this, or until they move its time.
+const max_rest = 1s
+
 // A feeder's line. A bad event is one that was refused as it was read, which still has to be
 // counted.
 pub type Request = event(Event) | bad_event | mark(Time) | end
@@ -21,12 +25,15 @@ pub type Request = event(Event) | bad_event | mark(Time) | end
 // After `not_yet` or `replaced`, the request has had no effect.
 pub type Answer = done | late | full | marked(Int) | not_yet | replaced
 
+data Greeting { walk: Walk = Walk {}, start: MonotonicTime }
+
 pub type NamedStream {
   pub readonly name: Text,
   pub readonly roster: Roster = Roster.new(),
   pub readonly audience: Audience = Audience.new(),
   narrator: Narrator,
-  greeting: Walk? = none,  // how far the one that's under way has got
+  greeting: Greeting? = none,  // that's under way
+  rest_until: MonotonicTime? = none,
 }
 
 pub fn NamedStream.new(name: Str, shape: Shape, grace: Grace) -> NamedStream {
@@ -102,21 +109,24 @@ pub fn NamedStream.is_over(self) -> Bool { @has_ended() and not @has_work() }
 pub fn NamedStream.can_work(self) -> Bool { @has_work() and not @audience.is_behind() }
 
 fn NamedStream.has_work(self) -> Bool {
-  @greeting is not none or @audience.may_have_newcomers or @narrator.has_more_to_tell()
+  @greeting is not none
+    or @narrator.has_more_to_tell()
+    or (@audience.may_have_newcomers and @rest_until is none)
 }
 
 // Returns whether any watcher may have new lines.
 //
 // A greeting comes between two stories, so its results are those of all the stories before it. It
 // goes ahead of the next milestone, so no window that was open when a watcher arrived is missed.
-pub fn NamedStream.work(edit self, budget: Budget) -> Bool {
+pub fn NamedStream.work(edit self, budget: Budget, now: MonotonicTime) -> Bool {
+  if @rest_until is some(until) and until <= now { @rest_until = none }
   if not @can_work() { return false }
   if @greeting is none and @audience.may_have_newcomers and not @narrator.is_in_story() {
     @audience.begin_greeting()
-    @greeting = Walk {}
+    @greeting = Greeting { start: now }
   }
 
-  if @greeting is none { @narrate(budget) } else { @greet(budget) }
+  if @greeting is none { @narrate(budget) } else { @greet(budget, now) }
 }
 
 fn NamedStream.narrate(edit self, budget: Budget) -> Bool {
@@ -132,12 +142,12 @@ fn NamedStream.narrate(edit self, budget: Budget) -> Bool {
   not lines.is_empty()
 }
 
-fn NamedStream.greet(edit self, budget: Budget) -> Bool {
-  edit walk = @greeting else return false
+fn NamedStream.greet(edit self, budget: Budget, now: MonotonicTime) -> Bool {
+  edit greeting = @greeting else return false
   var lines = "", is_over = not @audience.has_any(:being_greeted)
   for _ in 0..max_lines_in_step {
     if is_over or lines.size >= batch_size { break }
-    match @narrator.stream.walk_on(edit walk) {
+    match @narrator.stream.walk_on(edit greeting.walk) {
       :finished(notice) => lines.add(protocol.notice_line(notice))
       :unfinished => {}
       :no_more => {
@@ -151,6 +161,7 @@ fn NamedStream.greet(edit self, budget: Budget) -> Bool {
   @audience.send(:being_greeted, lines, budget.max_watcher_lag())
   if is_over {
     @audience.end_greeting()
+    @rest_until = now + min(now - greeting.start, max_rest)
     @greeting = none
   }
 

@@ -11,13 +11,20 @@ import ./quota
 const max_patience = 4s
 const patience_per_byte = 10us
 
+// Nothing wakes a newcomer when its stream's rest from greetings is over, so it asks this often.
+const greeting_poll = 20ms
+
 pub fn serve(edit connection: Connection, edit outbox: Outbox, pass: WatcherPass) {
   connection.idle_timeout = forever
-  var patience = max_patience
+  var patience = max_patience, poll = greeting_poll
   while Hub.next_lines(pass.id, pass.watcher, quota.current_budget()) is some(lines) {
-    if not lines.is_empty() { deliver(edit connection, edit outbox, lines, edit patience) }
+    if not lines.is_empty() {
+      deliver(edit connection, edit outbox, lines, edit patience)
+      poll = forever
+    }
+
     if not tasks.yield_now() { fail listener.EndReason.aborted }
-    wait_for_news(edit connection, pass)
+    wait_for_news(edit connection, pass, poll)
   }
 }
 
@@ -33,9 +40,9 @@ fn deliver(edit connection: Connection, edit outbox: Outbox, lines: Str, edit pa
 }
 
 // Input is thrown away as it comes, whether or not it's in lines.
-fn wait_for_news(edit connection: Connection, pass: WatcherPass) {
+fn wait_for_news(edit connection: Connection, pass: WatcherPass, timeout: Duration) {
   connection.mark_idle()
   news = hub.news_for_watchers(pass.id)
-  end = connection.wait_for_input_or(news, forever, () => Hub.needs_watcher(pass.id, pass.watcher))
+  end = connection.wait_for_input_or(news, timeout, () => Hub.needs_watcher(pass.id, pass.watcher))
   if end is :input { _ = connection.read_some(4 * protocol.max_line_size) }
 }
