@@ -119,6 +119,12 @@ pub fn Budget.max_watcher_lag(self) -> Int {
 expect Budget { load: load_of(230_000_000, 0) }.max_watcher_lag() == 11_000_000
 expect Budget { load: load_of(600_000_000, 0) }.max_watcher_lag() == 0
 
+// Whether callers have at most a quarter of the places, of which there's one for each 128 KB.
+pub fn Budget.has_spare_places(self) -> Bool {
+  load = @load else return true
+  load.callers <= load.limit / (512 << 10)
+}
+
 // Whether the last caller to join may stay.
 fn has_place_at(load: Load) -> Bool {
   claim result == ((load.used + load.used / 10 + load.callers * 28 * 1024) * 100 <= load.limit * 68)

@@ -16,7 +16,7 @@ const greeting_poll = 20ms
 
 pub fn serve(edit connection: Connection, edit outbox: Outbox, pass: WatcherPass) {
   connection.idle_timeout = forever
-  var patience = max_patience, poll = greeting_poll
+  var patience = max_patience, poll = greeting_poll, may_send = true
   while Hub.next_lines(pass.id, pass.watcher, quota.current_budget()) is some(lines) {
     if not lines.is_empty() {
       deliver(edit connection, edit outbox, lines, edit patience)
@@ -24,7 +24,12 @@ pub fn serve(edit connection: Connection, edit outbox: Outbox, pass: WatcherPass
     }
 
     if not tasks.yield_now() { fail listener.EndReason.aborted }
-    wait_for_news(edit connection, pass, poll)
+    connection.mark_idle()
+    if may_send {
+      wait_for_news(edit connection, pass, poll) catch :closed { may_send = false }
+    } else {
+      wait_half_closed(connection, pass, poll)
+    }
   }
 }
 
@@ -41,8 +46,18 @@ fn deliver(edit connection: Connection, edit outbox: Outbox, lines: Str, edit pa
 
 // Input is thrown away as it comes, whether or not it's in lines.
 fn wait_for_news(edit connection: Connection, pass: WatcherPass, timeout: Duration) {
-  connection.mark_idle()
   news = hub.news_for_watchers(pass.id)
   end = connection.wait_for_input_or(news, timeout, () => Hub.needs_watcher(pass.id, pass.watcher))
   if end is :input { _ = connection.read_some(4 * protocol.max_line_size) }
+}
+
+// A watcher that has closed its sending side may still be reading, or may be long gone, and on a
+// quiet stream nothing shows which. So it only keeps its place while there are plenty.
+fn wait_half_closed(connection: Connection, pass: WatcherPass, timeout: Duration) {
+  if Hub.needs_watcher(pass.id, pass.watcher) { return }
+  if listener.is_draining() { fail listener.EndReason.draining }
+  if Net.peek(connection.socket) is :broken { fail listener.EndReason.closed }
+  if not quota.current_budget().has_spare_places() { fail listener.EndReason.full }
+  news = hub.news_for_watchers(pass.id)
+  _ = news.wait_until(min(timeout, 1s), () => Hub.needs_watcher(pass.id, pass.watcher))
 }
