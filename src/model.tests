@@ -9,6 +9,14 @@ pub type Slack = Int where 0 <= it <= 12
 // A sliding window's size is its step plus `extra`.
 pub type Choice = fixed(size: Small) | sliding(step: Small, extra: Slack) | gap(Small)
 
+pub fn choice_line(choice: Choice, grace: Int) -> Text {
+  match choice {
+    :fixed(size) => "FIXED {size} {grace}"
+    :sliding(step, extra) => "SLIDING {step + extra} {step} {grace}"
+    :gap(gap) => "GAP {gap} {grace}"
+  }
+}
+
 pub type Name = a | b
 pub type Lag = Int where -8 <= it <= 20
 pub type Leap = Int where -2 <= it <= 6

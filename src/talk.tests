@@ -3,7 +3,7 @@ import tasks
 import server/scenarios { wait, write_bytes }
 import ./events { Event }
 import ./main
-import ./model { Choice, Model, Slack, Step, long_run }
+import ./model { Choice, Model, Slack, Step, choice_line, long_run }
 
 with scenarios
 
@@ -13,14 +13,6 @@ fn with_server(scenario: fn()) {
 
 // A line, and the replies that the model gives for it.
 data Exchange { line: Text, replies: List<Text> }
-
-fn choice_line(choice: Choice, grace: Int) -> Text {
-  match choice {
-    :fixed(size) => "FIXED {size} {grace}"
-    :sliding(step, extra) => "SLIDING {step + extra} {step} {grace}"
-    :gap(gap) => "GAP {gap} {grace}"
-  }
-}
 
 // A scene has no memory limit, so each step's room is ignored.
 fn conversation(choice: Choice, grace: Int, steps: [Step]) -> List<Exchange> {
