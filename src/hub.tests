@@ -1,5 +1,6 @@
 // Plays drawn acts through connections to the real main, and compares every line with the model.
-import server/scenarios { close, wait }
+import tasks
+import server/scenarios { close, wait, write_bytes }
 import ./events { Event }
 import ./model { Choice, Slack, choice_line }
 import ./scene { heard, send, with_server }
@@ -98,4 +99,53 @@ test "feeders and watchers get the model's lines in long runs" {
   choices: List<Choice> = [:fixed(4), :sliding(2, 3), :gap(3), :gap(6)]
   seed = each(0..16)
   with_server(() => play(choices[seed % 4], [0, 5, 12][seed % 3], long_run(seed, 120)))
+}
+
+// ## Callers that act at the same time
+
+// Sends twelve events, three on each connection. It moves to the next without waiting for replies.
+fn feed_in_relays(who: Int) {
+  var sent = 0
+  for relay in 0..5 {
+    connection = "feeder {who}.{relay}"
+    replies = send(connection, ["FEED shop {who} FIXED 10 100"])
+    expect replies == ["OK {sent}"]
+    if relay == 4 {
+      expect send(connection, ["END"]) == ["END", "closed"]
+      return
+    }
+
+    lines = List.filled_by(3, i => "EVENT k 1 {1 << (12 * who + sent + i)}\nMARK 10\n")
+    _ = write_bytes(connection, lines.join(""), 0s)
+    sent += 3
+    wait(50ms)
+    if relay % 2 == 0 { close(connection) }
+  }
+}
+
+test "feeders that reconnect and watchers that arrive, all at once, agree on the totals" {
+  with_server(() => {
+    _ = send("first", ["FEED shop first FIXED 10 100", "EVENT k 1 0", "MARK 10"])
+    greetings = simulate(
+      only: [],
+      () => tasks.all(
+        () => tasks.map_index(3, i => {
+          wait(200ms * i)
+          send("watcher {i}", ["WATCH shop"])
+        }),
+        () => tasks.each_index(3, who => feed_in_relays(who)),
+      ).0,
+    )
+
+    _ = send("first", ["END"])
+    for i, greeting in greetings {
+      lines = greeting + heard("watcher {i}")
+      expect lines[0].starts_with("RESULT k 0 10 ") and lines[1..3] == ["MARK 10", "OK"]
+      expect lines.last_items(3) == ["FINAL k 0 10 37 {(1 << 36) - 1} 0 {1 << 35}", "END", "closed"]
+
+      // Each correction is for one more event than the line before it.
+      counts = (lines[..1] + lines[3..lines.size - 3]).map(line => line.words().get(4)?.to_int())
+      expect counts == List.filled_by(counts.size, back => some(37 - back)).reversed()
+    }
+  })
 }

@@ -1,5 +1,13 @@
+import random
 import ./grid { Grid }
-import ./quota { unlimited }
+import ./model { Choice }
+import ./quota { Load }
+import ./shared_model { Act, SharedModel, long_run }
+
+const unlimited = Budget { load: none }
+
+// This leaves room for a small stream, and none for a watcher to fall behind.
+const tight = Budget { load: Load { used: 540_000_000, limit: 1_000_000_000, callers: 0 } }
 
 // ## Greetings
 
@@ -50,4 +58,100 @@ test "feeders get as long as a greeting took before the next, unless they move t
   lines = stream.all_lines(second)
   expect lines[0] == "RESULT k -499 1 2 2 1 1" and lines[500..502] == ["MARK 500", "OK"]
   expect lines.size == if moves_time { 1003 } else { 502 }
+}
+
+// ## Work that's interrupted, and watchers that lag
+
+// Each of `starts` is a greeting that the watcher could rightly get, and where the lines after it
+// begin.
+data Onlooker { id: Int, heard: Text = "", starts: List<(List<Text>, Size)> }
+
+// The stream is only given as many steps and reads as it needs to go on, and those are drawn.
+type Trial {
+  stream: NamedStream,
+  shape: Shape,
+  model: SharedModel,
+  seats: Map<Text, Seat> = Map(),
+  onlookers: List<Onlooker> = [],
+  starts: List<(List<Text>, Size)> = [],  // since the stream last had nothing to tell
+  rng: random.Rng,
+  hold_count: Int = 0,
+}
+
+fn Trial.nudge(edit self) {
+  if @stream.audience.is_behind() { @hold_count += 1 }
+  at = @rng.below(@onlookers.size + 1)
+  if edit @onlookers.get(at) is some(onlooker) {
+    onlooker.heard.add(@stream.take_lines(onlooker.id) else "")
+  } else {
+    _ = @stream.work(tight, Clock.monotonic())
+  }
+}
+
+fn Trial.seat_of(edit self, who: Str) -> Seat {
+  if not @model.is_connected(who) {
+    seat = @stream.join(who, @shape, Grace(@model.windows.grace), tight)
+    expect @stream.roster.feeders[seat.at].event_count == @model.feed(who)
+    @seats[who] = seat
+  }
+
+  @seats.get(who) else panic("it has joined")
+}
+
+fn Trial.submit(edit self, who: Str, request: Request) -> Answer {
+  seat = @seat_of(who)
+  loop {
+    answer = @stream.handle(seat, request, tight)
+    if answer is not :not_yet { return answer }
+    @nudge()
+  }
+}
+
+fn Trial.act(edit self, act: Act) {
+  if not @stream.narrator.has_more_to_tell() { @starts.clear() }
+  @starts.push((@model.greeting(), @model.told.size))
+  match act {
+    :event(who, name, lag, value) => {
+      event = Event { key: name.name.repeat(256), time: @model.base(who.name) - lag, value }
+      answer = @submit(who.name, :event(event))
+      expect answer == if @model.event(who.name, event) { :done } else { :late }
+    }
+    :mark(who, leap) => {
+      marker = @model.base(who.name) + 2 * leap
+      answer = @submit(who.name, :mark(marker))
+      expect answer == :marked(@model.mark(who.name, marker))
+    }
+    :end(who) => {
+      expect @submit(who.name, :end) == :done
+      @model.end(who.name)
+    }
+    :watch => @onlookers.push(Onlooker { id: @stream.watch(), starts: @starts })
+    :feed(_) | :bad_event(_) | :drop(_) | :wait_six_minutes => @nudge()
+  }
+}
+
+test "each watcher gets a greeting from no later than its arrival, and every line after that" {
+  seed = each(0..12)
+  sliding = Grid.sliding(13, 1) else panic("it's a small grid")
+  (choice, shape) =
+    each((Choice.sliding(1, 12), Shape.grid(sliding)), (Choice.gap(3), Shape.gap(3)))
+  var trial = Trial {
+    stream: NamedStream.new("shop", shape, 12),
+    shape,
+    model: SharedModel.new(choice, 12),
+    rng: random.new(seed),
+  }
+
+  _ = trial.seat_of("p")
+  for act in [Act.watch] + long_run(seed, 70) + [Act.end(:p), Act.end(:q), Act.end(:r)] {
+    if not trial.model.is_over { trial.act(act) }
+  }
+
+  while not trial.stream.is_over() { trial.nudge() }
+  expect trial.hold_count > 0 or choice is :gap(_)
+  for onlooker in trial.onlookers {
+    lines = onlooker.heard.lines().map(line => "{line}") + trial.stream.all_lines(onlooker.id)
+    expect onlooker.starts.any(((greeting, at)) => lines == greeting + trial.model.told[at..])
+    expect trial.stream.take_lines(onlooker.id) is none
+  }
 }

@@ -36,7 +36,7 @@ pub fn Headcount.count(self) -> Size { @present.size }
 pub unique type Place { id: Int } cleanup Callers.leave(id)
 
 // The process's memory, in bytes, and how many callers it has.
-data Load { used: Size, limit: Size, callers: Size }
+pub data Load { used: Size, limit: Size, callers: Size }
 
 // Returns none if the process has no limit. `config.has_memory_for_growth` won't do here, since it
 // leaves out what connections own.
@@ -88,9 +88,7 @@ test room_at {
 }
 
 // A reading of the load, for code that holds a lock and can't take one itself.
-pub type Budget { load: Load? }
-
-pub const unlimited = Budget { load: none }
+pub data Budget { load: Load? }
 
 pub fn current_budget() -> Budget { Budget { load: current_load() } }
 
