@@ -1,5 +1,6 @@
 // Runs named streams on the built server, for what a simulation can't show.
 import net
+import streams
 import tasks
 import ./harness { Caller, check, connect, read_until, replies_to, with_server }
 
@@ -39,7 +40,139 @@ fn come_and_go(port: net.Port) {
   check("a quiet feeder", feeder.ask("END\n"), ["END"])
 }
 
+// ## Large streams
+
+fn events_for(keys: [Text]) -> Text { keys.map(key => "EVENT {key} 1 1\n").join("") }
+
+fn lines_for(kinds: [Str], keys: [Text]) -> List<Text> {
+  keys.flat_map(key => kinds.map(kind => "{kind} {key} 0 10 1 1 1 1"))
+}
+
+// Checks that the caller was hung up on, and that the whole lines it got are the first of `all`.
+fn check_cut_off(caller: Caller, all: [Text]) {
+  var bytes = List<u8>()
+  loop {
+    match tasks.limit_waits(10s, () => Net.read(caller.socket, edit bytes, 1 << 16)) {
+      :ok(_) => {}
+      :timed_out => panic("a watcher that stopped reading is still connected")
+      else => break
+    }
+  }
+
+  lines = bytes.utf8_lossy().split('\n').map(line => "{line}")
+  count = lines.size - 1
+  if count == 0 or count >= all.size { panic("a watcher that stopped reading got {count} lines") }
+  check("a watcher that stopped reading", lines[..count], all[..count])
+}
+
+// The ticket's case 7, with one more event than a stream has room for.
+fn close_a_million_windows(port: net.Port) {
+  keys = List.filled_by(1_000_000, i => i.zero_pad(6))
+  var feeder = open(port, "FEED big h FIXED 10 0", ["OK 0"])
+  var reading = open(port, "WATCH big", ["OK"])
+  stopped = open(port, "WATCH big", ["OK"])
+  expected = lines_for(["RESULT", "FINAL"], keys) + ["MARK 10"]
+  (replies, _) = tasks.all(
+    () => feeder.ask(events_for(keys) + "EVENT extra 1 1\nMARK 10\n"),
+    () => {
+      var reader = streams.LineReader.new_fail_fast(2048)
+      check("a watcher", read_until(reading.socket, edit reader, "MARK 10"), expected)
+    },
+  )
+
+  check("a feeder", replies, ["ERR full EVENT extra 1 1", "MARK 10"])
+  _ = tasks.sleep(5s)
+  check_cut_off(stopped, expected)
+  check("a feeder", feeder.ask("END\n"), ["END"])
+  hear(edit reading, "a watcher", ["END"])
+}
+
+// The stream ends while a newcomer, which has closed its sending side, is reading its greeting.
+fn greet_with_a_million_windows(port: net.Port) {
+  keys = List.filled_by(1_000_000, i => i.zero_pad(6))
+  var feeder = open(port, "FEED big h FIXED 10 5", ["OK 0"])
+  check("a feeder", feeder.ask(events_for(keys) + "MARK 10\n"), ["MARK 10"])
+  expected = lines_for(["RESULT"], keys) + ["MARK 10", "OK"] + lines_for(["FINAL"], keys) + ["END"]
+  var watcher = open(port, "WATCH big", expected[..1])
+  Net.shutdown(watcher.socket)
+  feeder.socket.add("END\n")
+  hear(edit watcher, "a newcomer", expected[1..])
+  hear(edit feeder, "a feeder", ["END"])
+}
+
+// ## Several cores
+
+// Sends all that's left of its events on each connection, which the next one replaces partway.
+fn feed_in_relays(port: net.Port, who: Int, count: Int) {
+  var earlier: Caller? = none
+  loop {
+    var caller = connect(port)
+    caller.socket.add("FEED relay {who} FIXED 10 5\n")
+    if not caller.socket.next_line(edit caller.reader) { panic("a feeder got no reply") }
+    sent = caller.reader.line().strip_prefix("OK ")?.to_int() else panic("a feeder was refused")
+    if edit earlier is some(replaced) { hear(edit replaced, "a replaced feeder", ["BYE replaced"]) }
+    if sent == count { return check("a feeder", caller.ask("END\n"), ["END"]) }
+
+    lines = List.filled_by(min(count - sent, 2000), i => "EVENT k{(sent + i) % 100} 1 {sent + i}\n")
+    caller.socket.add(lines.join(""))
+    earlier = caller
+  }
+}
+
+// Each notice has to follow from the last one about its window, up to the exact totals.
+fn watch_relays(port: net.Port, feeder_count: Int, count: Int) {
+  var watcher = connect(port), counts = Map<Text, Int>(), finals = List<Text>()
+  watcher.socket.add("WATCH relay\n")
+  for line in read_until(watcher.socket, edit watcher.reader, "END") {
+    [kind, key, _, _, number, ..] = line.words().list() else continue
+    now = number.to_int() else panic("a count is a number")
+    follows = match counts.get(key) {
+      none => kind == "RESULT"
+      some(last) => if kind == "FINAL" {
+        now == last
+      } else {
+        kind == "CORRECTION" and now == last + 1
+      }
+    }
+
+    if not follows { panic("{line} doesn't follow") }
+    counts[key] = now
+    if kind == "FINAL" { finals.push(line) }
+  }
+
+  expected = List.filled_by(100, key => {
+    values = List.filled_by(count / 100, round => 100 * round + key)
+    sum = feeder_count * values.sum()
+    "FINAL k{key} 0 10 {feeder_count * values.size} {sum} {key} {count - 100 + key}"
+  })
+
+  check("totals", finals, expected.sorted())
+}
+
+fn relay_on_every_core(port: net.Port) {
+  var first = open(port, "FEED relay first FIXED 10 5\nMARK 10", ["OK 0", "MARK 10"])
+  _ = tasks.all(
+    () => {
+      _ = tasks.all(
+        () => tasks.sleep(1s),
+        () => tasks.each_index(6, who => feed_in_relays(port, who, 30_000)),
+      )
+      check("the first feeder", first.ask("END\n"), ["END"])
+    },
+    () => tasks.each_index(8, i => {
+      _ = tasks.sleep(20ms * i)
+      watch_relays(port, 6, 30_000)
+    }),
+  )
+}
+
 fn main() {
+  with_server("2G", port => {
+    close_a_million_windows(port)
+    greet_with_a_million_windows(port)
+    relay_on_every_core(port)
+  })
+
   with_server("16M", port => {
     watch_half_closed(port)
     come_and_go(port)
