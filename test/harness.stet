@@ -60,3 +60,33 @@ pub fn check(name: Str, lines: [Text], expected: [Text]) {
     if line != wanted { panic("{name}: line {at + 1} is {line}, and not {wanted}") }
   }
 }
+
+// Sends one line on a new connection, and checks the replies to it.
+pub fn open(port: net.Port, line: Str, replies: [Text]) -> Caller {
+  var caller = connect(port)
+  caller.socket.add("{line}\n")
+  hear(edit caller, line, replies)
+  caller
+}
+
+pub fn hear(edit caller: Caller, name: Str, expected: [Text]) {
+  last = expected.last() else panic("something is expected")
+  check(name, read_until(caller.socket, edit caller.reader, last), expected)
+}
+
+// Checks that the caller was hung up on, and that the whole lines it got are the first of `all`.
+pub fn check_cut_off(caller: Caller, all: [Text]) {
+  var bytes = List<u8>()
+  loop {
+    match tasks.limit_waits(10s, () => Net.read(caller.socket, edit bytes, 1 << 16)) {
+      :ok(_) => {}
+      :timed_out => panic("a watcher that stopped reading is still connected")
+      else => break
+    }
+  }
+
+  lines = bytes.utf8_lossy().split('\n').map(line => "{line}")
+  count = lines.size - 1
+  if count == 0 or count >= all.size { panic("a watcher that stopped reading got {count} lines") }
+  check("a watcher that stopped reading", lines[..count], all[..count])
+}

@@ -2,19 +2,8 @@
 import net
 import streams
 import tasks
-import ./harness { Caller, check, connect, read_until, replies_to, with_server }
-
-// Sends one line on a new connection, and checks the replies to it.
-fn open(port: net.Port, line: Str, replies: [Text]) -> Caller {
-  var caller = connect(port)
-  caller.socket.add("{line}\n")
-  hear(edit caller, line, replies)
-  caller
-}
-
-fn hear(edit caller: Caller, name: Str, expected: [Text]) {
-  last = expected.last() else panic("something is expected")
-  check(name, read_until(caller.socket, edit caller.reader, last), expected)
+import ./harness {
+  Caller, check, check_cut_off, connect, hear, open, read_until, replies_to, with_server,
 }
 
 // ## Watchers that close their sending side
@@ -46,23 +35,6 @@ fn events_for(keys: [Text]) -> Text { keys.map(key => "EVENT {key} 1 1\n").join(
 
 fn lines_for(kinds: [Str], keys: [Text]) -> List<Text> {
   keys.flat_map(key => kinds.map(kind => "{kind} {key} 0 10 1 1 1 1"))
-}
-
-// Checks that the caller was hung up on, and that the whole lines it got are the first of `all`.
-fn check_cut_off(caller: Caller, all: [Text]) {
-  var bytes = List<u8>()
-  loop {
-    match tasks.limit_waits(10s, () => Net.read(caller.socket, edit bytes, 1 << 16)) {
-      :ok(_) => {}
-      :timed_out => panic("a watcher that stopped reading is still connected")
-      else => break
-    }
-  }
-
-  lines = bytes.utf8_lossy().split('\n').map(line => "{line}")
-  count = lines.size - 1
-  if count == 0 or count >= all.size { panic("a watcher that stopped reading got {count} lines") }
-  check("a watcher that stopped reading", lines[..count], all[..count])
 }
 
 // The ticket's case 7, with one more event than a stream has room for.

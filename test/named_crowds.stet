@@ -1,0 +1,136 @@
+// Runs named streams on a built server that has little memory. A stream that it has taken on has to
+// keep its windows, whatever its watchers and the other callers do.
+import net
+import tasks
+import ./harness { Caller, check, check_cut_off, connect, hear, open, with_server }
+
+// Each key is in 100 windows, which end from 1 to 100.
+const windows = "SLIDING 100 1 100"
+
+// Sends new keys of the longest size until one is refused. Returns those that were accepted.
+fn fill(edit caller: Caller) -> List<Text> {
+  var keys = List<Text>()
+  loop {
+    key = keys.size.zero_pad(256)
+    lines = caller.ask("EVENT {key} 0 1\nMARK 0\n")
+    if lines != ["MARK 0"] {
+      check("a growing stream", lines, ["ERR full EVENT {key} 0 1", "MARK 0"])
+      return keys
+    }
+
+    keys.push(key)
+  }
+}
+
+fn notices(kind: Str, keys: [Text]) -> List<Text> {
+  var lines = List<Text>()
+  for end in 1..=100 {
+    for key in keys { lines.push("{kind} {key} {end - 100} {end} 1 1 1 1") }
+  }
+
+  lines
+}
+
+// Like `hear`, and returns the longest wait for a line.
+fn hear_timed(edit caller: Caller, expected: [Text]) -> Duration {
+  var longest = 0s
+  for line in expected {
+    start = Clock.monotonic()
+    hear(edit caller, "a watcher that keeps up", [line])
+    longest = max(longest, Clock.monotonic() - start)
+  }
+
+  longest
+}
+
+// There's no memory for a watcher to fall behind, so the stream really has to wait for it.
+fn wait_for_a_stopped_watcher(port: net.Port, is_newcomer: Bool) {
+  var feeder = open(port, "FEED shop a {windows}", ["OK 0"])
+  keys = fill(edit feeder)
+  results = notices("RESULT", keys) + ["MARK 100"]
+  finals = notices("FINAL", keys) + ["MARK 200"]
+  check("a feeder", feeder.ask("MARK 100\n"), ["MARK 100"])
+
+  var reading = open(port, "WATCH shop", results + ["OK"])
+  stopped = open(port, "WATCH shop", if is_newcomer { results[..1] } else { results + ["OK"] })
+  feeder.socket.add("MARK 200\n")
+  delay = hear_timed(edit reading, finals)
+  if not 2s < delay < 5s { panic("the stream was held up for {delay}") }
+  hear(edit feeder, "a feeder", ["MARK 200"])
+  check("a feeder", feeder.ask("END\n"), ["END"])
+  hear(edit reading, "a watcher that keeps up", ["END"])
+  if not is_newcomer { check_cut_off(stopped, finals) }
+}
+
+// Returns none if the server is too busy for it.
+fn try_watching(port: net.Port) -> Caller? {
+  var caller = connect(port)
+  caller.socket.add("WATCH shop\n")
+  if not caller.socket.next_line(edit caller.reader) { panic("a watcher got no reply") }
+  if caller.reader.line() == "BYE busy" { return none }
+  check("a new watcher", [caller.reader.line().utf8_lossy()], ["MARK 0"])
+  hear(edit caller, "a new watcher", ["OK"])
+  caller
+}
+
+// Watchers take every place that's left beside a full stream. They all fall behind at once.
+fn crowd_with_watchers(port: net.Port) {
+  var unnamed = open(port, "FIXED 10 0\nEVENT k 1 1", ["OK"])
+  var feeder = open(port, "FEED shop a SLIDING 100 1 1000", ["OK 0"])
+  keys = fill(edit feeder)
+  var watchers = List<Caller>()
+  while try_watching(port) is some(watcher) { watchers.push(watcher) }
+  if watchers.size < 30 { panic("only {watchers.size} watchers fit") }
+
+  // The earliest windows of all the keys take more than the system holds for a caller.
+  expected = notices("RESULT", keys)[..20 * keys.size] + ["MARK 20"]
+  check("a feeder", feeder.ask("MARK 20\n"), ["MARK 20"])
+  _ = tasks.sleep(500ms)
+  tasks.each(edit watchers, (_, watcher) => {
+    for line in expected {
+      hear(edit watcher, "a watcher in a crowd", [line])
+      _ = tasks.yield_now()
+    }
+  })
+
+  check("an unnamed stream", unnamed.ask("END\n"), [
+    "RESULT k 0 10 1 1 1 1",
+    "FINAL k 0 10 1 1 1 1",
+    "END",
+  ])
+}
+
+// Sends a FEED and drops the connection. Returns whether it was accepted.
+fn feed_and_drop(port: net.Port, stream: Str, feeder: Str) -> Bool {
+  line = "FEED {stream} {feeder} FIXED 10 0"
+  var caller = connect(port)
+  caller.socket.add("{line}\n")
+  if not caller.socket.next_line(edit caller.reader) { panic("a feeder got no reply") }
+  if caller.reader.line() == "OK 0" { return true }
+  check("a new feeder", [caller.reader.line().utf8_lossy()], ["ERR full {line}"])
+  false
+}
+
+// Names outlast their connections, so they can fill the server. A feeder that it knows still gets
+// in.
+fn crowd_with_names(port: net.Port) {
+  _ = open(port, "FEED shop a FIXED 10 0\nEVENT k 1 1\nMARK 0", ["OK 0", "MARK 0"])
+  for i in 0..=1000 {
+    if feed_and_drop(port, "hall", i.zero_pad(256)) != (i < 1000) { panic("feeder {i + 1}") }
+  }
+
+  var count = 0
+  while feed_and_drop(port, count.zero_pad(256), count.zero_pad(256)) { count += 1 }
+  if count < 500 { panic("only {count} streams fit") }
+
+  var watcher = open(port, "WATCH shop", ["MARK 0", "OK"])
+  _ = open(port, "FEED shop a FIXED 10 0\nEND", ["OK 1", "END"])
+  hear(edit watcher, "a watcher", ["RESULT k 0 10 1 1 1 1", "FINAL k 0 10 1 1 1 1", "END"])
+}
+
+fn main() {
+  with_server("32M", port => wait_for_a_stopped_watcher(port, is_newcomer: false))
+  with_server("32M", port => wait_for_a_stopped_watcher(port, is_newcomer: true))
+  with_server("32M", port => crowd_with_watchers(port))
+  with_server("16M", port => crowd_with_names(port))
+}
