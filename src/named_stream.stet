@@ -6,11 +6,12 @@
 import ./audience { Audience }
 import ./events { Event, Grace, Time }
 import ./narrator { Milestone, Narrator }
+import ./open_windows { Place, first_place }
 import ./outbox { batch_size }
 import ./protocol { Refusal }
 import ./quota { Budget }
 import ./roster { Roster, Seat, no_time }
-import ./stream { Shape, Stream, Walk }
+import ./stream { Shape, Stream }
 
 const max_lines_in_step = 200
 
@@ -25,7 +26,8 @@ pub type Request = event(Event) | bad_event | mark(Time) | end
 // After `not_yet` or `replaced`, the request has had no effect.
 pub type Answer = done | late | full | marked(Int) | not_yet | replaced
 
-data Greeting { walk: Walk = Walk {}, start: MonotonicTime }
+// Its results have been sent up to `place`.
+data Greeting { place: Place = first_place, start: MonotonicTime }
 
 pub type NamedStream {
   pub readonly name: Text,
@@ -145,16 +147,14 @@ fn NamedStream.narrate(edit self, budget: Budget) -> Bool {
 fn NamedStream.greet(edit self, budget: Budget, now: MonotonicTime) -> Bool {
   edit greeting = @greeting else return false
   var lines = "", is_over = not @audience.has_any(:being_greeted)
-  for _ in 0..max_lines_in_step {
-    if is_over or lines.size >= batch_size { break }
-    match @narrator.stream.walk_on(edit greeting.walk) {
-      :finished(notice) => lines.add(protocol.notice_line(notice))
-      :unfinished => {}
-      :no_more => {
-        time = @narrator.stream.marker
-        lines.add(if time == no_time { "OK\n" } else { "MARK {time}\nOK\n" })
-        is_over = true
-      }
+  while not is_over and lines.size < batch_size {
+    if @narrator.stream.result_after(greeting.place) is some(notice) {
+      lines.add(protocol.notice_line(notice))
+      greeting.place = Place { end: notice.window.end, key: notice.key }
+    } else {
+      time = @narrator.stream.marker
+      lines.add(if time == no_time { "OK\n" } else { "MARK {time}\nOK\n" })
+      is_over = true
     }
   }
 

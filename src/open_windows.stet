@@ -19,13 +19,15 @@ pub data OpenWindow { window: Window, is_reported: Bool }
 // Every window, whether it's open or closed, by key and end. Only proofs keep one.
 pub type Ledger = SpecMap<(Text, Int), Window>
 
-// A window's due time, key and end.
-pub type DuePlace = (Int, Text, Int)
+// A place in the order of windows by end and then key.
+pub data Place { end: Int, key: Text }
+
+pub const first_place = Place { end: Int.min_value(), key: "" }
 
 pub type OpenWindows {
   pub readonly grace: Grace,
   by_key: SortedMap<(Text, Int), OpenWindow>,  // by key and end
-  by_due: SortedMap<DuePlace, ()>,
+  by_due: SortedMap<(Int, Text, Int), ()>,     // by due time, key and end
   pub readonly ledger: ProofOnly<Ledger> = proof_only(SpecMap<(Text, Int), Window>()),
 }
   claim every key: Text, end: Int {
@@ -204,9 +206,17 @@ pub fn OpenWindows.first_due(self, marker: Int) -> (Text, OpenWindow)? {
   (key, @get(key, end) else panic("both maps hold the same windows"))
 }
 
-// Returns the window that's due next after `place`, with its own place.
-pub fn OpenWindows.next_due_after(self, place: DuePlace) -> (DuePlace, OpenWindow)? {
-  var later = @by_due.iter().greater_than(place)
-  next = (try later.next()).key
-  (next, @get(next.1, next.2) else panic("both maps hold the same windows"))
+// Returns the first window after `place` that has been reported, by end and then key. That's the
+// order in which they're due to be closed. None of them may end after `marker`.
+pub fn OpenWindows.first_reported_after(self, place: Place, marker: Int) -> (Text, Window)? {
+  for entry in @by_due.iter().greater_than((place.end + @grace, place.key, place.end)) {
+    (due, key, end) = entry.key
+    if due - @grace > marker { return none }
+    if due == end + @grace {
+      open = @get(key, end) else panic("both maps hold the same windows")
+      if open.is_reported { return (key, open.window) }
+    }
+  }
+
+  none
 }

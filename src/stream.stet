@@ -6,7 +6,7 @@ part rules, proofs/stream
 
 import ./events { Edge, Event, Grace, Length }
 import ./grid { Grid }
-import ./open_windows { DuePlace, Ledger, OpenWindow, OpenWindows, Window }
+import ./open_windows { Ledger, OpenWindow, OpenWindows, Place, Window }
 import ./totals { Totals }
 
 // With a gap, a window runs from its first event until a gap after its last, and a key's events
@@ -265,19 +265,8 @@ pub fn Stream.next_notice(edit self) -> Notice? {
   }
 }
 
-// Where a walk through the windows that are finished and not final has got to.
-pub data Walk { place: DuePlace = (Int.min_value(), "", Int.min_value()) }
-
-// Windows that haven't finished lie among those that have. A walk passes one at a time, so that
-// each of its steps is short.
-pub type Found = finished(Notice) | unfinished | no_more
-
-// A walk finds a result for each window that's finished and not final, by end and then key, since
-// that's the order in which they're due to be closed. The stream mustn't change meanwhile.
-pub fn Stream.walk_on(self, edit walk: Walk) -> Found {
-  (place, open) = @windows.next_due_after(walk.place) else return :no_more
-  if place.0 - @windows.grace > @marker { return :no_more }
-  walk.place = place
-  if not open.is_reported { return :unfinished }
-  :finished(Notice { kind: :result, key: place.1, window: open.window })
+// Returns the present result of the first window after `place` that's finished and not final.
+pub fn Stream.result_after(self, place: Place) -> Notice? {
+  (key, window) = try @windows.first_reported_after(place, @marker)
+  Notice { kind: :result, key, window }
 }

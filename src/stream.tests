@@ -69,14 +69,13 @@ fn Caller.check_against(self, model: Model) {
 }
 
 fn walk_through(stream: Stream) -> List<Text> {
-  var lines = List<Text>(), walk = Walk {}
-  loop {
-    match stream.walk_on(edit walk) {
-      :finished(notice) => lines.push(protocol.notice_line(notice).trim_end())
-      :unfinished => {}
-      :no_more => return lines
-    }
+  var lines = List<Text>(), place = open_windows.first_place
+  while stream.result_after(place) is some(notice) {
+    lines.push(protocol.notice_line(notice).trim_end())
+    place = Place { end: notice.window.end, key: notice.key }
   }
+
+  lines
 }
 
 fn compare(choice: Choice, grace: Slack, steps: [Step]) {

@@ -200,3 +200,27 @@ test "reading now and then doesn't keep a watcher that's too slow" {
     expect 2 <= rounds <= 4
   })
 }
+
+// ## Extremes
+
+test "a newcomer is told of the earliest and latest windows, with the longest grace" {
+  e18 = 1_000_000_000_000_000_000
+  with_server(() => {
+    _ = send("a", [
+      "FEED shop a SLIDING {e18} {e18 / 2} {e18}",
+      "EVENT k {-4 * e18} 1",
+      "EVENT k {4 * e18} 2",
+    ])
+    expect send("w", ["WATCH shop"]) == ["OK"]
+    _ = send("a", ["MARK {-7 * e18 / 2}"])
+    expect send("x", ["WATCH shop"])
+      == ["RESULT k {-9 * e18 / 2} {-7 * e18 / 2} 1 1 1 1", "MARK {-7 * e18 / 2}", "OK"]
+    _ = send("a", ["EVENT k {3 * e18} 3", "MARK {4 * e18}"])
+    expect send("y", ["WATCH shop"]) == [
+      "RESULT k {5 * e18 / 2} {7 * e18 / 2} 1 3 3 3",
+      "RESULT k {3 * e18} {4 * e18} 1 3 3 3",
+      "MARK {4 * e18}",
+      "OK",
+    ]
+  })
+}
