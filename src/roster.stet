@@ -26,6 +26,51 @@ fn Feeder.is_active(self) -> Bool { @presence is not :gone }
 pub data Seat { at: Size, join_count: Int }
 
 pub type Roster { pub readonly feeders: List<Feeder> = [], pub readonly time: Int = no_time }
+  // **Time never advances past an active feeder's marker,** and never goes back.
+  claim every method {
+    @time >= old @time and every feeder in @feeders {
+      if @time > old @time and feeder.is_active() { @time <= feeder.marker }
+    }
+  }
+
+  // A name has one count and one marker, which it never loses.
+  claim every i in 0..@feeders.size {
+    every j in 0..i { @feeders[j].name != @feeders[i].name }
+  }
+  claim every method {
+    @feeders.size >= old @feeders.size and every at, was in old @feeders {
+      @feeders[at].name == was.name
+        and @feeders[at].marker >= was.marker
+        and @feeders[at].event_count >= was.event_count
+    }
+  }
+
+  // A seat that has been lost never counts again.
+  claim every method {
+    every seat: Seat {
+      if (old self).has_lost(seat) { @has_lost(seat) }
+    }
+  }
+
+pub spec fn Roster.has_lost(self, seat: Seat) -> Bool {
+  @feeders.get(seat.at) is some(feeder)
+    and seat.join_count <= feeder.join_count
+    and not @is_current(seat)
+}
+
+// Whether the feeder at `at` is now `feeder`, and the others are as they were.
+spec fn Roster.has_changed_one(self, was: Roster, at: Int, feeder: Feeder) -> Bool {
+  @feeders.size == was.feeders.size and every i in 0..@feeders.size {
+    @feeders[i] == if i == at { feeder } else { was.feeders[i] }
+  }
+}
+
+// Whether time has gone as far as the active feeders let it.
+spec fn is_held_by_a_feeder(time: Int, feeders: [Feeder]) -> Bool {
+  if feeders.any(feeder => feeder.is_active()) {
+    feeders.any(feeder => feeder.is_active() and feeder.marker <= time)
+  }
+}
 
 pub fn Roster.new() -> Roster { Roster {} }
 
@@ -42,6 +87,25 @@ pub fn Roster.is_current(self, seat: Seat) -> Bool {
 
 // Takes the name's seat from whoever had it. Returns none if the name is new, and there's no room.
 pub fn Roster.join(edit self, name: Str, has_room: Bool) -> Seat? {
+  claim (result is none)
+    == (not (old @feeders).any(feeder => feeder.name == name)
+      and (not has_room or old @feeders.size >= 1000))
+  claim if result is some(seat) {
+    @is_current(seat) and @feeders[seat.at].name == name
+  } else {
+    identical(self, old self)
+  }
+
+  claim every earlier: Seat {
+    if result is some(seat) and earlier.at == seat.at and (old self).is_current(earlier) {
+      @has_lost(earlier)
+    }
+  }
+
+  claim @time == old @time and every at, feeder in @feeders {
+    feeder.event_count == if at < old @feeders.size { (old @feeders)[at].event_count } else { 0 }
+  }
+
   at = @find(name) else @feeders.size
   if at == @feeders.size {
     if not has_room or at >= max_feeders { return none }
@@ -54,14 +118,24 @@ pub fn Roster.join(edit self, name: Str, has_room: Bool) -> Seat? {
   Seat { at, join_count: feeder.join_count }
 }
 
+pub spec fn Roster.has_counted(self, was: Roster, at: Int) -> Bool {
+  @feeders.size == was.feeders.size and every i in 0..@feeders.size {
+    @feeders[i].event_count == was.feeders[i].event_count + if i == at { 1 } else { 0 }
+  }
+}
+
 pub fn Roster.count_event(edit self, seat: Seat) {
   require @is_current(seat)
+  claim @time == old @time and @has_counted(old self, seat.at)
 
   @feeders[seat.at].event_count += 1
 }
 
 pub fn Roster.mark(edit self, seat: Seat, marker: Time) {
   require @is_current(seat)
+  spec was = (old @feeders)[seat.at]
+  claim @has_changed_one(old self, seat.at, Feeder { ..was, marker: max(was.marker, marker) })
+  claim is_held_by_a_feeder(@time, @feeders)
 
   edit feeder = @feeders[seat.at]
   feeder.marker = max(feeder.marker, marker)
@@ -79,6 +153,9 @@ pub fn Roster.disconnect(edit self, seat: Seat, now: MonotonicTime) -> Monotonic
 // The feeder no longer holds time back.
 pub fn Roster.retire(edit self, at: Size) {
   require at < @feeders.size
+  claim @has_changed_one(old self, at, Feeder { ..(old @feeders)[at], presence: :gone })
+  claim is_held_by_a_feeder(@time, @feeders)
+  claim if not @has_active_feeder() { @time == old @time }
 
   @feeders[at].presence = :gone
   @time = time_after(@time, @feeders)
@@ -86,7 +163,13 @@ pub fn Roster.retire(edit self, at: Size) {
 
 fn time_after(time: Int, feeders: [Feeder]) -> Int {
   var lowest: Int? = none
-  for feeder in feeders {
+  for at, feeder in feeders {
+    invariant match lowest {
+      some(marker) => feeders[..at].any(done => done.is_active() and done.marker == marker)
+        and feeders[..at].all(done => not done.is_active() or marker <= done.marker)
+      none => not feeders[..at].any(done => done.is_active())
+    }
+
     if feeder.is_active() { lowest = min(feeder.marker, lowest else feeder.marker) }
   }
 
