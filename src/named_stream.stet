@@ -37,6 +37,10 @@ pub type NamedStream {
   greeting: Greeting? = none,  // that's under way
   rest_until: MonotonicTime? = none,
 }
+  claim if @greeting is not none { not @narrator.is_in_story() }
+
+  // Until the stream ends, its windows follow the roster's time, and never run ahead of it.
+  claim @has_ended() or @narrator.is_bound_for(@roster.time)
 
 pub fn NamedStream.new(name: Str, shape: Shape, grace: Grace) -> NamedStream {
   NamedStream { name, narrator: Narrator.new(Stream.new(shape, grace)) }
@@ -44,12 +48,29 @@ pub fn NamedStream.new(name: Str, shape: Shape, grace: Grace) -> NamedStream {
 
 pub fn NamedStream.join(edit self, feeder: Str, shape: Shape, grace: Grace, budget: Budget) -> Seat
     fails Refusal {
+  require not @has_ended()
+
   if not @narrator.stream.has_windows(shape, grace) { fail Refusal.other_windows }
   @roster.join(feeder, budget.has_room_for_feeder()) else fail Refusal.full
 }
 
 // An event is counted in the same call that adds it, so that a feeder can resume from the count.
 pub fn NamedStream.handle(edit self, seat: Seat, request: Request, budget: Budget) -> Answer {
+  claim (result is :replaced) == not (old @roster).is_current(seat)
+  claim if result is :replaced | :not_yet { identical(self, old self) }
+  claim if result is not :replaced | :not_yet {
+    @roster.has_counted(old @roster, if request is :event(_) | :bad_event { seat.at } else { -1 })
+  }
+
+  claim @narrator.stream.events()
+    == (old @narrator).stream.events()
+      + if request is :event(event) and result is :done { [event] } else { [] }
+
+  // An event is judged by the stream's latest time.
+  claim if request is :event(_) and result is not :replaced | :not_yet {
+    @narrator.stream.marker == @roster.time
+  }
+
   if not @roster.is_current(seat) { return :replaced }
   if request is :event(_) | :mark(_) and (@has_work() or @audience.is_behind()) { return :not_yet }
 
@@ -93,7 +114,9 @@ fn NamedStream.retire(edit self, at: Size, if_last: Milestone) {
   if @has_ended() { @narrator.announce(if_last) }
 }
 
-pub fn NamedStream.has_ended(self) -> Bool { not @roster.has_active_feeder() }
+pub fn NamedStream.has_ended(self) -> Bool {
+  not @roster.feeders.is_empty() and not @roster.has_active_feeder()
+}
 
 pub fn NamedStream.watch(edit self) -> Int { @audience.join() }
 
@@ -121,6 +144,12 @@ fn NamedStream.has_work(self) -> Bool {
 // A greeting comes between two stories, so its results are those of all the stories before it. It
 // goes ahead of the next milestone, so no window that was open when a watcher arrived is missed.
 pub fn NamedStream.work(edit self, budget: Budget, now: MonotonicTime) -> Bool {
+  claim identical(@roster, old @roster)
+    and @narrator.stream.events() == (old @narrator).stream.events()
+
+  // A greeting is of one moment, since nothing changes the windows until it's over.
+  claim if old @greeting is not none { identical(@narrator, old @narrator) }
+
   if @rest_until is some(until) and until <= now { @rest_until = none }
   if not @can_work() { return false }
   if @greeting is none and @audience.may_have_newcomers and not @narrator.is_in_story() {
@@ -132,9 +161,13 @@ pub fn NamedStream.work(edit self, budget: Budget, now: MonotonicTime) -> Bool {
 }
 
 fn NamedStream.narrate(edit self, budget: Budget) -> Bool {
+  proved require @greeting is none
+
   @narrator.begin_story()
   var lines = ""
   for _ in 0..max_lines_in_step {
+    invariant @has_ended() or @narrator.is_bound_for(@roster.time)
+
     line = @narrator.next_line() else break
     if not @audience.is_empty() { lines.add(protocol.watcher_line(line)) }
     if lines.size >= batch_size { break }

@@ -22,20 +22,43 @@ pub type Narrator {
   story: Story? = none,
   amendments: Amendments = Amendments {},
   ahead: Deque<Milestone> = Deque(),
+  pub readonly notices: ProofOnly<List<Notice>> = proof_only([]),  // all that have been told
 }
+  // No notice is skipped or repeated, wherever the telling stops.
+  claim @amendments.told <= @amendments.changes.size
+  claim @stream.agrees_with(
+    @notices + @stream.notices_of(@amendments.key, @amendments.changes[@amendments.told..])
+  )
+  claim if @amendments.told == @amendments.changes.size { @amendments.changes.is_empty() }
+  claim if @story is none { @amendments.changes.is_empty() and @stream.is_caught_up() }
 
-pub fn Narrator.new(take stream: Stream) -> Narrator { Narrator { stream } }
+pub fn Narrator.new(take stream: Stream) -> Narrator {
+  proved require stream.agrees_with([]) and stream.is_caught_up()
+
+  Narrator { stream }
+}
 
 pub fn Narrator.is_in_story(self) -> Bool { @story is not none }
 
 pub fn Narrator.has_more_to_tell(self) -> Bool { @is_in_story() or not @ahead.is_empty() }
 
+// Whether the stream will be at `time` once the waiting milestones are told, and never past it.
+pub spec fn Narrator.is_bound_for(self, time: Int) -> Bool {
+  @stream.marker <= time
+    and (every i in 0..@ahead.size { @ahead[i] is :time(next) and next <= time })
+    and (@stream.marker == time or (@ahead.size > 0 and @ahead[@ahead.size - 1] == :time(time)))
+}
+
 // An event has to be judged by the stream's latest time, so it can't overtake a milestone.
 pub fn Narrator.add(edit self, event: Event, room: Size) -> Verdict {
   require not @has_more_to_tell()
+  claim @stream.events() == (old @stream).events() + if result is :accepted { [event] } else { [] }
+  claim @notices == old @notices and @stream.marker == old @stream.marker
 
+  spec was = @stream
   match take @stream.add(event, room) {
     :accepted(changes) => {
+      proof @stream.agrees_after(was, event, room, changes, @notices)
       if not changes.is_empty() { @amendments = Amendments { key: event.key, changes } }
       @story = :event
       :accepted
@@ -49,8 +72,14 @@ pub fn Narrator.announce(edit self, milestone: Milestone) { @ahead.push_back(mil
 
 // Does nothing in the middle of a story, or if no milestone is waiting.
 pub fn Narrator.begin_story(edit self) {
+  claim every time: Int {
+    if (old self).is_bound_for(time) { @is_bound_for(time) }
+  }
+
   if @is_in_story() { return }
   milestone = @ahead.pop_front() else return
+  prove milestone == (old @ahead)[0] and @ahead.size == (old @ahead).size - 1
+  prove every i in 0..@ahead.size { @ahead[i] == (old @ahead)[i + 1] }
   match milestone {
     :time(time) => @stream.advance(time)
     :end => @stream.advance(Int.max_value())
@@ -62,15 +91,29 @@ pub fn Narrator.begin_story(edit self) {
 
 // Returns none once the story is over.
 pub fn Narrator.next_line(edit self) -> Line? {
+  claim @notices == old @notices + if result is some(:notice(notice)) { [notice] } else { [] }
+  claim @stream.events() == (old @stream).events() and @stream.marker == old @stream.marker
+  claim identical(@ahead, old @ahead)
+
+  // A milestone's line comes after all that's due.
+  claim if result is not some(:notice(_)) {
+    @stream.agrees_with(@notices) and @stream.is_caught_up() and not @is_in_story()
+  }
+
   story = try @story
   if @amendments.changes.get(@amendments.told) is some(change) {
     notice = @stream.notice_of(@amendments.key, change)
     @amendments.told += 1
     if @amendments.told == @amendments.changes.size { @amendments = Amendments {} }
+    @notices = proof_only(@notices + [notice])
     return :notice(notice)
   }
 
-  if @stream.next_notice() is some(notice) { return :notice(notice) }
+  if @stream.next_notice() is some(notice) {
+    @notices = proof_only(@notices + [notice])
+    return :notice(notice)
+  }
+
   @story = none
   if story is :milestone(milestone) { Line.reached(milestone) } else { none }
 }

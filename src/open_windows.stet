@@ -22,6 +22,8 @@ pub type Ledger = SpecMap<(Text, Int), Window>
 // A place in the order of windows by end and then key.
 pub data Place { end: Int, key: Text }
 
+pub spec fn Place.is_before(self, key: Text, end: Int) -> Bool { (@end, @key) < (end, key) }
+
 pub const first_place = Place { end: Int.min_value(), key: "" }
 
 pub type OpenWindows {
@@ -207,8 +209,22 @@ pub fn OpenWindows.first_due(self, marker: Int) -> (Text, OpenWindow)? {
 }
 
 // Returns the first window after `place` that has been reported, by end and then key. That's the
-// order in which they're due to be closed. None of them may end after `marker`.
+// order in which they're due to be closed. The search gives up at those that end after `marker`.
 pub fn OpenWindows.first_reported_after(self, place: Place, marker: Int) -> (Text, Window)? {
+  claim if result is some((key, window)) {
+    @get(key, window.end) == OpenWindow { window, is_reported: true }
+      and place.is_before(key, window.end)
+  }
+
+  claim every key: Text, end: Int {
+    if @get(key, end) is some(open)
+        and open.is_reported
+        and end <= marker
+        and place.is_before(key, end) {
+      result is some((first_key, first)) and (first.end, first_key) <= (end, key)
+    }
+  }
+
   for entry in @by_due.iter().greater_than((place.end + @grace, place.key, place.end)) {
     (due, key, end) = entry.key
     if due - @grace > marker { return none }

@@ -200,6 +200,8 @@ pub spec fn Stream.is_caught_up(self) -> Bool {
   }
 }
 
+pub spec fn Stream.events(self) -> [Event] { @accepted }
+
 pub spec fn Stream.notices_of(self, key: Text, changes: [Change]) -> [Notice] {
   notices_for(changes, key, @windows)
 }

@@ -82,6 +82,10 @@ fn run_line(
   proved require is_up_to_date(outbox, chosen)
   claim if succeeds or fails Refusal(_) { is_up_to_date(outbox, chosen) }
 
+  // A connection with a stream of its own has nothing to do with the named ones.
+  claim never uses Hub except [Hub.feed, Hub.watch]
+  claim if old chosen is not none { Hub.feed never called and Hub.watch never called }
+
   match protocol.parse_command(line) {
     :choose(shape, grace) => {
       if chosen is not none { fail Refusal.already_chosen }
