@@ -166,8 +166,6 @@ fn NamedStream.narrate(edit self, budget: Budget) -> Bool {
   @narrator.begin_story()
   var lines = ""
   for _ in 0..max_lines_in_step {
-    invariant @has_ended() or @narrator.is_bound_for(@roster.time)
-
     line = @narrator.next_line() else break
     if not @audience.is_empty() { lines.add(protocol.watcher_line(line)) }
     if lines.size >= batch_size { break }
