@@ -2,21 +2,26 @@
 // a port.
 import ./outbox { batch_size }
 
-// A newcomer is *greeted* with the stream's present results, and only then follows its notices.
-pub type Stage = waiting | being_greeted | following
+// A newcomer is *greeted* with the stream's present results, and only then follows its notices. Its
+// turn is the number of the stream's milestones that came before it did.
+pub type Stage = waiting(turn: Int) | being_greeted | following
 
 // Watchers share each batch. Its weight is the memory that it takes, with its place in every
 // backlog.
 data Batch { lines: Text, weight: Int }
 
-data Watcher { stage: Stage = :waiting, backlog: Deque<Frozen<Batch>> = Deque(), weight: Int = 0 }
+data Watcher { stage: Stage, backlog: Deque<Frozen<Batch>> = Deque(), weight: Int = 0 }
+
+fn Watcher.turn(self) -> Int? {
+  if @stage is :waiting(turn) { turn } else { none }
+}
 
 pub type Audience {
   watchers: Map<Int, Watcher> = Map(),
   last_id: Int = 0,
   max_weight: Int = 0,
-  laggard: Int? = none,  // a watcher whose backlog weighs more than that
-  pub readonly may_have_newcomers: Bool = false,
+  laggard: Int? = none,                 // a watcher whose backlog weighs more than that
+  pub readonly next_turn: Int? = none,  // the earliest, though its newcomer may have left
 }
 
 pub fn Audience.new() -> Audience { Audience {} }
@@ -40,10 +45,10 @@ pub fn Audience.has_any(self, stage: Stage) -> Bool {
   @watchers.any((_, watcher) => watcher.stage == stage)
 }
 
-pub fn Audience.join(edit self) -> Int {
+pub fn Audience.join(edit self, turn: Int) -> Int {
   @last_id += 1
-  @watchers[@last_id] = Watcher {}
-  @may_have_newcomers = true
+  @watchers[@last_id] = Watcher { stage: :waiting(turn) }
+  @next_turn = min(turn, @next_turn else turn)
   @last_id
 }
 
@@ -53,10 +58,10 @@ pub fn Audience.leave(edit self, id: Int) {
   if @laggard == id { @find_laggard() }
 }
 
-// All who are waiting share one greeting.
+// All who have the next turn share one greeting.
 pub fn Audience.begin_greeting(edit self) {
-  @move(:waiting, :being_greeted)
-  @may_have_newcomers = false
+  @move(:waiting(@next_turn else return), :being_greeted)
+  @next_turn = @watchers.filter_map((_, watcher) => watcher.turn()).min()
 }
 
 pub fn Audience.end_greeting(edit self) { @move(:being_greeted, :following) }

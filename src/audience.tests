@@ -1,6 +1,6 @@
 fn following(count: Int) -> Audience {
   var audience = Audience.new()
-  for _ in 0..count { _ = audience.join() }
+  for _ in 0..count { _ = audience.join(turn: 0) }
   audience.begin_greeting()
   audience.end_greeting()
   audience

@@ -118,7 +118,7 @@ pub fn NamedStream.has_ended(self) -> Bool {
   not @roster.feeders.is_empty() and not @roster.has_active_feeder()
 }
 
-pub fn NamedStream.watch(edit self) -> Int { @audience.join() }
+pub fn NamedStream.watch(edit self) -> Int { @audience.join(@narrator.announced_count()) }
 
 pub fn NamedStream.unwatch(edit self, watcher: Int) { @audience.leave(watcher) }
 
@@ -136,13 +136,13 @@ pub fn NamedStream.can_work(self) -> Bool { @has_work() and not @audience.is_beh
 fn NamedStream.has_work(self) -> Bool {
   @greeting is not none
     or @narrator.has_more_to_tell()
-    or (@audience.may_have_newcomers and @rest_until is none)
+    or (@audience.next_turn is not none and @rest_until is none)
 }
 
 // Returns whether any watcher may have new lines.
 //
 // A greeting comes between two stories, so its results are those of all the stories before it. It
-// goes ahead of the next milestone, so no window that was open when a watcher arrived is missed.
+// has the time that the stream had when its watchers arrived, so they miss no window that was open.
 pub fn NamedStream.work(edit self, budget: Budget, now: MonotonicTime) -> Bool {
   claim identical(@roster, old @roster)
     and @narrator.stream.events() == (old @narrator).stream.events()
@@ -152,7 +152,9 @@ pub fn NamedStream.work(edit self, budget: Budget, now: MonotonicTime) -> Bool {
 
   if @rest_until is some(until) and until <= now { @rest_until = none }
   if not @can_work() { return false }
-  if @greeting is none and @audience.may_have_newcomers and not @narrator.is_in_story() {
+  if @greeting is none
+      and @audience.next_turn == @narrator.begun_count
+      and not @narrator.is_in_story() {
     @audience.begin_greeting()
     @greeting = Greeting { start: now }
   }

@@ -64,7 +64,7 @@ test "feeders get as long as a greeting took before the next, unless they move t
 
 // Each of `starts` is a greeting that the watcher could rightly get, and where the lines after it
 // begin.
-data Onlooker { id: Int, heard: Text = "", starts: List<(List<Text>, Size)> }
+data Onlooker { id: Int, heard: Text = "", time: Int?, starts: List<(List<Text>, Size)> = [] }
 
 // The stream is only given as many steps and reads as it needs to go on, and those are drawn.
 type Trial {
@@ -73,7 +73,6 @@ type Trial {
   model: SharedModel,
   seats: Map<Text, Seat> = Map(),
   onlookers: List<Onlooker> = [],
-  starts: List<(List<Text>, Size)> = [],  // since the stream last had nothing to tell
   rng: random.Rng,
   hold_count: Int = 0,
 }
@@ -108,8 +107,6 @@ fn Trial.submit(edit self, who: Str, request: Request) -> Answer {
 }
 
 fn Trial.act(edit self, act: Act) {
-  if not @stream.narrator.has_more_to_tell() { @starts.clear() }
-  @starts.push((@model.greeting(), @model.told.size))
   match act {
     :event(who, name, lag, value) => {
       event = Event { key: name.name.repeat(256), time: @model.base(who.name) - lag, value }
@@ -125,12 +122,17 @@ fn Trial.act(edit self, act: Act) {
       expect @submit(who.name, :end) == :done
       @model.end(who.name)
     }
-    :watch => @onlookers.push(Onlooker { id: @stream.watch(), starts: @starts })
+    :watch => @onlookers.push(Onlooker { id: @stream.watch(), time: @model.time })
     :feed(_) | :bad_event(_) | :drop(_) | :wait_six_minutes => @nudge()
+  }
+
+  start = (@model.greeting(), @model.told.size)
+  for edit onlooker in @onlookers {
+    if onlooker.time == @model.time and not @model.is_over { onlooker.starts.push(start) }
   }
 }
 
-test "each watcher gets a greeting from no later than its arrival, and every line after that" {
+test "each watcher gets a greeting with the time of its arrival, and every line after that" {
   seed = each(0..12)
   sliding = Grid.sliding(13, 1) else panic("it's a small grid")
   (choice, shape) =

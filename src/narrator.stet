@@ -22,6 +22,7 @@ pub type Narrator {
   story: Story? = none,
   amendments: Amendments = Amendments {},
   ahead: Deque<Milestone> = Deque(),
+  pub readonly begun_count: Int = 0,                               // of milestones
   pub readonly notices: ProofOnly<List<Notice>> = proof_only([]),  // all that have been told
 }
   // No notice is skipped or repeated, wherever the telling stops.
@@ -70,6 +71,8 @@ pub fn Narrator.add(edit self, event: Event, room: Size) -> Verdict {
 
 pub fn Narrator.announce(edit self, milestone: Milestone) { @ahead.push_back(milestone) }
 
+pub fn Narrator.announced_count(self) -> Int { @begun_count + @ahead.size }
+
 // Does nothing in the middle of a story, or if no milestone is waiting.
 pub fn Narrator.begin_story(edit self) {
   claim every time: Int {
@@ -87,6 +90,7 @@ pub fn Narrator.begin_story(edit self) {
   }
 
   @story = :milestone(milestone)
+  @begun_count += 1
 }
 
 // Returns none once the story is over.

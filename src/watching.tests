@@ -108,6 +108,18 @@ test "feeders that drop together are given up on in turn" {
   })
 }
 
+test "a newcomer is told the time that the stream reached while nobody was connected" {
+  with_server(() => {
+    _ = send("a", ["FEED shop a FIXED 10 5", "EVENT k 1 1", "EVENT k 11 1", "MARK 10"])
+    _ = send("b", ["FEED shop b FIXED 10 5", "MARK 20"])
+    close("a")
+    wait(5m)
+    close("b")
+    wait(6m)
+    expect send("w", ["WATCH shop"]) == ["RESULT k 10 20 1 1 1 1", "MARK 20", "OK"]
+  })
+}
+
 test "a stream isn't ended while a feeder that dropped may come back" {
   with_server(() => {
     _ = send("a", ["FEED shop a FIXED 10 5", "EVENT k 1 1"])
