@@ -48,6 +48,10 @@ fn run_lines(edit connection: Connection, edit outbox: Outbox, pass: FeederPass)
 fn next_line(edit connection: Connection, pass: FeederPass) -> List<u8> {
   loop {
     connection.mark_idle()
+
+    // `read_line_or` would let every watcher run after each line, and write just that line's
+    // notices.
+    if connection.buffered().has('\n') { return connection.read_line(protocol.max_line_size) }
     line = connection.read_line_or(
       protocol.max_line_size,
       hub.news_for_feeders(pass.id),

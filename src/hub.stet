@@ -61,6 +61,8 @@ pub fn Stripe.feed(edit self, stripe: Int, feed: Feed, budget: Budget) -> Feeder
   id = @ids.get(feed.stream) else return @start(stripe, feed, budget)
   edit stream = @streams.get(id) else panic("a name's stream is kept")
   was = stream.roster.find(feed.feeder).map(at => stream.roster.feeders[at].presence)
+
+  // allow(slow-guard): joining searches the feeders anyway.
   seat = stream.join(feed.feeder, feed.shape, feed.grace, budget)
   match was {
     some(:connected) => news_for_feeders(id).wake_all()

@@ -103,24 +103,29 @@ test "feeders and watchers get the model's lines in long runs" {
 
 // ## Callers that act at the same time
 
-// Sends twelve events, three on each connection. It moves to the next without waiting for replies.
+// Sends twelve events, up to three on each connection. It moves to the next without waiting for
+// replies, so the last ones may be lost, and it resumes from the count that it's given.
 fn feed_in_relays(who: Int) {
-  var sent = 0
-  for relay in 0..5 {
+  var handled = 0, sent = 0
+  for relay in 0..30 {
     connection = "feeder {who}.{relay}"
-    replies = send(connection, ["FEED shop {who} FIXED 10 100"])
-    expect replies == ["OK {sent}"]
-    if relay == 4 {
+    [reply] = send(connection, ["FEED shop {who} FIXED 10 100"]) else panic("FEED has one reply")
+    count = reply.strip_prefix("OK ")?.to_int() else panic("FEED was refused")
+    expect handled <= count <= sent
+    handled = count
+    if handled == 12 {
       expect send(connection, ["END"]) == ["END", "closed"]
       return
     }
 
-    lines = List.filled_by(3, i => "EVENT k 1 {1 << (12 * who + sent + i)}\nMARK 10\n")
-    _ = write_bytes(connection, lines.join(""), 0s)
-    sent += 3
+    sent = min(handled + 3, 12)
+    values = List.filled_by(sent - handled, i => 1 << (12 * who + handled + i))
+    _ = write_bytes(connection, values.map(value => "EVENT k 1 {value}\nMARK 10\n").join(""), 0s)
     wait(50ms)
     if relay % 2 == 0 { close(connection) }
   }
+
+  panic("the feeder's events are never handled")
 }
 
 test "feeders that reconnect and watchers that arrive, all at once, agree on the totals" {
