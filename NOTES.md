@@ -3,7 +3,7 @@
 ## Open questions about the spec
 - **Should a place be kept for a feeder that has dropped?** We can't tell it from any newcomer until it has a place, so on a crowded server it can get `BYE busy`, and its ten minutes keep running. Once it's in, it's never refused for lack of memory.
 - **Is an `EVENT` line that's too long counted in `OK n`?** No. It ends the connection unread, so a feeder has to shorten or skip it when it resumes.
-- **Has a watcher that closes its sending side left?** We can't tell until we write to it. We keep it while the server has plenty of places, and otherwise let it go once it has had all that's due.
+- **Has a watcher that closes its sending side left?** We can't tell until we write to it. We keep it while the server has plenty of places (callers have at most a quarter of them), and otherwise send it `BYE busy` when it has no lines waiting.
 
 ## Rules that must always hold
 For a named stream, "my totals" are my stream's, "my marker" is its time, and the notices go to its watchers.
@@ -37,3 +37,5 @@ For a named stream, "my totals" are my stream's, "my marker" is its time, and th
 - A feeder's name keeps its count and its highest marker for as long as the stream lasts, even after its `END` or its ten minutes, and still counts toward the 1,000.
 - A feeder's ten minutes start however its connection ends, unless that's by `END` or `BYE replaced`.
 - When the last feeder ends, watchers get no `MARK` before `END`. When a stream is abandoned, they first get the notices that were already due.
+- A watcher may fall behind by a 32nd of the memory that's left below 55%, and at least 3.5 KB, before its stream waits for it.
+- Feeders have the stream to themselves after a greeting for as long as it took, up to a second, so the next watcher may wait that long. It's always greeted with the time that the stream had when it arrived.
