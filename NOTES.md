@@ -1,9 +1,7 @@
 # Notes
 
 ## Open questions about the spec
-- **Should a place be kept for a feeder that has dropped?** We can't tell it from any newcomer until it has a place, so on a crowded server it can get `BYE busy`, and its ten minutes keep running. Once it's in, it's never refused for lack of memory.
-- **Is an `EVENT` line that's too long counted in `OK n`?** No. It ends the connection unread, so a feeder has to shorten or skip it when it resumes.
-- **Has a watcher that closes its sending side left?** We can't tell until we write to it. We keep it while the server has plenty of places (callers have at most a quarter of them), and otherwise send it `BYE busy` when it has no lines waiting.
+- **How far back may a longer grace reach?** Taken alone, it would let a straggler reopen a final window, which rule 2 forbids. Final windows are forgotten, and to remember each one, every stream's memory would have to grow for ever, in case it sent `GRACE` one day. So a stream remembers only the latest end of any window that it has called final, and no grace reaches back past that, even for a key that had no window there. Is that enough?
 
 ## Rules that must always hold
 For a named stream, "my totals" are my stream's, "my marker" is its time, and the notices go to its watchers.
@@ -11,16 +9,18 @@ For a named stream, "my totals" are my stream's, "my marker" is its time, and th
 1. If I apply every result, correction and withdrawal in order, I have exactly the totals of my accepted events, for every window that has finished.
 2. Once I'm told that a window is final, it never changes, and I never hear of it again.
 3. When a straggler joins two windows that I've been sent, both are withdrawn before their replacement arrives, so I never count an event twice.
-4. A straggler within the grace period is counted. Anything later comes back exactly as I sent it, and changes nothing.
+4. A straggler within the grace period is counted, unless a longer grace would take it back among final windows (see the open question). Anything else comes back exactly as I sent it, and changes nothing.
 5. I get a window's result as soon as my marker reaches its end, and it's final as soon as my marker reaches the end of its grace period, never sooner.
 6. What callers send to other streams never shows up in my totals.
 7. Other callers may leave no room for my new windows, but they never cost me the ones that I have.
 8. Whenever I start watching, applying my lines in order gives exactly the totals of all feeders' accepted events, for every finished window that wasn't final when I arrived. No notice is skipped or repeated.
 9. If I reconnect to my stream and resume after my first n events, none is missed or counted twice.
 10. Time never advances past an active feeder's marker.
+11. After `GRACE n`, a window that's still open becomes final as soon as time reaches its end plus n, and not before, unless I change the grace again or end the stream.
+12. `GRACE` itself changes no totals, and a refused one changes nothing.
 
 ## Other rules
-- A grace period runs from a window's end. An event is handed back if any of its sliding windows is final, or if it's outside every open gap-separated window and more than the grace behind the marker.
+- A grace period runs from a window's end, for as long as the stream's present grace. An event is handed back if any of its fixed or sliding windows is past that, or ends no later than a window of any key that has had its `FINAL`. With a gap, it's handed back if it's outside every open window, and is either more than the grace behind the marker or before the end of a window of any key that has had its `FINAL`.
 - An unnamed stream is seen only by its own connection, and ends with it. Anyone who knows a stream's name may feed or watch it.
 - Memory goes to whoever asks first. One caller with several connections can take it all, and the others then get `ERR full` or `BYE busy`.
 - A window with no events is never reported. If its first event is a straggler, it gets a `RESULT` at once.
@@ -35,7 +35,8 @@ For a named stream, "my totals" are my stream's, "my marker" is its time, and th
 - A `FEED` that adds a stream or a feeder's name is refused if that would commit more than 65%. A `FEED` that's refused replaces nobody.
 - `FIXED 10 5` and `SLIDING 10 10 5` are the same windows.
 - A feeder's name keeps its count and its highest marker for as long as the stream lasts, even after its `END` or its ten minutes, and still counts toward the 1,000.
+- A feeder's `GRACE` waits for a watcher that's far behind, and for a greeting, as its `MARK` does.
 - A feeder's ten minutes start however its connection ends, unless that's by `END` or `BYE replaced`.
 - When the last feeder ends, watchers get no `MARK` before `END`. When a stream is abandoned, they first get the notices that were already due.
 - A watcher may fall behind by a 32nd of the memory that's left below 55%, and at least 3.5 KB, before its stream waits for it.
-- Feeders have the stream to themselves after a greeting for as long as it took, up to a second, so the next watcher may wait that long. It's always greeted with the time that the stream had when it arrived.
+- Feeders have the stream to themselves after a greeting for as long as it took, up to a second, so the next watcher may wait that long. It's always greeted with the time and the grace that the stream had when it arrived, so it gets the `FINAL` of each window that a later `GRACE` closes.
