@@ -26,25 +26,29 @@ pub spec fn Place.is_before(self, key: Text, end: Int) -> Bool { (@end, @key) < 
 
 pub const first_place = Place { end: Int.min_value(), key: "" }
 
+// Windows by end and then key. All of a stream's windows have the same grace, so this is the order
+// in which they're reported, and the order in which they're closed, whatever that grace is.
+type Queue = SortedMap<(Int, Text), ()>
+
 pub type OpenWindows {
   pub readonly grace: Grace,
   by_key: SortedMap<(Text, Int), OpenWindow>,  // by key and end
-  by_due: SortedMap<(Int, Text, Int), ()>,     // by due time, key and end
+  to_report: Queue = SortedMap.new(),
+  to_close: Queue = SortedMap.new(),
   pub readonly ledger: ProofOnly<Ledger> = proof_only(SpecMap<(Text, Int), Window>()),
 }
   claim every key: Text, end: Int {
     if @by_key.get((key, end)) is some(open) { @ledger.get((key, end)) == open.window }
   }
-  claim @by_key.is_valid() and @by_due.is_valid()
+  claim @by_key.is_valid() and @to_report.is_valid() and @to_close.is_valid()
   claim every key: Text, end: Int {
-    if @by_key.get((key, end)) is some(open) {
-      open.window.end == end and @by_due.has((due_time(open, @grace), key, end))
-    }
+    if @by_key.get((key, end)) is some(open) { open.window.end == end }
   }
-  claim every due: Int, key: Text, end: Int {
-    if @by_due.has((due, key, end)) {
-      @by_key.get((key, end)) is some(open) and due == due_time(open, @grace)
-    }
+  claim every key: Text, end: Int {
+    @to_report.has((end, key)) == (@by_key.get((key, end)) is some(open) and not open.is_reported)
+  }
+  claim every key: Text, end: Int {
+    @to_close.has((end, key)) == (@by_key.get((key, end)) is some(open) and open.is_reported)
   }
 
 pub fn OpenWindows.new(grace: Grace) -> OpenWindows {
@@ -53,7 +57,7 @@ pub fn OpenWindows.new(grace: Grace) -> OpenWindows {
     result.get(key, end) is none and result.ledger.get((key, end)) is none
   }
 
-  OpenWindows { grace, by_key: SortedMap.new(), by_due: SortedMap.new() }
+  OpenWindows { grace, by_key: SortedMap.new() }
 }
 
 // A window is due to be reported at its end, and then to be closed when its grace period is over.
@@ -115,10 +119,12 @@ pub fn OpenWindows.put(edit self, key: Text, open: OpenWindow) {
   @ledger = proof_only(@ledger.with_entry((key, end), open.window))
   if @by_key.put((key, end), open) is some(replaced) {
     if replaced.is_reported == open.is_reported { return }
-    _ = @by_due.remove((due_time(replaced, @grace), key, end))
+    edit left = if replaced.is_reported { @to_close } else { @to_report }
+    _ = left.remove((end, key))
   }
 
-  _ = @by_due.put((due_time(open, @grace), key, end), ())
+  edit queue = if open.is_reported { @to_close } else { @to_report }
+  _ = queue.put((end, key), ())
 }
 
 // Adds `fresh`'s totals to the key's window that has the same end, or else opens it. Returns
@@ -176,7 +182,8 @@ pub fn OpenWindows.close(edit self, key: Text, end: Int) {
   }
 
   if @by_key.remove((key, end)) is some(removed) {
-    _ = @by_due.remove((due_time(removed, @grace), key, end))
+    edit queue = if removed.is_reported { @to_close } else { @to_report }
+    _ = queue.remove((end, key))
   }
 }
 
@@ -202,37 +209,38 @@ pub fn OpenWindows.first_due(self, marker: Int) -> (Text, OpenWindow)? {
     }
   }
 
-  (due, key, end) = (try @by_due.first()).key
-  prove @by_due.has((due, key, end))
-  if due > marker { return none }
-  (key, @get(key, end) else panic("both maps hold the same windows"))
+  finished = first_in(@to_report, 0, marker)
+  expired = first_in(@to_close, @grace, marker)
+  (_, key, end) = if finished is some(a) and expired is some(b) {
+    if a < b { a } else { b }
+  } else {
+    try (finished else expired)
+  }
+
+  (key, @get(key, end) else panic("a window that's in a queue is open"))
 }
 
-// Returns the first window after `place` that has been reported, by end and then key. That's the
-// order in which they're due to be closed. The search gives up at those that end after `marker`.
-pub fn OpenWindows.first_reported_after(self, place: Place, marker: Int) -> (Text, Window)? {
+// Returns the due time, key and end of a queue's first window, if it's due by `marker`. Each is due
+// `delay` after its end.
+fn first_in(queue: Queue, delay: Grace, marker: Int) -> (Int, Str, Int)? {
+  (end, key) = (try queue.first()).key
+  if end + delay <= marker { (end + delay, key, end) } else { none }
+}
+
+// Returns the first window after `place` that has been reported, by end and then key.
+pub fn OpenWindows.first_reported_after(self, place: Place) -> (Text, Window)? {
   claim if result is some((key, window)) {
     @get(key, window.end) == OpenWindow { window, is_reported: true }
       and place.is_before(key, window.end)
   }
 
   claim every key: Text, end: Int {
-    if @get(key, end) is some(open)
-        and open.is_reported
-        and end <= marker
-        and place.is_before(key, end) {
+    if @get(key, end) is some(open) and open.is_reported and place.is_before(key, end) {
       result is some((first_key, first)) and (first.end, first_key) <= (end, key)
     }
   }
 
-  for entry in @by_due.iter().greater_than((place.end + @grace, place.key, place.end)) {
-    (due, key, end) = entry.key
-    if due - @grace > marker { return none }
-    if due == end + @grace {
-      open = @get(key, end) else panic("both maps hold the same windows")
-      if open.is_reported { return (key, open.window) }
-    }
-  }
-
-  none
+  var later = @to_close.iter().greater_than((place.end, place.key))
+  (end, key) = (try later.next()).key
+  (key, @get(key, end)?.window else panic("a window that's in a queue is open"))
 }

@@ -283,6 +283,6 @@ pub fn Stream.result_after(self, place: Place) -> Notice? {
     }
   }
 
-  (key, window) = try @windows.first_reported_after(place, @marker)
+  (key, window) = try @windows.first_reported_after(place)
   Notice { kind: :result, key, window }
 }
