@@ -67,6 +67,7 @@ fn request_of(line: [u8]) -> Request fails Refusal {
   match take protocol.parse_command(line) {
     :event(event) => :event(event)
     :mark(time) => :mark(time)
+    :grace(_) => fail Refusal.unknown_command
     :end => :end
     :choose(_, _) | :feed(_) | :watch(_) => fail Refusal.already_chosen
   }

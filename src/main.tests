@@ -136,7 +136,7 @@ test "a caller that hasn't chosen its windows is closed after a minute of silenc
 
 test "a line that needs windows is refused until they're chosen, and changes nothing"
     with scenarios {
-  line = each("MARK 100", "END", "EVENT k 1 1")
+  line = each("MARK 100", "GRACE 9", "END", "EVENT k 1 1")
   with_server(() => {
     expect send("a", [line]) == ["ERR no_windows {line}"]
     expect send("a", ["FIXED 10 0", "EVENT k 1 2", "MARK 10"])
@@ -259,5 +259,89 @@ test "a shutdown doesn't wait for an idle caller, or call its windows final" wit
     expect since.exit_codes() == [0]
     expect checkpoint().at - since.at < 1000
     expect send("a", []) == ["BYE shutting_down"]
+  })
+}
+
+// ## Changing the grace
+
+test "a longer grace lets in more stragglers, and a shorter one closes windows at once"
+    with scenarios {
+  with_server(() => {
+    expect send("I", ["FIXED 10 5", "EVENT k 1 2", "MARK 12"])
+      == ["OK", "RESULT k 0 10 1 2 2 2", "MARK 12"]
+    expect send("I", ["GRACE 20", "MARK 29"]) == ["GRACE 20", "MARK 29"]
+    expect send("I", ["EVENT k 3 5", "MARK 30"])
+      == ["CORRECTION k 0 10 2 7 2 5", "FINAL k 0 10 2 7 2 5", "MARK 30"]
+
+    expect send("I", ["EVENT b 15 1", "EVENT a 25 4", "EVENT a 12 3", "EVENT a 31 9"])
+      == ["RESULT b 10 20 1 1 1 1", "RESULT a 20 30 1 4 4 4", "RESULT a 10 20 1 3 3 3"]
+    expect send("I", ["GRACE 0"])
+      == ["FINAL a 10 20 1 3 3 3", "FINAL b 10 20 1 1 1 1", "FINAL a 20 30 1 4 4 4", "GRACE 0"]
+    expect send("I", ["EVENT a 29 1", "END"])
+      == ["LATE EVENT a 29 1", "RESULT a 30 40 1 9 9 9", "FINAL a 30 40 1 9 9 9", "END"]
+  })
+}
+
+test "a longer grace lets a straggler bridge two windows" with scenarios {
+  with_server(() => {
+    expect send("J", ["GAP 10 5", "EVENT door 0 1", "MARK 10", "GRACE 30"])
+      == ["OK", "RESULT door 0 10 1 1 1 1", "MARK 10", "GRACE 30"]
+    expect send("J", ["EVENT door 15 2", "MARK 25"]) == ["RESULT door 15 25 1 2 2 2", "MARK 25"]
+    expect send("J", ["EVENT door 8 4"]) == [
+      "WITHDRAWAL door 0 10 1 1 1 1",
+      "WITHDRAWAL door 15 25 1 2 2 2",
+      "RESULT door 0 25 3 7 1 4",
+    ]
+    expect send("J", ["GRACE 0"]) == ["FINAL door 0 25 3 7 1 4", "GRACE 0"]
+  })
+}
+
+test "a refused grace changes nothing, and one less closes just the window that's due"
+    with scenarios {
+  with_server(() => {
+    expect send("K", ["GRACE 9"]) == ["ERR no_windows GRACE 9"]
+    expect send("K", ["SLIDING 10 5 20", "GRACE 9", "EVENT k 7 1", "MARK 18"])
+      == ["OK", "GRACE 9", "RESULT k 0 10 1 1 1 1", "RESULT k 5 15 1 1 1 1", "MARK 18"]
+    expect send("K", ["GRACE", "GRACE -1", "GRACE 1000000000000000001"]) == [
+      "ERR bad_arguments GRACE",
+      "ERR bad_number GRACE -1",
+      "ERR bad_number GRACE 1000000000000000001",
+    ]
+    expect send("K", ["GRACE 8", "EVENT k 8 1", "EVENT k 11 2"])
+      == ["FINAL k 0 10 1 1 1 1", "GRACE 8", "LATE EVENT k 8 1", "CORRECTION k 5 15 2 3 1 2"]
+  })
+}
+
+test "a longer grace never reopens a final window, however it was closed" with scenarios {
+  shape = each("FIXED 10", "SLIDING 10 5", "GAP 10")
+  closing = each("MARK 15", "GRACE 0")
+  with_server(() => {
+    expect send("a", ["{shape} 5", "EVENT k 0 1", "MARK 10", closing]).has("FINAL k 0 10 1 1 1 1")
+    expect send("a", ["GRACE 100", "EVENT k 0 2", "EVENT k 9 2", "END"])
+      == ["GRACE 100", "LATE EVENT k 0 2", "LATE EVENT k 9 2", "END"]
+  })
+}
+
+test "a longer grace reaches back as far as the latest final window, of any key" with scenarios {
+  shape = each("FIXED 10", "GAP 10")
+  with_server(() => {
+    expect send("a", ["{shape} 0", "MARK 50", "EVENT k 0 1", "GRACE 100", "EVENT k 0 1"])
+      == ["OK", "MARK 50", "LATE EVENT k 0 1", "GRACE 100", "RESULT k 0 10 1 1 1 1"]
+    expect send("a", ["GRACE 0", "GRACE 100"]) == ["FINAL k 0 10 1 1 1 1", "GRACE 0", "GRACE 100"]
+    expect send("a", ["EVENT k -1 2", "EVENT other 9 2", "EVENT k 10 2"])
+      == ["LATE EVENT k -1 2", "LATE EVENT other 9 2", "RESULT k 10 20 1 2 2 2"]
+  })
+}
+
+test "the longest grace works at the earliest and latest times" with scenarios {
+  e18 = 1_000_000_000_000_000_000
+  with_server(() => {
+    _ = send("a", ["GAP {e18} 0", "EVENT k {4 * e18} 1", "EVENT k {-4 * e18} 2"])
+    earliest = "k {-4 * e18} {-3 * e18} 1 2 2 2"
+    expect send("a", ["GRACE +0{e18}", "MARK {-2 * e18 - 1}"])
+      == ["GRACE {e18}", "RESULT {earliest}", "MARK {-2 * e18 - 1}"]
+    expect send("a", ["GRACE {e18 - 1}"]) == ["FINAL {earliest}", "GRACE {e18 - 1}"]
+    latest = "k {4 * e18} {5 * e18} 1 1 1 1"
+    expect send("a", ["END"]) == ["RESULT {latest}", "FINAL {latest}", "END"]
   })
 }

@@ -24,11 +24,19 @@ pub type Leap = Int where -2 <= it <= 6
 pub type Room = scarce(Small) | exhausted | plenty
 
 // Times are relative to the marker, so that stragglers are common.
-pub type Step = event(name: Name, lag: Lag, value: Int, room: Room) | mark(Leap)
+pub type Step = event(name: Name, lag: Lag, value: Int, room: Room) | mark(Leap) | grace(Slack)
 
 pub data Row { key: Text, start: Int, end: Int, count: Int, sum: i128, min: Int, max: Int }
 
-pub data Model { choice: Choice, grace: Int, marker: Int, accepted: List<Event> = [] }
+pub data Model {
+  choice: Choice,
+  grace: Int,
+  marker: Int,
+  accepted: List<Event> = [],
+  settled: List<Row> = [],  // the windows that were final under an earlier grace
+}
+
+pub fn Model.is_final(self, row: Row) -> Bool { row.end + @grace <= @marker or @settled.has(row) }
 
 // Returns the start and end of each window that holds an event, given its key's other events.
 fn Model.spans_of(self, event: Event) -> List<(Int, Int)> {
@@ -79,15 +87,13 @@ pub fn Model.rows(self) -> Set<Row> {
 
 pub fn Model.is_in_time(self, event: Event) -> Bool {
   if @choice is not :gap(_) {
-    return @spans_of(event).all(((_, end)) => @marker < end + @grace)
+    return @spans_of(event)
+      .all(((_, end)) => @marker < end + @grace and @settled.all(row => row.end < end))
   }
 
-  event.time >= @marker - @grace
-    or @rows().any(
-      row => row.key == event.key
-        and row.start <= event.time < row.end
-        and @marker < row.end + @grace
-    )
+  (event.time >= @marker - @grace and @settled.all(row => row.end <= event.time))
+    or @rows()
+      .any(row => row.key == event.key and row.start <= event.time < row.end and not @is_final(row))
 }
 
 pub fn Model.growth(self, event: Event) -> Int {
@@ -107,7 +113,7 @@ fn Model.finished(self) -> List<Row> {
 
 // What a new watcher is told: each window that's finished and not final, by end and then key.
 pub fn Model.present_results(self) -> List<Text> {
-  open = @finished().filter(row => @marker < row.end + @grace)
+  open = @finished().filter(row => not @is_final(row))
   open.sorted_by(row => (row.end, row.key[..])).map(row => row.line("RESULT"))
 }
 
@@ -136,13 +142,22 @@ pub fn Model.accept(edit self, event: Event) -> List<Text> {
 pub fn Model.advance(edit self, marker: Int) -> List<Text> {
   rows = @rows().keys()
   results = rows.map(row => (row.end, row, "RESULT"))
-  finals = rows.map(row => (row.end + @grace, row, "FINAL"))
+  finals = rows.filter(row => not @is_final(row)).map(row => (row.end + @grace, row, "FINAL"))
   passed = (results + finals).filter(((due, _, _)) => @marker < due <= marker)
   @marker = max(@marker, marker)
 
   // The sort is stable, so with no grace a result stays ahead of its final notice.
   in_order = passed.sorted_by(((due, row, _)) => (due, row.key[..], row.end))
   in_order.map(((_, row, kind)) => row.line(kind))
+}
+
+// Returns a notice for each open window whose new grace period is over, by end and then key.
+pub fn Model.set_grace(edit self, grace: Int) -> List<Text> {
+  rows = @rows().keys()
+  @settled = rows.filter(row => @is_final(row))
+  @grace = grace
+  closed = rows.filter(row => @is_final(row) and not @settled.has(row))
+  closed.sorted_by(row => (row.end, row.key[..])).map(row => row.line("FINAL"))
 }
 
 // Generated lists are short, and seldom bridge two windows that have both been reported.
@@ -154,4 +169,15 @@ pub fn long_run(seed: Int) -> List<Step> {
     room = if rng.below(8) == 0 { Room.exhausted } else { Room.plenty }
     Step.event(Name.all[rng.below(2)], rng.below(29) - 8, rng.below(200) - 100, room)
   })
+}
+
+// Changes the grace after about one step in six.
+pub fn long_run_with_graces(seed: Int) -> List<Step> {
+  var rng = random.new(~seed), steps = List<Step>()
+  for step in long_run(seed) {
+    steps.push(step)
+    if rng.below(6) == 0 { steps.push(:grace(rng.below(13))) }
+  }
+
+  steps
 }

@@ -35,6 +35,7 @@ pub type OpenWindows {
   by_key: SortedMap<(Text, Int), OpenWindow>,  // by key and end
   to_report: Queue = SortedMap.new(),
   to_close: Queue = SortedMap.new(),
+  pub readonly closed_until: Int = Int.min_value(),  // the latest end of any final window
   pub readonly ledger: ProofOnly<Ledger> = proof_only(SpecMap<(Text, Int), Window>()),
 }
   claim every key: Text, end: Int {
@@ -64,6 +65,8 @@ pub fn OpenWindows.new(grace: Grace) -> OpenWindows {
 fn due_time(open: OpenWindow, grace: Grace) -> Int {
   if open.is_reported { open.window.end + grace } else { open.window.end }
 }
+
+pub fn OpenWindows.set_grace(edit self, grace: Grace) { @grace = grace }
 
 pub fn OpenWindows.size(self) -> Size { @by_key.size }
 
@@ -168,12 +171,17 @@ pub spec fn has_added(was: OpenWindow?, fresh: Window, now: OpenWindow) -> Bool 
 pub fn OpenWindows.remove(edit self, key: Text, end: Int) {
   claim identical(@ledger, (old @ledger).without((key, end)))
 
-  @close(key, end)
+  @forget(key, end)
   @ledger = proof_only(@ledger.without((key, end)))
 }
 
 // Forgets a window that's final. It stays in the ledger.
 pub fn OpenWindows.close(edit self, key: Text, end: Int) {
+  @forget(key, end)
+  @closed_until = max(@closed_until, end)
+}
+
+fn OpenWindows.forget(edit self, key: Text, end: Int) {
   claim @grace == old @grace and identical(@ledger, old @ledger)
   claim @size() == (old self).size() - if (old self).get(key, end) is none { 0 } else { 1 }
   claim every other: Text, other_end: Int {

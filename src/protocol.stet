@@ -15,6 +15,7 @@ pub type Command =
   | watch(Text)
   | event(Event)
   | mark(Time)
+  | grace(Grace)
   | end
 
 pub data Feed { stream: Text, feeder: Text, shape: Shape, grace: Grace }
@@ -44,6 +45,10 @@ pub fn parse_command(line: [u8]) -> Command fails Refusal {
     "MARK" => {
       [time] = arguments else fail Refusal.bad_arguments
       :mark(parse_time(time))
+    }
+    "GRACE" => {
+      [grace] = arguments else fail Refusal.bad_arguments
+      :grace(parse_grace(grace))
     }
     "END" => if arguments.is_empty() { :end } else { fail Refusal.bad_arguments }
     "FEED" => {

@@ -20,6 +20,8 @@ test "a number that's out of range is refused" {
     "GAP 0 0",
     "GAP 1 -1",
     "GAP 1 1000000000000000001",
+    "GRACE -1",
+    "GRACE 1000000000000000001",
   )
   expect parse_command(line) fails :bad_number
 }
@@ -31,6 +33,8 @@ test "a command needs exactly its arguments" {
     "FIXED 1",
     "SLIDING 2 1",
     "GAP 1 2 3",
+    "GRACE",
+    "GRACE 1 2",
     "END now",
     "WATCH",
     "WATCH a b",
@@ -51,7 +55,17 @@ test "FEED needs two names that could be keys, and then a choice of windows" {
 }
 
 test "no bytes after a command make the parser panic" (rest: List<u8>) {
-  verb =
-    each("EVENT ", "MARK ", "FIXED ", "SLIDING ", "GAP ", "END ", "FEED ", "FEED s f ", "WATCH ")
+  verb = each(
+    "EVENT ",
+    "MARK ",
+    "GRACE ",
+    "FIXED ",
+    "SLIDING ",
+    "GAP ",
+    "END ",
+    "FEED ",
+    "FEED s f ",
+    "WATCH ",
+  )
   _ = parse_command(concat([verb, rest])) catch refusal { expect refusal != :unknown_command }
 }

@@ -135,6 +135,7 @@ spec fn is_outcome(outcome: Outcome, was: Stream, now: Stream, event: Event, roo
   notices = notices_for(changes, event.key, now.windows)
   now.accepted == was.accepted + [event]
     and now.marker == was.marker
+    and now.windows.grace == was.windows.grace
     and now.windows.size() <= was.windows.size() + room
     and has_same_finals(was.windows, now.windows)
     and tells_change(notices, was.windows, now.windows)

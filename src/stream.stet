@@ -1,7 +1,7 @@
 // One caller's windows, and the rules for changing them. Nothing here waits or uses a port.
 //
-// After each `add`, call `notice_of` for each of its changes. Then, and after each `advance`, call
-// `next_notice` until it returns none.
+// After each `add`, call `notice_of` for each of its changes. Then, and after each `advance` or
+// `set_grace`, call `next_notice` until it returns none.
 part rules, proofs/stream
 
 import ./events { Edge, Event, Grace, Length }
@@ -35,9 +35,7 @@ pub type Stream {
   claim is_right(@windows.ledger, @shape, @accepted)
   claim is_never_early(@windows, @marker)
 
-  claim every method {
-    @shape == old @shape and @windows.grace == old @windows.grace
-  }
+  claim every method { @shape == old @shape }
 
   // **Finality.** Nothing changes a final window, and time never goes back.
   claim every method {
@@ -228,7 +226,18 @@ pub fn Stream.notice_of(self, key: Text, change: Change) -> Notice {
   }
 }
 
-fn Stream.is_past_grace(self, end: Edge) -> Bool { end + @windows.grace <= @marker }
+// A longer grace mustn't reopen a final window. Those are forgotten, so it stops at the latest one.
+fn Stream.is_past_grace(self, end: Edge) -> Bool {
+  end + @windows.grace <= @marker or end <= @windows.closed_until
+}
+
+// The windows that a shorter grace closes are left to `next_notice`.
+pub fn Stream.set_grace(edit self, grace: Grace) {
+  proved require @is_caught_up()
+  claim @windows.grace == grace and @marker == old @marker and @accepted == old @accepted
+
+  @windows.set_grace(grace)
+}
 
 // Time never goes back, so an earlier marker changes nothing.
 pub fn Stream.advance(edit self, marker: Int) {
@@ -240,6 +249,7 @@ pub fn Stream.advance(edit self, marker: Int) {
 // Reports a window that has finished, or closes one whose grace period is over.
 pub fn Stream.next_notice(edit self) -> Notice? {
   claim @marker == old @marker and @accepted == old @accepted
+  claim @windows.grace == old @windows.grace
   claim match result {
     some(notice) => notice.kind is :result | :final
       and follows(notice, old @windows)

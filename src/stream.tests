@@ -1,5 +1,5 @@
 // Compares a stream with the model in model.tests, notice by notice.
-import ./model { Choice, Model, Row, Slack, Step, long_run }
+import ./model { Choice, Model, Row, Slack, Step, long_run, long_run_with_graces }
 import ./protocol
 
 // ## A caller, which applies each notice and checks that it makes sense
@@ -65,7 +65,7 @@ fn catch_up(edit stream: Stream, edit caller: Caller, take notices: List<Notice>
 fn Caller.check_against(self, model: Model) {
   rows = model.rows()
   expect @shown == Set.of(rows.keys().filter(row => row.end <= model.marker))
-  expect @final == Set.of(rows.keys().filter(row => row.end + model.grace <= model.marker))
+  expect @final == Set.of(rows.keys().filter(row => model.is_final(row)))
 }
 
 fn walk_through(stream: Stream) -> List<Text> {
@@ -106,6 +106,10 @@ fn compare(choice: Choice, grace: Slack, steps: [Step]) {
         stream.advance(model.marker + leap)
         expect catch_up(edit stream, edit caller, []) == model.advance(model.marker + leap)
       }
+      :grace(next) => {
+        stream.set_grace(next)
+        expect catch_up(edit stream, edit caller, []) == model.set_grace(next)
+      }
     }
 
     caller.check_against(model)
@@ -125,4 +129,9 @@ test "the notices are the model's in long runs" {
   choice = each(Choice.fixed(4), Choice.sliding(2, 3), Choice.gap(1), Choice.gap(3), Choice.gap(6))
   grace: Slack = each(0, 3, 12)
   compare(choice, grace, long_run(each(0..4)))
+}
+
+test "the notices are the model's in long runs that keep changing the grace" {
+  choice = each(Choice.fixed(4), Choice.sliding(2, 3), Choice.gap(1), Choice.gap(3), Choice.gap(6))
+  compare(choice, 3, long_run_with_graces(each(0..8)))
 }

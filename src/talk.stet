@@ -122,6 +122,12 @@ fn run_line(
       send_notices(edit connection, edit outbox, edit stream)
       outbox.reply(edit connection, "MARK {stream.marker}\n")
     }
+    :grace(grace) => {
+      edit stream = chosen else fail Refusal.no_windows
+      stream.set_grace(grace)
+      send_notices(edit connection, edit outbox, edit stream)
+      outbox.reply(edit connection, "GRACE {grace}\n")
+    }
     :end => {
       edit stream = chosen else fail Refusal.no_windows
       stream.advance(Int.max_value())

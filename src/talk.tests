@@ -3,7 +3,7 @@ import tasks
 import server/scenarios { wait, write_bytes }
 import ./events { Event }
 import ./main
-import ./model { Choice, Model, Slack, Step, choice_line, long_run }
+import ./model { Choice, Model, Slack, Step, choice_line, long_run, long_run_with_graces }
 
 with scenarios
 
@@ -38,6 +38,10 @@ fn conversation(choice: Choice, grace: Int, steps: [Step]) -> List<Exchange> {
         time = model.marker + leap
         notices = model.advance(time)
         exchanges.push(Exchange { line: "MARK {time}", replies: notices + ["MARK {model.marker}"] })
+      }
+      :grace(next) => {
+        line = "GRACE {next}"
+        exchanges.push(Exchange { line, replies: model.set_grace(next) + [line] })
       }
     }
   }
@@ -85,6 +89,15 @@ test "a long run gets the model's replies, however its lines are split up" {
   with_server(() => {
     play_in_turn("in turn", exchanges)
     play_in_pieces("mid-line", exchanges, 37)
+    play_in_pieces("at once", exchanges, 1 << 20)
+  })
+}
+
+test "a long run that keeps changing the grace gets the model's replies" {
+  choice = each(Choice.fixed(4), Choice.sliding(2, 3), Choice.gap(3))
+  exchanges = conversation(choice, 6, long_run_with_graces(each(0..2)))
+  with_server(() => {
+    play_in_turn("in turn", exchanges)
     play_in_pieces("at once", exchanges, 1 << 20)
   })
 }
