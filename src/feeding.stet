@@ -39,6 +39,10 @@ fn run_lines(edit connection: Connection, edit outbox: Outbox, pass: FeederPass)
         catch_up(pass.id)
         outbox.reply(edit connection, "MARK {marker}\n")
       }
+      :done if request is :grace(grace) => {
+        catch_up(pass.id)
+        outbox.reply(edit connection, "GRACE {grace}\n")
+      }
       else => if request is :end { return outbox.reply(edit connection, "END\n") }
     }
   }
@@ -67,7 +71,7 @@ fn request_of(line: [u8]) -> Request fails Refusal {
   match take protocol.parse_command(line) {
     :event(event) => :event(event)
     :mark(time) => :mark(time)
-    :grace(_) => fail Refusal.unknown_command
+    :grace(grace) => :grace(grace)
     :end => :end
     :choose(_, _) | :feed(_) | :watch(_) => fail Refusal.already_chosen
   }

@@ -51,6 +51,31 @@ test "other windows are refused, and that replaces nobody" {
   })
 }
 
+test "a feeder joins with the first grace or the present one, and that changes neither" {
+  with_server(() => {
+    _ = send("a", ["FEED shop a FIXED 10 50", "GRACE 20", "GRACE 0", "MARK 10"])
+    for other in ["FIXED 10 20", "GAP 10 0", "GAP 10 50"] {
+      expect send("b", ["FEED shop b {other}"]) == ["ERR other_windows FEED shop b {other}"]
+    }
+
+    for who, grace in [50, 0, 50] {
+      expect send("{who}", ["FEED shop {who} FIXED 10 {grace}", "EVENT k 1 1"])
+        == ["OK 0", "LATE EVENT k 1 1"]
+    }
+  })
+}
+
+test "GRACE isn't counted, and does nothing if it's malformed or its connection is replaced" {
+  with_server(() => {
+    expect send("old", ["FEED shop a FIXED 10 5", "GRACE 0", "GRACE 9 9", "GRACE x", "MARK 10"])
+      == ["OK 0", "GRACE 0", "ERR bad_arguments GRACE 9 9", "ERR bad_number GRACE x", "MARK 10"]
+    _ = write_bytes("old", "GRACE 9", 200ms)
+    expect send("new", ["FEED shop a FIXED 10 0"]) == ["OK 0"]
+    expect send("old", [""]) == ["BYE replaced", "closed"]
+    expect send("new", ["EVENT k 1 1"]) == ["LATE EVENT k 1 1"]
+  })
+}
+
 test "a caller chooses once" {
   first = each("FIXED 10 5", "FEED shop a FIXED 10 5")
   second = each("GAP 1 1", "FEED shop a FIXED 10 5", "FEED hall a GAP 1 1", "WATCH shop")

@@ -4,7 +4,7 @@ import server/scenarios { close, wait, write_bytes }
 import ./events { Event }
 import ./model { Choice, Slack, choice_line }
 import ./scene { heard, send, with_server }
-import ./shared_model { Act, SharedModel, long_run }
+import ./shared_model { Act, SharedModel, long_run, long_run_with_graces }
 
 with scenarios
 
@@ -54,6 +54,10 @@ fn Play.act(edit self, act: Act) {
       marker = @model.base(who.name) + leap
       expect send(connection, ["MARK {marker}"]) == ["MARK {@model.mark(who.name, marker)}"]
     }
+    :grace(who, grace) => {
+      expect send(@connection_of(who.name), ["GRACE {grace}"]) == ["GRACE {grace}"]
+      @model.set_grace(grace)
+    }
     :end(who) => {
       expect send(@connection_of(who.name), ["END"]) == ["END", "closed"]
       @model.end(who.name)
@@ -99,6 +103,12 @@ test "feeders and watchers get the model's lines in long runs" {
   choices: List<Choice> = [:fixed(4), :sliding(2, 3), :gap(3), :gap(6)]
   seed = each(0..16)
   with_server(() => play(choices[seed % 4], [0, 5, 12][seed % 3], long_run(seed, 120)))
+}
+
+test "feeders and watchers get the model's lines in long runs that keep changing the grace" {
+  choices: List<Choice> = [:fixed(4), :sliding(2, 3), :gap(3), :gap(6)]
+  seed = each(0..12)
+  with_server(() => play(choices[seed % 4], [0, 5, 12][seed % 3], long_run_with_graces(seed, 120)))
 }
 
 // ## Callers that act at the same time
@@ -152,5 +162,29 @@ test "feeders that reconnect and watchers that arrive, all at once, agree on the
       counts = (lines[..1] + lines[3..lines.size - 3]).map(line => line.words().get(4)?.to_int())
       expect counts == List.filled_by(counts.size, back => some(37 - back)).reversed()
     }
+  })
+}
+
+test "feeders that change the grace and send stragglers at once get one final total" {
+  with_server(() => {
+    for who in 0..3 {
+      _ = send("feeder {who}", ["FEED shop {who} FIXED 10 100", "MARK 10"])
+    }
+
+    _ = send("feeder 0", ["EVENT k 1 1"])
+    _ = send("w", ["WATCH shop"])
+    replies = simulate(only: [], () => tasks.map_index(3, who => {
+      send("feeder {who}", ["EVENT k 1 1", "GRACE {who}"])
+        + send("feeder {who}", ["GRACE 50", "EVENT k 1 1"])
+    }))
+
+    late = "LATE EVENT k 1 1"
+    for who, lines in replies {
+      expect lines.filter(line => line != late) == ["GRACE {who}", "GRACE 50"]
+    }
+
+    count = 7 - replies.sum(lines => lines.count(line => line == late))
+    corrections = List.filled_by(count - 1, i => "CORRECTION k 0 10 {i + 2} {i + 2} 1 1")
+    expect heard("w") == corrections + ["FINAL k 0 10 {count} {count} 1 1"]
   })
 }

@@ -1,8 +1,8 @@
 // A stream that several callers feed and watch. Nothing here waits or uses a port.
 //
 // One marker can close a million windows, so that's done in short steps. Whoever is connected calls
-// `work` for as long as `can_work`, and events and markers wait until it's done. The work stops
-// while a watcher is too far behind.
+// `work` for as long as `can_work`, and events, markers and changes of grace wait until it's done.
+// The work stops while a watcher is too far behind.
 import ./audience { Audience }
 import ./events { Event, Grace, Time }
 import ./narrator { Milestone, Narrator }
@@ -16,12 +16,13 @@ import ./stream { Shape, Stream }
 const max_lines_in_step = 200
 
 // Feeders wait during a greeting. So that a run of newcomers can't shut them out, they then have
-// the stream to themselves for as long as it took, up to this, or until they move its time.
+// the stream to themselves for as long as it took, up to this, or until they change its time or
+// its grace.
 const max_rest = 1s
 
 // A feeder's line. A bad event is one that was refused as it was read, which still has to be
 // counted.
-pub type Request = event(Event) | bad_event | mark(Time) | end
+pub type Request = event(Event) | bad_event | mark(Time) | grace(Grace) | end
 
 // After `not_yet` or `replaced`, the request has had no effect.
 pub type Answer = done | late | full | marked(Int) | not_yet | replaced
@@ -34,6 +35,8 @@ pub type NamedStream {
   pub readonly roster: Roster = Roster.new(),
   pub readonly audience: Audience = Audience.new(),
   narrator: Narrator,
+  first_grace: Grace,
+  grace: Grace,                // the latest, which the narrator may have yet to reach
   greeting: Greeting? = none,  // that's under way
   rest_until: MonotonicTime? = none,
 }
@@ -43,14 +46,15 @@ pub type NamedStream {
   claim @has_ended() or @narrator.is_bound_for(@roster.time)
 
 pub fn NamedStream.new(name: Str, shape: Shape, grace: Grace) -> NamedStream {
-  NamedStream { name, narrator: Narrator.new(Stream.new(shape, grace)) }
+  NamedStream { name, narrator: Narrator.new(Stream.new(shape, grace)), first_grace: grace, grace }
 }
 
 pub fn NamedStream.join(edit self, feeder: Str, shape: Shape, grace: Grace, budget: Budget) -> Seat
     fails Refusal {
   require not @has_ended()
 
-  if not @narrator.stream.has_windows(shape, grace) { fail Refusal.other_windows }
+  if not @narrator.stream.has_shape(shape) { fail Refusal.other_windows }
+  if grace != @grace and grace != @first_grace { fail Refusal.other_windows }
   @roster.join(feeder, budget.has_room_for_feeder()) else fail Refusal.full
 }
 
@@ -72,7 +76,9 @@ pub fn NamedStream.handle(edit self, seat: Seat, request: Request, budget: Budge
   }
 
   if not @roster.is_current(seat) { return :replaced }
-  if request is :event(_) | :mark(_) and (@has_work() or @audience.is_behind()) { return :not_yet }
+  if request is :event(_) | :mark(_) | :grace(_) and (@has_work() or @audience.is_behind()) {
+    return :not_yet
+  }
 
   match request {
     :event(event) => {
@@ -92,6 +98,12 @@ pub fn NamedStream.handle(edit self, seat: Seat, request: Request, budget: Budge
       @roster.mark(seat, marker)
       if @roster.time > time { @narrator.announce(:time(@roster.time)) }
       :marked(@roster.feeders[seat.at].marker)
+    }
+    :grace(grace) => {
+      // As a milestone, it comes after the greetings of the watchers who have already arrived.
+      @narrator.announce(:grace(grace))
+      @grace = grace
+      :done
     }
     :end => {
       @retire(seat.at, if_last: :end)
@@ -142,7 +154,8 @@ fn NamedStream.has_work(self) -> Bool {
 // Returns whether any watcher may have new lines.
 //
 // A greeting comes between two stories, so its results are those of all the stories before it. It
-// has the time that the stream had when its watchers arrived, so they miss no window that was open.
+// has the time and grace that the stream had when its watchers arrived, so they miss no window that
+// was open.
 pub fn NamedStream.work(edit self, budget: Budget, now: MonotonicTime) -> Bool {
   claim identical(@roster, old @roster)
     and @narrator.stream.events() == (old @narrator).stream.events()

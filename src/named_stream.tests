@@ -2,7 +2,7 @@ import random
 import ./grid { Grid }
 import ./model { Choice }
 import ./quota { Load }
-import ./shared_model { Act, SharedModel, long_run }
+import ./shared_model { Act, SharedModel, long_run, long_run_with_graces }
 
 const unlimited = Budget { load: none }
 
@@ -60,11 +60,42 @@ test "feeders get as long as a greeting took before the next, unless they move t
   expect lines.size == if moves_time { 1003 } else { 502 }
 }
 
+test "a watcher that's waiting for its greeting misses no window that a shorter grace closes" {
+  start = Clock.monotonic()
+  var (stream, seat) = stream_with_results(start)
+  first = stream.watch()
+  _ = stream.work(unlimited, start)
+  second = stream.watch()
+  expect stream.handle(seat, :grace(0), unlimited) == :not_yet
+
+  stream.catch_up(start + 1s)
+  expect stream.all_lines(second) == []
+  expect stream.handle(seat, :grace(0), unlimited) == :done
+
+  // Newcomers go by the new grace, though its notices have yet to be told.
+  third = stream.watch()
+  _ = stream.join("b", :grid(Grid.sliding(500, 1) else panic("it's a small grid")), 0, unlimited)
+  expect stream.handle(seat, an_event(), unlimited) == :not_yet
+
+  stream.catch_up(start + 1s)
+  stream.catch_up(start + 2s)
+  lines = stream.all_lines(second)
+  expect lines.size == 1002 and lines[500..503] == ["MARK 500", "OK", "FINAL k -499 1 1 1 1 1"]
+  expect stream.all_lines(first) == lines
+  expect stream.all_lines(third) == ["MARK 500", "OK"]
+}
+
 // ## Work that's interrupted, and watchers that lag
 
 // Each of `starts` is a greeting that the watcher could rightly get, and where the lines after it
 // begin.
-data Onlooker { id: Int, heard: Text = "", time: Int?, starts: List<(List<Text>, Size)> = [] }
+data Onlooker {
+  id: Int,
+  heard: Text = "",
+  time: Int?,
+  grace_count: Int,
+  starts: List<(List<Text>, Size)> = [],
+}
 
 // The stream is only given as many steps and reads as it needs to go on, and those are drawn.
 type Trial {
@@ -75,6 +106,7 @@ type Trial {
   onlookers: List<Onlooker> = [],
   rng: random.Rng,
   hold_count: Int = 0,
+  grace_count: Int = 0,
 }
 
 fn Trial.nudge(edit self) {
@@ -118,17 +150,27 @@ fn Trial.act(edit self, act: Act) {
       answer = @submit(who.name, :mark(marker))
       expect answer == :marked(@model.mark(who.name, marker))
     }
+    :grace(who, grace) => {
+      expect @submit(who.name, :grace(grace)) == :done
+      @model.set_grace(grace)
+      @grace_count += 1
+    }
     :end(who) => {
       expect @submit(who.name, :end) == :done
       @model.end(who.name)
     }
-    :watch => @onlookers.push(Onlooker { id: @stream.watch(), time: @model.time })
+    :watch => @onlookers.push(Onlooker {
+      id: @stream.watch(),
+      time: @model.time,
+      grace_count: @grace_count,
+    })
     :feed(_) | :bad_event(_) | :drop(_) | :wait_six_minutes => @nudge()
   }
 
   start = (@model.greeting(), @model.told.size)
   for edit onlooker in @onlookers {
-    if onlooker.time == @model.time and not @model.is_over { onlooker.starts.push(start) }
+    is_as_it_arrived = onlooker.time == @model.time and onlooker.grace_count == @grace_count
+    if is_as_it_arrived and not @model.is_over { onlooker.starts.push(start) }
   }
 }
 
@@ -144,8 +186,9 @@ test "each watcher gets a greeting with the time of its arrival, and every line 
     rng: random.new(seed),
   }
 
+  acts = if each(false, true) { long_run_with_graces(seed, 70) } else { long_run(seed, 70) }
   _ = trial.seat_of("p")
-  for act in [Act.watch] + long_run(seed, 70) + [Act.end(:p), Act.end(:q), Act.end(:r)] {
+  for act in [Act.watch] + acts + [Act.end(:p), Act.end(:q), Act.end(:r)] {
     if not trial.model.is_over { trial.act(act) }
   }
 

@@ -3,10 +3,10 @@
 //
 // A *story* is all the lines of one event or one milestone. Each is finished before the next
 // begins.
-import ./events { Event }
+import ./events { Event, Grace }
 import ./stream { Change, Notice, Stream }
 
-pub type Milestone = time(Int) | end | abandoned
+pub type Milestone = time(Int) | grace(Grace) | end | abandoned
 
 pub type Line = notice(Notice) | reached(Milestone)
 
@@ -50,7 +50,7 @@ pub spec fn Narrator.is_bound_for(self, time: Int) -> Bool {
     and (@stream.marker == time or (@ahead.size > 0 and @ahead[@ahead.size - 1] == :time(time)))
 }
 
-// An event has to be judged by the stream's latest time, so it can't overtake a milestone.
+// An event has to be judged by the latest time and grace, so it can't overtake a milestone.
 pub fn Narrator.add(edit self, event: Event, room: Size) -> Verdict {
   require not @has_more_to_tell()
   claim @stream.events() == (old @stream).events() + if result is :accepted { [event] } else { [] }
@@ -85,6 +85,7 @@ pub fn Narrator.begin_story(edit self) {
   prove every i in 0..@ahead.size { @ahead[i] == (old @ahead)[i + 1] }
   match milestone {
     :time(time) => @stream.advance(time)
+    :grace(grace) => @stream.set_grace(grace)
     :end => @stream.advance(Int.max_value())
     :abandoned => {}
   }

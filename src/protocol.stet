@@ -121,6 +121,7 @@ pub fn watcher_line(line: Line) -> Text {
   match line {
     :notice(notice) => notice_line(notice)
     :reached(:time(time)) => "MARK {time}\n"
+    :reached(:grace(_)) => ""  // Watchers get only its notices.
     :reached(:end) => "END\n"
     :reached(:abandoned) => "BYE abandoned\n"
   }

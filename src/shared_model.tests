@@ -2,7 +2,7 @@
 // calls none of the server's code.
 import random
 import ./events { Event }
-import ./model { Choice, Lag, Leap, Model, Name }
+import ./model { Choice, Lag, Leap, Model, Name, Slack }
 
 pub type Who = p | q | r
 
@@ -12,6 +12,7 @@ pub type Act =
   | event(who: Who, name: Name, lag: Lag, value: Int)
   | bad_event(Who)
   | mark(who: Who, leap: Leap)
+  | grace(who: Who, grace: Slack)
   | end(Who)
   | drop(Who)
   | wait_six_minutes
@@ -73,6 +74,8 @@ pub fn SharedModel.mark(edit self, who: Str, marker: Int) -> Int {
   highest
 }
 
+pub fn SharedModel.set_grace(edit self, grace: Int) { @told += @windows.set_grace(grace) }
+
 fn SharedModel.move_time(edit self) {
   active = @members.values().filter(member => member.is_active)
   if active.any(member => member.marker is none) { return }
@@ -119,4 +122,15 @@ pub fn long_run(seed: Int, count: Size) -> List<Act> {
       else => Act.event(who, Name.all[rng.below(2)], rng.below(29) - 8, rng.below(200) - 100)
     }
   })
+}
+
+// A feeder changes the grace after about one act in six.
+pub fn long_run_with_graces(seed: Int, count: Size) -> List<Act> {
+  var rng = random.new(~seed), acts = List<Act>()
+  for act in long_run(seed, count) {
+    acts.push(act)
+    if rng.below(6) == 0 { acts.push(:grace(Who.all[rng.below(3)], rng.below(13))) }
+  }
+
+  acts
 }

@@ -55,9 +55,7 @@ pub fn Stream.new(shape: Shape, grace: Grace) -> Stream {
 
 pub fn Stream.open_count(self) -> Size { @windows.size() }
 
-pub fn Stream.has_windows(self, shape: Shape, grace: Grace) -> Bool {
-  @shape == shape and @windows.grace == grace
-}
+pub fn Stream.has_shape(self, shape: Shape) -> Bool { @shape == shape }
 
 // Counts an event, and returns the changes to what the caller has already been told. A window that
 // replaces others is new, so it's left to `next_notice`, and comes after their withdrawals.

@@ -74,6 +74,29 @@ test "the ticket's cases" {
   })
 }
 
+test "any feeder changes the grace for all, and watchers get only the notices" {
+  with_server(() => {
+    expect send("M", ["FEED yard m FIXED 10 5"]) == ["OK 0"]
+    expect send("N", ["FEED yard n FIXED 10 5"]) == ["OK 0"]
+    expect send("Z", ["WATCH yard"]) == ["OK"]
+    expect send("M", ["EVENT k 1 2", "MARK 40"]) == ["MARK 40"]
+    expect send("N", ["MARK 12", "GRACE 30", "MARK 25"]) == ["MARK 12", "GRACE 30", "MARK 25"]
+    expect heard("Z") == ["RESULT k 0 10 1 2 2 2", "MARK 12", "MARK 25"]
+    expect send("Z", ["GRACE 0"]) == []
+    expect send("M", ["EVENT k 2 3"]) == []
+    expect heard("Z") == ["CORRECTION k 0 10 2 5 2 3"]
+
+    close("M")
+    expect send("P", ["FEED yard m FIXED 10 20"]) == ["ERR other_windows FEED yard m FIXED 10 20"]
+    expect send("P", ["FEED yard m FIXED 10 5"]) == ["OK 2"]
+    expect send("Q", ["FEED yard q FIXED 10 30"]) == ["OK 0"]
+    expect send("P", ["GRACE 16"]) == ["GRACE 16"] and heard("Z") == []
+    expect send("P", ["GRACE 15"]) == ["GRACE 15"] and heard("Z") == ["FINAL k 0 10 2 5 2 3"]
+    expect send("R", ["WATCH yard"]) == ["MARK 25", "OK"]
+    expect heard("N") == [] and heard("Q") == []
+  })
+}
+
 test "a watcher's input is ignored, and it's never closed for silence" {
   with_server(() => {
     _ = send("a", ["FEED shop a FIXED 10 0"])
