@@ -72,6 +72,19 @@ fn greet_with_a_million_windows(port: net.Port) {
   hear(edit feeder, "a feeder", ["END"])
 }
 
+fn shorten_the_grace_of_a_million_windows(port: net.Port) {
+  keys = List.filled_by(1_000_000, i => i.zero_pad(6))
+  var feeder = open(port, "FEED vast s FIXED 10 100", ["OK 0"])
+  check("a feeder", feeder.ask(events_for(keys) + "MARK 10\n"), ["MARK 10"])
+  var watcher = open(port, "WATCH vast", lines_for(["RESULT"], keys) + ["MARK 10", "OK"])
+  finals = lines_for(["FINAL"], keys)
+  feeder.socket.add("GRACE 0\n")
+  hear(edit watcher, "a watcher", finals)
+  hear(edit feeder, "a feeder", ["GRACE 0"])
+  check("a feeder", feeder.ask("END\n"), ["END"])
+  hear(edit watcher, "a watcher", ["END"])
+}
+
 // ## Several cores
 
 // Sends all that's left of its events on each connection, which the next one replaces partway.
@@ -142,6 +155,7 @@ fn main() {
   with_server("2G", port => {
     close_a_million_windows(port)
     greet_with_a_million_windows(port)
+    shorten_the_grace_of_a_million_windows(port)
     relay_on_every_core(port)
   })
 

@@ -30,6 +30,20 @@ fn fill_a_stream(port: net.Port) {
   check("a full stream", replies_to(port, input), expected)
 }
 
+// If a change of grace had to visit every window, this would take hours.
+fn keep_changing_the_grace(port: net.Port) {
+  keys = List.filled_by(1_000_000, i => i.zero_pad(6))
+  graces = List.filled_by(100_000, i => "GRACE {1 + i % 1000}")
+  var input = "GAP 10 5\n"
+  for _, key in reverse keys { input.add("EVENT {key} 0 1\n") }
+  input.add("MARK 10\n{graces.join("\n")}\nGRACE 0\nEND\n")
+
+  var expected: List<Text> = ["OK"]
+  expected += keys.map(key => "RESULT {key} 0 10 1 1 1 1") + ["MARK 10"] + graces
+  expected += keys.map(key => "FINAL {key} 0 10 1 1 1 1") + ["GRACE 0", "END"]
+  check("a changing grace", replies_to(port, input), expected)
+}
+
 // Windows arrive newest first and are reported. Then stragglers join them all into one.
 fn join_many_windows(port: net.Port) {
   count = 100_000
@@ -242,6 +256,7 @@ fn run_out_of_memory(port: net.Port) {
 fn main() {
   with_server("2G", port => {
     fill_a_stream(port)
+    keep_changing_the_grace(port)
     join_many_windows(port)
     serve_many_callers(port)
     stop_in_mid_line(port)
