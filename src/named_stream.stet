@@ -44,14 +44,21 @@ pub type NamedStream {
 
   // Until the stream ends, its windows follow the roster's time, and never run ahead of it.
   claim @has_ended() or @narrator.is_bound_for(@roster.time)
+  claim @narrator.is_bound_for_grace(@grace)
+  claim every method { @first_grace == old @first_grace }
 
 pub fn NamedStream.new(name: Str, shape: Shape, grace: Grace) -> NamedStream {
+  claim result.first_grace == grace and result.grace == grace
+
   NamedStream { name, narrator: Narrator.new(Stream.new(shape, grace)), first_grace: grace, grace }
 }
 
 pub fn NamedStream.join(edit self, feeder: Str, shape: Shape, grace: Grace, budget: Budget) -> Seat
     fails Refusal {
   require not @has_ended()
+  claim (fails Refusal.other_windows)
+    == not (@narrator.stream.has_shape(shape) and (grace == @grace or grace == @first_grace))
+  claim @grace == old @grace and identical(@narrator, old @narrator)
 
   if not @narrator.stream.has_shape(shape) { fail Refusal.other_windows }
   if grace != @grace and grace != @first_grace { fail Refusal.other_windows }
@@ -70,9 +77,12 @@ pub fn NamedStream.handle(edit self, seat: Seat, request: Request, budget: Budge
     == (old @narrator).stream.events()
       + if request is :event(event) and result is :done { [event] } else { [] }
 
-  // An event is judged by the stream's latest time.
+  claim @grace == if request is :grace(grace) and result is :done { grace } else { old @grace }
+  claim if request is :grace(_) { identical(@roster, old @roster) }
+
+  // An event is judged by the stream's latest time and grace.
   claim if request is :event(_) and result is not :replaced | :not_yet {
-    @narrator.stream.marker == @roster.time
+    @narrator.stream.marker == @roster.time and @narrator.stream.grace() == @grace
   }
 
   if not @roster.is_current(seat) { return :replaced }
@@ -120,6 +130,8 @@ pub fn NamedStream.disconnect(edit self, seat: Seat, now: MonotonicTime) -> Mono
 pub fn NamedStream.give_up_on(edit self, at: Size) { @retire(at, if_last: :abandoned) }
 
 fn NamedStream.retire(edit self, at: Size, if_last: Milestone) {
+  proved require if_last is :end | :abandoned
+
   time = @roster.time
   @roster.retire(at)
   if @roster.time > time { @narrator.announce(:time(@roster.time)) }

@@ -46,8 +46,17 @@ pub fn Narrator.has_more_to_tell(self) -> Bool { @is_in_story() or not @ahead.is
 // Whether the stream will be at `time` once the waiting milestones are told, and never past it.
 pub spec fn Narrator.is_bound_for(self, time: Int) -> Bool {
   @stream.marker <= time
-    and (every i in 0..@ahead.size { @ahead[i] is :time(next) and next <= time })
+    and (every i in 0..@ahead.size {
+      @ahead[i] is :grace(_) or (@ahead[i] is :time(next) and next <= time)
+    })
     and (@stream.marker == time or (@ahead.size > 0 and @ahead[@ahead.size - 1] == :time(time)))
+}
+
+// Whether the stream has `grace`, or will after the next milestone, and no other is waiting.
+pub spec fn Narrator.is_bound_for_grace(self, grace: Int) -> Bool {
+  (every i in 0..@ahead.size {
+    if @ahead[i] is :grace(next) { next == grace }
+  }) and (@stream.grace() == grace or (@ahead.size > 0 and @ahead[0] is :grace(_)))
 }
 
 // An event has to be judged by the latest time and grace, so it can't overtake a milestone.
@@ -55,6 +64,7 @@ pub fn Narrator.add(edit self, event: Event, room: Size) -> Verdict {
   require not @has_more_to_tell()
   claim @stream.events() == (old @stream).events() + if result is :accepted { [event] } else { [] }
   claim @notices == old @notices and @stream.marker == old @stream.marker
+  claim @stream.grace() == (old @stream).grace()
 
   spec was = @stream
   match take @stream.add(event, room) {
@@ -79,6 +89,10 @@ pub fn Narrator.begin_story(edit self) {
     if (old self).is_bound_for(time) { @is_bound_for(time) }
   }
 
+  claim every grace: Int {
+    if (old self).is_bound_for_grace(grace) { @is_bound_for_grace(grace) }
+  }
+
   if @is_in_story() { return }
   milestone = @ahead.pop_front() else return
   prove milestone == (old @ahead)[0] and @ahead.size == (old @ahead).size - 1
@@ -98,7 +112,7 @@ pub fn Narrator.begin_story(edit self) {
 pub fn Narrator.next_line(edit self) -> Line? {
   claim @notices == old @notices + if result is some(:notice(notice)) { [notice] } else { [] }
   claim @stream.events() == (old @stream).events() and @stream.marker == old @stream.marker
-  claim identical(@ahead, old @ahead)
+  claim identical(@ahead, old @ahead) and @stream.grace() == (old @stream).grace()
 
   // A milestone's line comes after all that's due.
   claim if result is not some(:notice(_)) {

@@ -53,7 +53,7 @@ pub type OpenWindows {
   }
 
 pub fn OpenWindows.new(grace: Grace) -> OpenWindows {
-  claim result.grace == grace
+  claim result.grace == grace and result.closed_until == Int.min_value()
   claim every key: Text, end: Int {
     result.get(key, end) is none and result.ledger.get((key, end)) is none
   }
@@ -105,7 +105,7 @@ pub fn OpenWindows.first_ending_after(self, key: Text, time: Time) -> OpenWindow
 
 // Adds a window, or replaces the key's window that has the same end.
 pub fn OpenWindows.put(edit self, key: Text, open: OpenWindow) {
-  claim @grace == old @grace
+  claim @grace == old @grace and @closed_until == old @closed_until
   claim @size()
     == (old self).size() + if (old self).get(key, open.window.end) is none { 1 } else { 0 }
   claim identical(@ledger, (old @ledger).with_entry((key, open.window.end), open.window))
@@ -134,7 +134,7 @@ pub fn OpenWindows.put(edit self, key: Text, open: OpenWindow) {
 // whether that window has been reported. Most events find their window, and then this is a single
 // search.
 pub fn OpenWindows.add_to(edit self, key: Text, fresh: Window) -> Bool {
-  claim @grace == old @grace
+  claim @grace == old @grace and @closed_until == old @closed_until
   claim @size() == (old self).size() + if (old self).get(key, fresh.end) is none { 1 } else { 0 }
   claim @get(key, fresh.end) is some(now)
     and has_added((old self).get(key, fresh.end), fresh, now)
@@ -182,7 +182,8 @@ pub fn OpenWindows.close(edit self, key: Text, end: Int) {
 }
 
 fn OpenWindows.forget(edit self, key: Text, end: Int) {
-  claim @grace == old @grace and identical(@ledger, old @ledger)
+  claim @grace == old @grace and @closed_until == old @closed_until
+  claim identical(@ledger, old @ledger)
   claim @size() == (old self).size() - if (old self).get(key, end) is none { 0 } else { 1 }
   claim every other: Text, other_end: Int {
     @get(other, other_end)
@@ -231,7 +232,19 @@ pub fn OpenWindows.first_due(self, marker: Int) -> (Text, OpenWindow)? {
 // Returns the due time, key and end of a queue's first window, if it's due by `marker`. Each is due
 // `delay` after its end.
 fn first_in(queue: Queue, delay: Grace, marker: Int) -> (Int, Str, Int)? {
+  proved require queue.is_valid()
+  claim if result is some((due, key, end)) {
+    queue.has((end, key)) and due == end + delay and due <= marker
+  }
+
+  claim every key: Text, end: Int {
+    if queue.has((end, key)) and end + delay <= marker {
+      result is some(first) and first <= (end + delay, key, end)
+    }
+  }
+
   (end, key) = (try queue.first()).key
+  prove queue.has((end, key))
   if end + delay <= marker { (end + delay, key, end) } else { none }
 }
 

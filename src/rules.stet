@@ -81,9 +81,10 @@ spec fn is_earliest_first(notices: [Notice]) -> Bool {
 }
 
 // On a grid, all of an event's windows have to be within their grace periods. With a gap, either
-// the event itself has to be, or else an open window that holds it.
+// the event itself has to be, or else an open window that holds it. No grace reaches back past the
+// latest final window.
 spec fn is_in_time(stream: Stream, event: Event) -> Bool {
-  horizon = stream.marker - stream.windows.grace
+  horizon = max(stream.marker - stream.windows.grace, stream.windows.closed_until)
   match stream.shape {
     :grid(grid) => every start: Int {
       if grid.is_start_for(start, event.time) { start + grid.size > horizon }
@@ -91,7 +92,7 @@ spec fn is_in_time(stream: Stream, event: Event) -> Bool {
     :gap(_) => event.time >= horizon or any end: Int {
       stream.windows.get(event.key, end) is some(open)
         and open.window.start <= event.time < end
-        and end > horizon
+        and end + stream.windows.grace > stream.marker
     }
   }
 }
@@ -157,12 +158,25 @@ spec fn has_same_finals(was: OpenWindows, now: OpenWindows) -> Bool {
   }
 }
 
-// Whether no window has been reported or closed before its time.
+// Whether no window has been reported before its time, and none that's final ends after
+// `closed_until`.
 spec fn is_never_early(windows: OpenWindows, marker: Int) -> Bool {
   every key: Text, end: Int {
     (if shown(windows, key, end) is not none { end <= marker })
-      and (if is_final(windows, key, end) { end + windows.grace <= marker })
+      and (if is_final(windows, key, end) { end <= windows.closed_until })
   }
+}
+
+// Whether `closed_until` is the end of a window that really is final, and cuts short the grace
+// period of none that's open.
+spec fn holds_back_no_more(windows: OpenWindows, marker: Int) -> Bool {
+  (windows.closed_until == Int.min_value()
+      or any key: Text { is_final(windows, key, windows.closed_until) })
+    and every key: Text, end: Int {
+      if windows.get(key, end) is not none and end <= windows.closed_until {
+        end + windows.grace <= marker
+      }
+    }
 }
 
 // Whether each window is one of the grid's, or else is at least a gap long and overlaps no other
@@ -200,6 +214,8 @@ pub spec fn Stream.is_caught_up(self) -> Bool {
     }
   }
 }
+
+pub spec fn Stream.grace(self) -> Int { @windows.grace }
 
 pub spec fn Stream.events(self) -> [Event] { @accepted }
 

@@ -34,6 +34,7 @@ pub type Stream {
   // **Exact totals.** The windows, open and final, hold the accepted events and nothing else.
   claim is_right(@windows.ledger, @shape, @accepted)
   claim is_never_early(@windows, @marker)
+  claim holds_back_no_more(@windows, @marker)
 
   claim every method { @shape == old @shape }
 
@@ -42,6 +43,15 @@ pub type Stream {
     @marker >= old @marker and every key: Text, end: Int {
       if is_final(old @windows, key, end) {
         is_final(@windows, key, end) and shown(@windows, key, end) == shown(old @windows, key, end)
+      }
+    }
+  }
+
+  // A window only becomes final once the grace that's in force then is over.
+  claim every method {
+    every key: Text, end: Int {
+      if is_final(@windows, key, end) and not is_final(old @windows, key, end) {
+        end + @windows.grace <= @marker
       }
     }
   }
@@ -175,6 +185,12 @@ fn join_neighbors(
   claim windows.size()
     <= (old windows).size() + if overlaps_any(old windows, event, gap) { 0 } else { 1 }
 
+  claim every key: Text, end: Int {
+    if end < event.time + gap and windows.get(key, end) is not none {
+      (old windows).get(key, end) is not none
+    }
+  }
+
   spec was = windows.ledger
 
   // The windows that end after the event, and by this time, are joined.
@@ -233,6 +249,10 @@ fn Stream.is_past_grace(self, end: Edge) -> Bool {
 pub fn Stream.set_grace(edit self, grace: Grace) {
   proved require @is_caught_up()
   claim @windows.grace == grace and @marker == old @marker and @accepted == old @accepted
+  claim identical(@windows.ledger, (old @windows).ledger)  // No totals change.
+  claim every told: [Notice] {
+    if (old self).agrees_with(told) { @agrees_with(told) }
+  }
 
   @windows.set_grace(grace)
 }

@@ -148,6 +148,7 @@ spec fn has_counted(was: Ledger, now: Ledger, event: Event, starts: [Edge], size
 // Whether all that has changed for the caller is the corrections in `notices`.
 spec fn has_corrected(notices: [Notice], was: OpenWindows, now: OpenWindows) -> Bool {
   now.grace == was.grace
+    and now.closed_until == was.closed_until
     and has_same_finals(was, now)
     and tells_change(notices, was, now)
     and (every notice in notices { notice.kind is :correction and follows(notice, was) })
@@ -184,6 +185,7 @@ spec fn is_about_neighbors(notices: [Notice], event: Event, reached: Int) -> Boo
 // Whether all that has changed for the caller is the withdrawals in `notices`.
 spec fn has_withdrawn(notices: [Notice], was: OpenWindows, now: OpenWindows) -> Bool {
   now.grace == was.grace
+    and now.closed_until == was.closed_until
     and has_same_finals(was, now)
     and tells_change(notices, was, now)
     and (every notice in notices { notice.kind is :withdrawal and follows(notice, was) })
