@@ -20,7 +20,8 @@ pub const options: listener.Options = listener.Options {
 }
 
 // Whether the caller has been sent a line for each notice, and those give exactly the windows that
-// have finished, and call final just those whose grace period is over.
+// have finished, and call final just those whose grace period is over, or was under an earlier
+// grace.
 spec fn is_up_to_date(outbox: Outbox, chosen: Stream?) -> Bool {
   outbox.has_sent_all() and match chosen {
     some(stream) => stream.agrees_with(outbox.notices) and stream.is_caught_up()
