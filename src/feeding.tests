@@ -134,3 +134,18 @@ test "coming back starts the ten minutes afresh, and being replaced doesn't star
     expect send("d", ["FEED shop a GAP 1 0"]) == ["OK 0"]
   })
 }
+
+test "a feeder resumes with the line that let it in, after two changes of grace" {
+  with_server(() => {
+    expect send("L", ["FEED lock l FIXED 10 5", "GRACE 30"]) == ["OK 0", "GRACE 30"]
+    expect send("M", ["FEED lock m FIXED 10 30", "EVENT k 1 2", "MARK 69"]) == ["OK 0", "MARK 69"]
+    expect send("L", ["GRACE 60", "MARK 69"]) == ["GRACE 60", "MARK 69"]
+    close("M")
+    for line in ["FEED lock n FIXED 10 30", "FEED lock m FIXED 10 20"] {
+      expect send("N", [line]) == ["ERR other_windows {line}"]
+    }
+
+    expect send("N", ["FEED lock m FIXED 10 30"]) == ["OK 1"]
+    expect send("P", ["WATCH lock"]) == ["RESULT k 0 10 1 2 2 2", "MARK 69", "OK"]
+  })
+}
