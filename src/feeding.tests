@@ -1,3 +1,4 @@
+import random
 import server/scenarios { close, wait, write_bytes }
 import ./scene { heard, send, with_server }
 
@@ -147,5 +148,32 @@ test "a feeder resumes with the line that let it in, after two changes of grace"
 
     expect send("N", ["FEED lock m FIXED 10 30"]) == ["OK 1"]
     expect send("P", ["WATCH lock"]) == ["RESULT k 0 10 1 2 2 2", "MARK 69", "OK"]
+  })
+}
+
+test "a name gets in with the first grace, the present one or the one that last let it in" {
+  seed = each(0..8)
+  with_server(() => {
+    var rng = random.new(seed), present = 0, last_lines = Map<Int, Text>()
+    _ = send("keeper", ["FEED shop keeper FIXED 10 0"])
+    for turn in 0..60 {
+      (who, grace) = (rng.below(3), rng.below(5))
+      line = "FEED shop {who} FIXED 10 {grace}"
+      if grace == 0 or grace == present or last_lines.get(who) == line {
+        expect send("{turn}", [line]) == ["OK 0"]
+        last_lines[who] = line
+        match rng.below(3) {
+          0 => close("{turn}")
+          1 => _ = send("{turn}", ["END"])
+          else => {}  // It's left to be replaced.
+        }
+      } else {
+        expect send("{turn}", [line]) == ["ERR other_windows {line}"]
+      }
+
+      present = rng.below(5)
+      expect send("keeper", ["GRACE {present}"]) == ["GRACE {present}"]
+      if turn % 10 == 9 { wait(11m) }
+    }
   })
 }
