@@ -57,12 +57,19 @@ pub fn NamedStream.join(edit self, feeder: Str, shape: Shape, grace: Grace, budg
     fails Refusal {
   require not @has_ended()
   claim (fails Refusal.other_windows)
-    == not (@narrator.stream.has_shape(shape) and (grace == @grace or grace == @first_grace))
+    == not (@narrator.stream.has_shape(shape)
+      and (grace == @grace
+        or grace == @first_grace
+        or (old @roster).feeders.any(was => was.name == feeder and was.grace == grace)))
+  claim if succeeds { @roster.last_joined_with(feeder, grace) } else { identical(self, old self) }
   claim @grace == old @grace and identical(@narrator, old @narrator)
 
   if not @narrator.stream.has_shape(shape) { fail Refusal.other_windows }
-  if grace != @grace and grace != @first_grace { fail Refusal.other_windows }
-  @roster.join(feeder, budget.has_room_for_feeder()) else fail Refusal.full
+  if grace != @grace and grace != @first_grace and not @roster.last_joined_with(feeder, grace) {
+    fail Refusal.other_windows
+  }
+
+  @roster.join(feeder, grace, budget.has_room_for_feeder()) else fail Refusal.full
 }
 
 // An event is counted in the same call that adds it, so that a feeder can resume from the count.

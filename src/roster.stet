@@ -1,6 +1,6 @@
 // Who feeds a named stream, how far each of them has got, and the time that follows from that.
 // Nothing here waits or uses a port.
-import ./events { Time }
+import ./events { Grace, Time }
 
 const max_feeders = 1000
 pub const max_absence = 10m
@@ -14,6 +14,7 @@ pub type Presence = connected | away(until: MonotonicTime) | gone
 // All that a stream keeps under one feeder's name.
 pub data Feeder {
   name: Text,
+  grace: Grace,           // that it last joined with
   marker: Int = no_time,  // the highest so far
   event_count: Int = 0,   // of EVENT lines, accepted or not
   join_count: Int = 0,
@@ -42,6 +43,13 @@ pub type Roster { pub readonly feeders: List<Feeder> = [], pub readonly time: In
       @feeders[at].name == was.name
         and @feeders[at].marker >= was.marker
         and @feeders[at].event_count >= was.event_count
+    }
+  }
+
+  // A name keeps its grace until it joins again.
+  claim every method {
+    every at, was in old @feeders {
+      @feeders[at].grace == was.grace or @feeders[at].join_count > was.join_count
     }
   }
 
@@ -76,6 +84,10 @@ pub fn Roster.new() -> Roster { Roster {} }
 
 pub fn Roster.find(self, name: Str) -> Size? { @feeders.find_where(feeder => feeder.name == name) }
 
+pub fn Roster.last_joined_with(self, name: Str, grace: Grace) -> Bool {
+  @feeders.any(feeder => feeder.name == name and feeder.grace == grace)
+}
+
 pub fn Roster.has_active_feeder(self) -> Bool { @feeders.any(feeder => feeder.is_active()) }
 
 // Whether what's sent from this seat still counts.
@@ -86,14 +98,18 @@ pub fn Roster.is_current(self, seat: Seat) -> Bool {
 }
 
 // Takes the name's seat from whoever had it. Returns none if the name is new, and there's no room.
-pub fn Roster.join(edit self, name: Str, has_room: Bool) -> Seat? {
+pub fn Roster.join(edit self, name: Str, grace: Grace, has_room: Bool) -> Seat? {
   claim (result is none)
     == (not (old @feeders).any(feeder => feeder.name == name)
       and (not has_room or old @feeders.size >= 1000))
   claim if result is some(seat) {
-    @is_current(seat) and @feeders[seat.at].name == name
+    @is_current(seat) and @feeders[seat.at].name == name and @feeders[seat.at].grace == grace
   } else {
     identical(self, old self)
+  }
+
+  claim every at, was in old @feeders {
+    if was.name != name { @feeders[at] == was }
   }
 
   claim every earlier: Seat {
@@ -109,10 +125,11 @@ pub fn Roster.join(edit self, name: Str, has_room: Bool) -> Seat? {
   at = @find(name) else @feeders.size
   if at == @feeders.size {
     if not has_room or at >= max_feeders { return none }
-    @feeders.push(Feeder { name })
+    @feeders.push(Feeder { name, grace })
   }
 
   edit feeder = @feeders[at]
+  feeder.grace = grace
   feeder.join_count += 1
   feeder.presence = :connected
   Seat { at, join_count: feeder.join_count }

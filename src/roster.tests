@@ -1,5 +1,5 @@
 fn Roster.seat(edit self, name: Str) -> Seat {
-  @join(name, has_room: true) else panic("there's room")
+  @join(name, grace: 0, has_room: true) else panic("there's room")
 }
 
 test "time is the lowest marker of the active feeders, once each of them has one" {
@@ -43,10 +43,10 @@ test "joining again takes the seat, and keeps the name's count and marker" {
 
 test "only a new name needs room, and there's none for the 1,001st" {
   var roster = Roster.new()
-  expect roster.join("0", has_room: false) is none
+  expect roster.join("0", grace: 0, has_room: false) is none
   for i in 0..1000 { roster.retire(roster.seat("{i}").at) }
-  expect roster.join("1000", has_room: true) is none
-  expect roster.join("999", has_room: false) is not none
+  expect roster.join("1000", grace: 0, has_room: true) is none
+  expect roster.join("999", grace: 0, has_room: false) is not none
 }
 
 test "a feeder that's disconnected still holds time, and an old seat disconnects nobody" {
