@@ -131,6 +131,40 @@ test "feeders that drop together are given up on in turn" {
   })
 }
 
+type Departure = ends | drops_first | drops_last
+
+test "an abandoned stream's time first advances to its highest marker, whoever left first" {
+  departure = each(Departure.all)
+  with_server(() => {
+    expect send("F", ["FEED dusk f FIXED 10 5"]) == ["OK 0"]
+    expect send("G", ["FEED dusk g FIXED 10 5"]) == ["OK 0"]
+    expect send("Y", ["WATCH dusk"]) == ["OK"]
+    expect send("F", ["EVENT k 1 1", "EVENT k 21 2", "EVENT k 35 8", "MARK 30"]) == ["MARK 30"]
+    expect send("G", ["EVENT k 2 4", "MARK 5"]) == ["MARK 5"]
+    expect heard("Y") == ["MARK 5"]
+
+    match departure {
+      :ends => expect send("F", ["END"]) == ["END", "closed"]
+      :drops_first => close("F")
+      :drops_last => close("G")
+    }
+
+    wait(1s)
+    close(if departure is :drops_last { "F" } else { "G" })
+    wait(599.5s)
+    due: List<Text> = [
+      "RESULT k 0 10 2 5 1 4",
+      "FINAL k 0 10 2 5 1 4",
+      "RESULT k 20 30 1 2 2 2",
+      "MARK 30",
+    ]
+    early = heard("Y")
+    expect early == if departure is :drops_last { due } else { [] }
+    wait(1s)
+    expect early + heard("Y") == due + ["BYE abandoned", "closed"]
+  })
+}
+
 test "a newcomer is told the time that the stream reached while nobody was connected" {
   with_server(() => {
     _ = send("a", ["FEED shop a FIXED 10 5", "EVENT k 1 1", "EVENT k 11 1", "MARK 10"])
