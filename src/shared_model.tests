@@ -79,10 +79,13 @@ pub fn SharedModel.set_grace(edit self, grace: Int) { @told += @windows.set_grac
 fn SharedModel.move_time(edit self) {
   active = @members.values().filter(member => member.is_active)
   if active.any(member => member.marker is none) { return }
-  lowest = active.filter_map(member => member.marker).min() else return
-  if @time is some(time) and lowest <= time { return }
-  @time = lowest
-  @told += @windows.advance(lowest) + ["MARK {lowest}"]
+  @advance_to(active.filter_map(member => member.marker).min() else return)
+}
+
+fn SharedModel.advance_to(edit self, next: Int) {
+  if @time is some(time) and next <= time { return }
+  @time = next
+  @told += @windows.advance(next) + ["MARK {next}"]
 }
 
 fn SharedModel.deactivate(edit self, who: Str) {
@@ -103,7 +106,12 @@ pub fn SharedModel.wait(edit self, minutes: Int) {
   expired = @absences.filter(away => away.1 >= 10).map(away => away.0)
   @absences.retain(away => away.1 < 10)
   for who in expired { @deactivate(who) }
-  if @is_over { @told.push("BYE abandoned") }
+  if not @is_over { return }
+  if @members.filter_map((_, member) => member.marker).max() is some(highest) {
+    @advance_to(highest)
+  }
+
+  @told.push("BYE abandoned")
 }
 
 // Generated lists are short, and their streams seldom get a time.
