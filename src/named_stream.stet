@@ -134,13 +134,26 @@ pub fn NamedStream.disconnect(edit self, seat: Seat, now: MonotonicTime) -> Mono
 }
 
 // The feeder has been away for too long.
-pub fn NamedStream.give_up_on(edit self, at: Size) { @retire(at, if_last: :abandoned) }
+pub fn NamedStream.give_up_on(edit self, at: Size) {
+  // A stream is abandoned at exactly its highest marker, whichever feeder was the last to leave.
+  claim if @has_ended() and not (old self).has_ended() {
+    @narrator.will_abandon_at(@roster.time)
+      and (old @roster).feeders.all(feeder => feeder.marker <= @roster.time)
+      and (old @roster).feeders.any(feeder => feeder.marker == @roster.time)
+  }
+
+  @retire(at, if_last: :abandoned)
+}
 
 fn NamedStream.retire(edit self, at: Size, if_last: Milestone) {
   proved require if_last is :end | :abandoned
 
   time = @roster.time
   @roster.retire(at)
+  if if_last is :abandoned and not @roster.has_active_feeder() {
+    @roster.advance_to_highest_marker()
+  }
+
   if @roster.time > time { @narrator.announce(:time(@roster.time)) }
   if @has_ended() { @narrator.announce(if_last) }
 }

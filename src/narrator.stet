@@ -52,6 +52,18 @@ pub spec fn Narrator.is_bound_for(self, time: Int) -> Bool {
     and (@stream.marker == time or (@ahead.size > 0 and @ahead[@ahead.size - 1] == :time(time)))
 }
 
+// Whether the last waiting milestone abandons the stream, and those before it bring it to `time`.
+pub spec fn Narrator.will_abandon_at(self, time: Int) -> Bool {
+  last = @ahead.size - 1
+  last >= 0
+    and @ahead[last] is :abandoned
+    and @stream.marker <= time
+    and (every i in 0..last {
+      @ahead[i] is :grace(_) or (@ahead[i] is :time(next) and next <= time)
+    })
+    and (@stream.marker == time or (last > 0 and @ahead[last - 1] == :time(time)))
+}
+
 // Whether the stream has `grace`, or will after the next milestone, and no other is waiting.
 pub spec fn Narrator.is_bound_for_grace(self, grace: Int) -> Bool {
   (every i in 0..@ahead.size {

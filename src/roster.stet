@@ -34,6 +34,9 @@ pub type Roster { pub readonly feeders: List<Feeder> = [], pub readonly time: In
     }
   }
 
+  // Nor does it pass the highest marker, even once no feeder is active.
+  claim @time == no_time or @feeders.any(feeder => @time <= feeder.marker)
+
   // A name has one count and one marker, which it never loses.
   claim every i in 0..@feeders.size {
     every j in 0..i { @feeders[j].name != @feeders[i].name }
@@ -176,6 +179,14 @@ pub fn Roster.retire(edit self, at: Size) {
 
   @feeders[at].presence = :gone
   @time = time_after(@time, @feeders)
+}
+
+// With no feeder left to wait for, time goes as far as any of them said that it had.
+pub fn Roster.advance_to_highest_marker(edit self) {
+  require not @has_active_feeder()
+  claim @feeders == old @feeders and @feeders.all(feeder => feeder.marker <= @time)
+
+  @time = @feeders.map(feeder => feeder.marker).max() else no_time
 }
 
 fn time_after(time: Int, feeders: [Feeder]) -> Int {
