@@ -90,3 +90,36 @@ pub fn check_cut_off(caller: Caller, all: [Text]) {
   if count == 0 or count >= all.size { panic("a watcher that stopped reading got {count} lines") }
   check("a watcher that stopped reading", lines[..count], all[..count])
 }
+
+pub fn sensors(count: Size) -> List<Text> { List.filled_by(count, i => "sensor-{i.zero_pad(6)}") }
+
+pub fn events_for(keys: [Text]) -> Text { keys.map(key => "EVENT {key} 1 1\n").join("") }
+
+pub fn lines_for(kinds: [Str], keys: [Text]) -> List<Text> {
+  keys.flat_map(key => kinds.map(kind => "{kind} {key} 0 10 1 1 1 1"))
+}
+
+// All that `read_to_end` returns for a stream of `events_for(keys)` that ends.
+pub fn closing_lines(keys: [Text]) -> List<Text> {
+  lines_for(["RESULT", "FINAL"], keys) + ["END", "closed"]
+}
+
+// Reads `rate` bytes a second for as long as `slow_for`, and then at full speed. The last line is
+// "closed" or "reset".
+pub fn read_to_end(socket: net.Conn, rate: Int = 0, slow_for: Duration = 0s) -> List<Text> {
+  start = Clock.monotonic()
+  var bytes = List<u8>()
+  loop {
+    elapsed = Clock.monotonic() - start
+    wanted = if elapsed < slow_for { rate * elapsed.ms() / 1000 - bytes.size } else { 1 << 16 }
+    if wanted <= 0 {
+      _ = tasks.sleep(20ms)
+      continue
+    }
+
+    outcome = Net.read(socket, edit bytes, wanted)
+    if outcome is :ok(_) { continue }
+    lines = bytes.utf8_lossy().lines().map(line => "{line}")
+    return lines + [if outcome is :closed { "closed" } else { "reset" }]
+  }
+}

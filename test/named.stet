@@ -3,7 +3,8 @@ import net
 import streams
 import tasks
 import ./harness {
-  Caller, check, check_cut_off, connect, hear, open, read_until, replies_to, with_server,
+  Caller, check, check_cut_off, connect, events_for, hear, lines_for, open, read_until, replies_to,
+  with_server,
 }
 
 // ## Watchers that close their sending side
@@ -30,12 +31,6 @@ fn come_and_go(port: net.Port) {
 }
 
 // ## Large streams
-
-fn events_for(keys: [Text]) -> Text { keys.map(key => "EVENT {key} 1 1\n").join("") }
-
-fn lines_for(kinds: [Str], keys: [Text]) -> List<Text> {
-  keys.flat_map(key => kinds.map(kind => "{kind} {key} 0 10 1 1 1 1"))
-}
 
 // The ticket's case 7, with one more event than a stream has room for.
 fn close_a_million_windows(port: net.Port) {
