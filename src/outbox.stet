@@ -9,6 +9,9 @@ import ./stream { Notice }
 // hold back 64 KB of them. The quota sets memory aside for each caller to match.
 pub const batch_size = 3500
 
+// How long a caller may take none of the replies that are waiting for it.
+pub const max_stall = 1m
+
 pub type Outbox {
   batch: Text = "",
   unflushed: Size = 0,  // at least as many bytes as the connection is holding back

@@ -1,10 +1,12 @@
 // Handles one connection, which has a stream of its own unless it turns to a named one.
 import cores
 import net
+import tasks
 import server/listener { Connection }
 import ./feeding
+import ./hangup
 import ./hub { FeederPass, Hub, WatcherPass }
-import ./outbox { Outbox }
+import ./outbox { Outbox, max_stall }
 import ./protocol { Refusal }
 import ./quota { Callers }
 import ./stream { Change, Stream }
@@ -14,6 +16,8 @@ import ./watching
 const stream_idle_timeout = 1h
 
 pub const options: listener.Options = listener.Options {
+  write_timeout: max_stall,
+  close_wait: max_stall,  // A caller's own system may still hold megabytes of its last lines.
   shutdown_timeout: 4s,
   files_per_connection: 0,
   memory_per_connection: 64 << 10,  // for a caller that's behind, and its first few windows
@@ -36,8 +40,19 @@ pub fn handle_connection(edit connection: Connection, stripes: cores.Stripes)
   // Only the outbox keeps a slow caller's replies from piling up.
   claim never uses Connection.send except [Outbox.reply, Outbox.add, Outbox.finish]
 
+  var outbox = Outbox.new()
+  run_lines(edit connection, edit outbox, stripes) catch :too_long {
+    outbox.reply(edit connection, "BYE line_too_long\n")
+  }
+
+  hangup.wait_for_delivery(edit connection)
+}
+
+fn run_lines(edit connection: Connection, edit outbox: Outbox, stripes: cores.Stripes) {
+  proved require is_up_to_date(outbox, none)
+
   _place = quota.take_place() else fail listener.EndReason.full
-  var stream: Stream? = none, outbox = Outbox.new()
+  var stream: Stream? = none
   loop {
     // No line is read until all that's due has been sent.
     invariant is_up_to_date(outbox, stream)
@@ -66,7 +81,7 @@ pub fn handle_connection(edit connection: Connection, stripes: cores.Stripes)
       :keep_reading => {}
       :hang_up => return
       :feed(pass) => return feeding.serve(edit connection, edit outbox, pass)
-      :watch(pass) => return watching.serve(edit connection, edit outbox, pass)
+      :watch(pass) => return watching.serve(edit connection, pass)
     }
   }
 }
@@ -102,6 +117,7 @@ fn run_line(
     }
     :watch(name) => {
       if chosen is not none { fail Refusal.already_chosen }
+      connection.flush()  // A watcher's lines bypass the connection's buffer.
       return :watch(Hub.watch(stripes.stripe_of(name), name) else fail Refusal.no_stream)
     }
     :event(event) => {
@@ -132,8 +148,16 @@ fn run_line(
     :end => {
       edit stream = chosen else fail Refusal.no_windows
       stream.advance(Int.max_value())
-      send_notices(edit connection, edit outbox, edit stream)
-      outbox.reply(edit connection, "END\n")
+      socket = connection.socket
+      tasks.cancel_when(
+        () => {
+          send_notices(edit connection, edit outbox, edit stream)
+          outbox.reply(edit connection, "END\n")
+          connection.flush()
+        },
+        () => hangup.ignore_input(socket),
+      )
+
       return :hang_up
     }
   }
@@ -173,7 +197,6 @@ pub fn send_goodbye(socket: net.Conn, reason: listener.EndReason) {
     :full => _ = Net.write(socket, "BYE busy\n")
     :draining => _ = Net.write(socket, "BYE shutting_down\n")
     :idle => _ = Net.write(socket, "BYE idle\n")
-    :too_long => _ = Net.write(socket, "BYE line_too_long\n")
-    :stopped(_) | :closed | :aborted => {}
+    :too_long | :stopped(_) | :closed | :aborted => {}
   }
 }

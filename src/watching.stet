@@ -1,8 +1,9 @@
 // Handles a connection that watches a named stream.
+import net
 import tasks
 import server/listener { Connection }
+import ./hangup
 import ./hub { Hub, WatcherPass }
-import ./outbox { Outbox }
 import ./protocol
 import ./quota
 
@@ -14,12 +15,12 @@ const patience_per_byte = 10us
 // Nothing wakes a newcomer when its stream's rest from greetings is over, so it asks this often.
 const greeting_poll = 20ms
 
-pub fn serve(edit connection: Connection, edit outbox: Outbox, pass: WatcherPass) {
+pub fn serve(edit connection: Connection, pass: WatcherPass) {
   connection.idle_timeout = forever
   var patience = max_patience, poll = greeting_poll, may_send = true
   while Hub.next_lines(pass.id, pass.watcher, quota.current_budget()) is some(lines) {
     if not lines.is_empty() {
-      deliver(edit connection, edit outbox, lines, edit patience)
+      deliver(connection.socket, lines, edit patience)
       poll = forever
     }
 
@@ -33,15 +34,31 @@ pub fn serve(edit connection: Connection, edit outbox: Outbox, pass: WatcherPass
   }
 }
 
-fn deliver(edit connection: Connection, edit outbox: Outbox, lines: Str, edit patience: Duration) {
+fn deliver(socket: net.ConnId, lines: [u8], edit patience: Duration) {
   start = Clock.monotonic()
   tasks.limit_waits(patience, () => {
-    outbox.reply(edit connection, lines)
-    connection.flush()
+    var sent = write_some(socket, lines)
+    while sent < lines.size {
+      wait_for_room(socket)
+      if not tasks.yield_now() { fail listener.EndReason.aborted }
+      sent += write_some(socket, lines[sent..])
+    }
   })
 
   waited = Clock.monotonic() - start
   patience = min(patience - waited + patience_per_byte * lines.size, max_patience)
+}
+
+// Returns how many bytes the network's buffers had room for.
+fn write_some(socket: net.ConnId, bytes: [u8]) -> Int {
+  :sent(count) = Net.write_some(socket, bytes) else fail listener.EndReason.aborted
+  count
+}
+
+// Input ends the wait too, since a watcher may not read until its own write is taken.
+fn wait_for_room(socket: net.ConnId) {
+  may_send = hangup.discard_input(socket)
+  _ = Net.wait_for_any(if may_send { [socket] } else { [] }, [socket])
 }
 
 // Input is thrown away as it comes, whether or not it's in lines.
