@@ -8,6 +8,10 @@ import streams
 import tasks
 
 pub fn with_server(memory: Str, scenario: fn(net.Port) fails error.Error) {
+  with_process(memory, (port, _) => scenario(port))
+}
+
+pub fn with_process(memory: Str, scenario: fn(net.Port, exec.Child) fails error.Error) {
   program = Env.get("PROGRAM") else panic("PROGRAM isn't set")
   port = settings.port("PORT") else panic("PORT isn't set")
   command = exec.any_program("env", [
@@ -20,7 +24,7 @@ pub fn with_server(memory: Str, scenario: fn(net.Port) fails error.Error) {
     else panic("the server didn't start")
   if Exec.stream(server, :output)?.next() is none { panic("the server didn't start") }
 
-  scenario(port)
+  scenario(port, server)
   if exec.stop(server, :term, 10s) is not :exited(0) { panic("the server didn't stop cleanly") }
 }
 

@@ -1,9 +1,10 @@
 // Checks that callers of the built server get their last lines, which only real sockets can lose.
+import exec
 import net
 import tasks
 import ./harness {
   Caller, check, closing_lines, connect, events_for, lines_for, open, read_to_end, sensors,
-  with_server,
+  with_process, with_server,
 }
 
 // ## Lines that are sent after the end
@@ -163,6 +164,33 @@ fn chat_on_a_full_server(port: net.Port) {
   }
 }
 
+// ## A server that's slow itself
+
+// However a server is kept busy, a connection just waits longer for its turn. So this freezes the
+// whole process, for longer than a watcher's allowance and then many times in a row. The watchers
+// read at different rates, and there's little room to fall behind, so they wait for each other.
+fn watch_a_frozen_server(port: net.Port, server: exec.Child) {
+  keys = List.filled_by(20_000, i => i.zero_pad(256))
+  var feeder = open(port, "FEED ice a FIXED 10 0", ["OK 0"])
+  rates = [1_000_000, 2_000_000, 5_000_000, 1_000_000_000]
+  watchers = rates.map(rate => (open(port, "WATCH ice", ["OK"]), rate))
+  check("a feeder", feeder.ask(events_for(keys) + "END\n"), ["END"])
+
+  (heard, _) = tasks.all(
+    () => tasks.map(watchers, ((watcher, rate)) => read_to_end(watcher.socket, rate, forever)),
+    () => for freeze in [4.5s, 900ms, 900ms, 900ms, 900ms, 900ms] {
+      _ = tasks.sleep(if freeze > 1s { 500ms } else { 1ms })
+      _ = Exec.signal(server, :stop, group: false)
+      _ = tasks.sleep(freeze)
+      _ = Exec.signal(server, :cont, group: false)
+    },
+  )
+
+  for lines in heard {
+    check("a watcher of a frozen server", lines, closing_lines(keys))
+  }
+}
+
 fn main() {
   with_server("4G", port => {
     _ = tasks.all(() => ping_an_ended_stream(port), () => mark_after_the_end(port))
@@ -170,4 +198,5 @@ fn main() {
   })
 
   with_server("16M", port => chat_on_a_full_server(port))
+  with_process("64M", (port, server) => watch_a_frozen_server(port, server))
 }
