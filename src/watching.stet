@@ -4,20 +4,16 @@ import tasks
 import server/listener { Connection }
 import ./hangup
 import ./hub { Hub, WatcherPass }
+import ./patience { Patience, room_poll }
 import ./protocol
 import ./quota
-
-// A watcher that's behind can hold up its stream, so we only wait this long for it to take its
-// lines. Time that it has used is given back as it reads, so a trickle isn't enough to stay.
-const max_patience = 4s
-const patience_per_byte = 10us
 
 // Nothing wakes a newcomer when its stream's rest from greetings is over, so it asks this often.
 const greeting_poll = 20ms
 
 pub fn serve(edit connection: Connection, pass: WatcherPass) {
   connection.idle_timeout = forever
-  var patience = max_patience, poll = greeting_poll, may_send = true
+  var patience = Patience.new(), poll = greeting_poll, may_send = true
   while Hub.next_lines(pass.id, pass.watcher, quota.current_budget()) is some(lines) {
     if not lines.is_empty() {
       deliver(connection.socket, lines, edit patience)
@@ -34,31 +30,36 @@ pub fn serve(edit connection: Connection, pass: WatcherPass) {
   }
 }
 
-fn deliver(socket: net.ConnId, lines: [u8], edit patience: Duration) {
-  start = Clock.monotonic()
-  tasks.limit_waits(patience, () => {
-    var sent = write_some(socket, lines)
-    while sent < lines.size {
-      wait_for_room(socket)
-      if not tasks.yield_now() { fail listener.EndReason.aborted }
-      sent += write_some(socket, lines[sent..])
-    }
-  })
+fn deliver(socket: net.ConnId, lines: [u8], edit patience: Patience) {
+  var sent = write_some(socket, lines, edit patience), full_since = Clock.monotonic()
+  while sent < lines.size {
+    if patience.has_run_out() { fail listener.EndReason.aborted }
+    wait_for_room(socket)
 
-  waited = Clock.monotonic() - start
-  patience = min(patience - waited + patience_per_byte * lines.size, max_patience)
+    // The clock is read on both sides of a write, so that no delay around it counts as a full
+    // buffer.
+    now = Clock.monotonic()
+    count = write_some(socket, lines[sent..], edit patience)
+    patience.note_wait(now - full_since, found_room: count > 0)
+    full_since = if count > 0 { Clock.monotonic() } else { now }
+    sent += count
+  }
 }
 
 // Returns how many bytes the network's buffers had room for.
-fn write_some(socket: net.ConnId, bytes: [u8]) -> Int {
+fn write_some(socket: net.ConnId, bytes: [u8], edit patience: Patience) -> Int {
   :sent(count) = Net.write_some(socket, bytes) else fail listener.EndReason.aborted
+  patience.note_taken(count)
   count
 }
 
 // Input ends the wait too, since a watcher may not read until its own write is taken.
 fn wait_for_room(socket: net.ConnId) {
   may_send = hangup.discard_input(socket)
-  _ = Net.wait_for_any(if may_send { [socket] } else { [] }, [socket])
+  _ = tasks.limit_waits(room_poll, () => Net.wait_for_any(if may_send { [socket] } else { [] }, [
+    socket,
+  ]))
+  if not tasks.yield_now() { fail listener.EndReason.aborted }
 }
 
 // Input is thrown away as it comes, whether or not it's in lines.
