@@ -220,12 +220,13 @@ fn feed_a_wide_event() {
   _ = send("a", ["FEED shop a SLIDING 600 1 1000", "EVENT {"k".repeat(256)} 0 1"])
 }
 
-test "a watcher that pauses for three seconds misses nothing" {
+test "a watcher that keeps nobody waiting can pause for up to a minute, and misses nothing" {
+  pause = each(3s, 5s, 59s)
   with_server(() => {
     feed_a_wide_event()
     _ = send("w", ["WATCH shop"])
     expect send("a", ["MARK 600"]) == ["MARK 600"]
-    wait(3s)
+    wait(pause)
     lines = heard("w")
     expect lines.size == 601 and lines[600] == "MARK 600"
   })

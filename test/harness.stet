@@ -4,6 +4,7 @@ import error
 import exec
 import net
 import settings
+import sockets { Sockets }
 import streams
 import tasks
 
@@ -126,4 +127,14 @@ pub fn read_to_end(socket: net.Conn, rate: Int = 0, slow_for: Duration = 0s) -> 
     lines = bytes.utf8_lossy().lines().map(line => "{line}")
     return lines + [if outcome is :closed { "closed" } else { "reset" }]
   }
+}
+
+pub fn watch_with_buffer(port: net.Port, stream: Str, buffer_size: Int) -> Caller {
+  :ok(socket) = Sockets.open(:ipv4) else panic("there's no socket")
+  _ = Sockets.set_option(socket, :receive_buffer, :number(buffer_size))
+  if Sockets.connect(socket, "127.0.0.1", port) is not :connected { panic("it can't connect") }
+  var watcher = Caller { socket, reader: streams.LineReader.new_fail_fast(2048) }
+  watcher.socket.add("WATCH {stream}\n")
+  hear(edit watcher, "a new watcher", ["OK"])
+  watcher
 }

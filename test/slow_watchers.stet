@@ -1,66 +1,119 @@
 // Checks which slow watchers the built server keeps, and how long they can hold up anyone else.
 import net
-import sockets { Sockets }
-import streams
 import tasks
 import ./harness {
-  Caller, check, check_cut_off, closing_lines, events_for, hear, open, read_to_end, with_server,
+  Caller, check, check_cut_off, connect, events_for, hear, lines_for, open, read_to_end,
+  watch_with_buffer, with_server,
 }
 
-// The system only shows that such a watcher is reading when it has emptied a part of its buffer.
-fn watch_with_buffer(port: net.Port, stream: Str, buffer_size: Int) -> Caller {
-  :ok(socket) = Sockets.open(:ipv4) else panic("there's no socket")
-  _ = Sockets.set_option(socket, :receive_buffer, :number(buffer_size))
-  if Sockets.connect(socket, "127.0.0.1", port) is not :connected { panic("it can't connect") }
-  var watcher = Caller { socket, reader: streams.LineReader.new_fail_fast(2048) }
-  watcher.socket.add("WATCH {stream}\n")
-  hear(edit watcher, "a new watcher", ["OK"])
-  watcher
+// On a server with 256 MB, either kind of notice is more than a watcher may fall behind by.
+fn long_keys() -> List<Text> { List.filled_by(20_000, i => i.zero_pad(256)) }
+
+fn start_stream(port: net.Port, name: Str) -> Caller {
+  var feeder = open(port, "FEED {name} a FIXED 10 5", ["OK 0"])
+  check("a feeder", feeder.ask(events_for(long_keys()) + "MARK 0\n"), ["MARK 0"])
+  feeder
 }
 
-// Reads at full speed. Also returns for how long in all it was kept waiting for a second or more.
-fn read_timed(socket: net.Conn) -> (List<Text>, Duration) {
-  var bytes = List<u8>(), delay = 0s
-  loop {
-    start = Clock.monotonic()
-    if Net.read(socket, edit bytes, 1 << 16) is not :ok(_) { break }
-    waited = Clock.monotonic() - start
-    if waited >= 1s { delay += waited }
+fn results() -> List<Text> { lines_for(["RESULT"], long_keys()) + ["MARK 10"] }
+
+// None of these waits for the paused watcher for as long as four seconds.
+type Company =
+  | quiet_feeder
+  | paused_watcher
+  | watcher_with_nothing_due
+  | watcher_that_leaves
+  | feeder_that_is_replaced
+  | feeder_that_comes_late
+
+fn pause_in_company(port: net.Port, company: Company) {
+  name = company.name
+  var feeder = start_stream(port, name)
+  var other: Caller? = none
+  if company is :paused_watcher | :watcher_with_nothing_due | :watcher_that_leaves {
+    other = open(port, "WATCH {name}", ["MARK 0", "OK"])
   }
 
-  (bytes.utf8_lossy().lines().map(line => "{line}") + ["closed"], delay)
+  var paused = connect(port), lines = results()
+  if company is :watcher_with_nothing_due and edit other is some(follower) {
+    // The paused watcher is a newcomer, in the middle of its greeting.
+    feeder.socket.add("MARK 10\n")
+    hear(edit follower, name, lines)
+    paused.socket.add("WATCH {name}\n")
+    lines.push("OK")
+  } else {
+    paused = open(port, "WATCH {name}", ["MARK 0", "OK"])
+    feeder.socket.add("MARK 10\n")
+  }
+
+  hear(edit feeder, name, ["MARK 10"])
+  if company is :watcher_that_leaves and other.take() is some(leaver) {
+    _ = tasks.limit_waits(1s, () => read_to_end(leaver.socket))
+  } else if company is :feeder_that_is_replaced {
+    feeder.socket.add("MARK 0\n")
+    _ = tasks.sleep(1s)
+    _ = open(port, "FEED {name} a FIXED 10 5", ["OK 20000"])
+  }
+
+  _ = tasks.sleep(6s)
+  if company is :feeder_that_comes_late { feeder.socket.add("MARK 0\n") }
+  _ = tasks.sleep(1s)
+  var readers: List<Caller> = [paused]
+  if company is :paused_watcher and other.take() is some(twin) { readers.push(twin) }
+  tasks.each(edit readers, (_, reader) => hear(edit reader, name, lines))
 }
 
-// ## Large receive buffers
+type Waiter = event | mark | grace | newcomer
 
-fn end_a_deep_stream(edit feeder: Caller) -> List<Text> {
-  keys = List.filled_by(200_000, i => i.zero_pad(200))
-  lines = closing_lines(keys)
-  check("a feeder", feeder.ask(events_for(keys) + "END\n"), ["END"])
-  lines
+// Each of these would be the next to hold up the stream, since their buffers differ.
+fn stop_together(port: net.Port, waiter: Waiter) {
+  name = waiter.name
+  var feeder = open(port, "FEED {name} a FIXED 10 5", ["OK 0"])
+  stopped = [4 << 10, 64 << 10, 200 << 10].map(size => watch_with_buffer(port, name, size))
+  check("a feeder", feeder.ask(events_for(long_keys()) + "MARK 10\n"), ["MARK 10"])
+
+  lines = results()
+  start = Clock.monotonic()
+  match waiter {
+    :event => check(name, feeder.ask("EVENT k 11 1\nMARK 10\n"), ["MARK 10"])
+    :mark => check(name, feeder.ask("MARK 10\n"), ["MARK 10"])
+    :grace => check(name, feeder.ask("GRACE 6\n"), ["GRACE 6"])
+    :newcomer => _ = open(port, "WATCH {name}", lines[..1])
+  }
+
+  delay = Clock.monotonic() - start
+  if delay > 5s { panic("{name} was held up for {delay}") }
+  for watcher in stopped { check_cut_off(watcher, lines) }
 }
 
-fn read_steadily_alone(port: net.Port) {
-  var feeder = open(port, "FEED deep i FIXED 10 0", ["OK 0"])
-  steady = watch_with_buffer(port, "deep", 4 << 20)
-  lines = end_a_deep_stream(edit feeder)
-  check("a steady watcher", read_to_end(steady.socket, 200_000, slow_for: 40s), lines)
-}
+// The feeder has to wait for over a megabyte of the watcher's lines.
+fn read_while_a_feeder_waits(port: net.Port, rate: Int, is_kept: Bool) {
+  name = "rate-{rate}"
+  var feeder = start_stream(port, name)
+  watcher = open(port, "WATCH {name}", ["MARK 0", "OK"])
+  feeder.socket.add("MARK 10\nMARK 10\nEND\n")
+  lines = results() + lines_for(["FINAL"], long_keys()) + ["END", "closed"]
+  heard = read_to_end(watcher.socket, rate, slow_for: 9s)
+  if is_kept {
+    check(name, heard, lines)
+  } else {
+    if heard.last() != "reset" { panic("a watcher that reads {rate} bytes a second was kept") }
+    check(name, heard[..heard.size - 2], lines[..heard.size - 2])
+  }
 
-fn stop_beside_a_fast_watcher(port: net.Port) {
-  var feeder = open(port, "FEED deep i FIXED 10 0", ["OK 0"])
-  stopped = watch_with_buffer(port, "deep", 4 << 20)
-  fast = open(port, "WATCH deep", ["OK"])
-  lines = end_a_deep_stream(edit feeder)
-  (heard, delay) = read_timed(fast.socket)
-  check("a fast watcher", heard, lines)
-  if delay > 5s { panic("a fast watcher was held up for {delay}") }
-  check_cut_off(stopped, lines)
+  hear(edit feeder, name, ["MARK 10", "MARK 10", "END"])
 }
 
 fn main() {
-  with_server("4G", port => {
-    stop_beside_a_fast_watcher(port)
-    read_steadily_alone(port)
+  with_server("256M", port => {
+    _ = tasks.map(Company.all, company => pause_in_company(port, company))
+  })
+
+  with_server("256M", port => {
+    _ = tasks.all(
+      () => tasks.map(Waiter.all, waiter => stop_together(port, waiter)),
+      () => read_while_a_feeder_waits(port, 110_000, is_kept: true),
+      () => read_while_a_feeder_waits(port, 30_000, is_kept: false),
+    )
   })
 }
