@@ -33,6 +33,7 @@ For a named stream, "my totals" are my stream's, "my marker" is its time, and th
 - A marker that goes back changes nothing. An event far in the future doesn't move time.
 - Commands are in capitals. Lines may end in LF or CR LF, blank ones are skipped, and a last line with no ending is ignored.
 - A connection is closed after a minute of silence before it has chosen its windows, and after an hour once it has, or is a feeder. Repeating a marker keeps it open.
+- A caller that has been sent over 1 KB keeps its place after its stream ends, until its system has taken every line or has taken nothing for a minute.
 - Memory counts as committed if it's in use, plus a tenth of that for corrections, plus 28 KB for each caller's unread replies.
 - A stream can only grow past 1,000 open windows while that commits no more than 55% of the memory limit, and no stream can grow past 65%. Each new window is reckoned at 1 KB. Events that need no more windows are still accepted. A new caller that would commit more than 68% gets `BYE busy`.
 - A `FEED` that adds a stream or a feeder's name is refused if that would commit more than 65%. A `FEED` that's refused replaces nobody, and doesn't change the grace that its name may rejoin with.
@@ -42,4 +43,5 @@ For a named stream, "my totals" are my stream's, "my marker" is its time, and th
 - A feeder's ten minutes start however its connection ends, unless that's by `END` or `BYE replaced`.
 - When the last feeder ends, watchers get no `MARK` before `END`. When a stream is abandoned, the markers of names that have ended or been given up on count toward the highest too.
 - A watcher may fall behind by a 32nd of the memory that's left below 55%, and at least 3.5 KB, before its stream waits for it.
+- A feeder that's connected and quiet isn't waiting for a watcher, and nor is a watcher with nothing due. A watcher that closes its connection while it's waiting still counts as waiting, since it may have closed just its sending side.
 - Feeders have the stream to themselves after a greeting for as long as it took, up to a second, so the next watcher may wait that long. It's always greeted with the time and the grace that the stream had when it arrived, so it gets the `FINAL` of each window that a later `GRACE` closes.

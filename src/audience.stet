@@ -16,12 +16,22 @@ fn Watcher.turn(self) -> Int? {
   if @stage is :waiting(turn) { turn } else { none }
 }
 
+// How many watchers have no lines left to be sent.
+pub data IdleCounts { followers: Int = 0, newcomers: Int = 0 }
+
+// Call this with -1 before a change to a watcher, and with 1 after it.
+fn IdleCounts.count(edit self, watcher: Watcher, change: Int) {
+  if not watcher.backlog.is_empty() { return }
+  if watcher.stage is :following { @followers += change } else { @newcomers += change }
+}
+
 pub type Audience {
   watchers: Map<Int, Watcher> = Map(),
   last_id: Int = 0,
   max_weight: Int = 0,
   laggard: Int? = none,                 // a watcher whose backlog weighs more than that
   pub readonly next_turn: Int? = none,  // the earliest, though its newcomer may have left
+  pub readonly idle: IdleCounts = IdleCounts {},
 }
 
 pub fn Audience.new() -> Audience { Audience {} }
@@ -30,6 +40,10 @@ pub fn Audience.is_empty(self) -> Bool { @watchers.is_empty() }
 
 // Whether the stream has to wait for a watcher to catch up or leave.
 pub fn Audience.is_behind(self) -> Bool { @laggard is not none }
+
+pub fn Audience.is_too_far_behind(self, id: Int) -> Bool {
+  @watchers.get(id) is some(watcher) and watcher.weight > @max_weight
+}
 
 fn Audience.find_laggard(edit self) {
   @laggard = none
@@ -48,12 +62,13 @@ pub fn Audience.has_any(self, stage: Stage) -> Bool {
 pub fn Audience.join(edit self, turn: Int) -> Int {
   @last_id += 1
   @watchers[@last_id] = Watcher { stage: :waiting(turn) }
+  @idle.newcomers += 1
   @next_turn = min(turn, @next_turn else turn)
   @last_id
 }
 
 pub fn Audience.leave(edit self, id: Int) {
-  @watchers.swap_remove(id)
+  if @watchers.swap_remove(id) is some(watcher) { @idle.count(watcher, -1) }
   if @watchers.is_empty() { @watchers = Map() }  // A map keeps the memory that it once needed.
   if @laggard == id { @find_laggard() }
 }
@@ -68,7 +83,10 @@ pub fn Audience.end_greeting(edit self) { @move(:being_greeted, :following) }
 
 fn Audience.move(edit self, from: Stage, to: Stage) {
   for _, edit watcher in @watchers {
-    if watcher.stage == from { watcher.stage = to }
+    if watcher.stage != from { continue }
+    @idle.count(watcher, -1)
+    watcher.stage = to
+    @idle.count(watcher, 1)
   }
 }
 
@@ -78,6 +96,7 @@ pub fn Audience.send(edit self, to: Stage, lines: Str, max_backlog: Int) {
   batch = Frozen.of(Batch { lines, weight: lines.size + 64 + 24 * @watchers.size })
   for _, edit watcher in @watchers {
     if watcher.stage != to { continue }
+    @idle.count(watcher, -1)
     watcher.backlog.push_back(batch)
     watcher.weight += batch.weight
   }
@@ -93,6 +112,7 @@ pub fn Audience.has_lines_for(self, id: Int) -> Bool {
 // Removes and returns about one batch of the watcher's next lines.
 pub fn Audience.take_lines(edit self, id: Int) -> Text {
   edit watcher = @watchers.get(id) else panic("a watcher stays until its connection ends")
+  @idle.count(watcher, -1)
   var lines = ""
   while watcher.backlog.first() is some(batch)
       and (lines.is_empty() or lines.size + batch.lines.size <= batch_size) {
@@ -101,6 +121,7 @@ pub fn Audience.take_lines(edit self, id: Int) -> Text {
     watcher.backlog.pop_front()
   }
 
+  @idle.count(watcher, 1)
   if watcher.backlog.is_empty() { watcher.backlog = Deque() }
   if @laggard == id { @find_laggard() }
   lines

@@ -85,7 +85,11 @@ fn submit(edit connection: Connection, pass: FeederPass, request: Request) -> An
     if answer is not :not_yet { return answer }
 
     connection.flush()
-    _ = hub.news_for_feeders(pass.id).wait_until(forever, () => status(pass) is not :held_up)
+    if status(pass) is :held_up {
+      _wait = Hub.start_waiting(pass.id, pass.seat)
+      _ = hub.news_for_feeders(pass.id).wait_until(forever, () => status(pass) is not :held_up)
+    }
+
     if not tasks.yield_now() { fail listener.EndReason.aborted }
   }
 }

@@ -4,6 +4,7 @@ import cores
 import sorted { SortedMap, SortedSet }
 import tasks
 import ./named_stream { Answer, NamedStream, Request }
+import ./patience { Holdup }
 import ./protocol { Feed, Refusal }
 import ./quota { Budget }
 import ./roster { Seat }
@@ -19,10 +20,13 @@ pub locked port Hub = Stripe {
   disconnect,
   expire_next,
   feeder_status,
+  start_waiting,
+  stop_waiting,
   watch,
   unwatch,
   next_lines,
   needs_watcher,
+  holdup,
   work,
 }
 
@@ -134,6 +138,18 @@ pub fn Stripe.feeder_status(self, id: Int, seat: Seat) -> FeederStatus {
   }
 }
 
+// A feeder holds one of these for as long as its next line waits for a watcher.
+pub unique type FeederWait { id: Int, seat: Seat } cleanup Hub.stop_waiting(id, seat)
+
+pub fn Stripe.start_waiting(edit self, id: Int, seat: Seat) -> FeederWait {
+  if edit @streams.get(id) is some(stream) { stream.start_waiting(seat) }
+  FeederWait { id, seat }
+}
+
+pub fn Stripe.stop_waiting(edit self, id: Int, seat: Seat) {
+  if edit @streams.get(id) is some(stream) { stream.stop_waiting(seat) }
+}
+
 // ## Watchers
 
 pub unique type WatcherPass { pub readonly id: Int, pub readonly watcher: Int }
@@ -166,6 +182,11 @@ pub fn Stripe.next_lines(edit self, id: Int, watcher: Int, budget: Budget) -> Te
 pub fn Stripe.needs_watcher(self, id: Int, watcher: Int) -> Bool {
   stream = @streams.get(id) else panic("a stream with a watcher is kept")
   stream.audience.has_lines_for(watcher) or stream.can_work() or stream.is_over()
+}
+
+pub fn Stripe.holdup(self, id: Int, watcher: Int) -> Holdup {
+  stream = @streams.get(id) else panic("a stream with a watcher is kept")
+  stream.holdup(watcher)
 }
 
 // ## A stream's work

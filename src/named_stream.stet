@@ -8,6 +8,7 @@ import ./events { Event, Grace, Time }
 import ./narrator { Milestone, Narrator }
 import ./open_windows { Place, first_place }
 import ./outbox { batch_size }
+import ./patience { Holdup }
 import ./protocol { Refusal }
 import ./quota { Budget }
 import ./roster { Roster, Seat, no_time }
@@ -39,6 +40,7 @@ pub type NamedStream {
   grace: Grace,                // the latest, which the narrator may have yet to reach
   greeting: Greeting? = none,  // that's under way
   rest_until: MonotonicTime? = none,
+  waiting_feeders: Set<Seat> = Set(),  // whose next line is held up by a watcher
 }
   claim if @greeting is not none { not @narrator.is_in_story() }
 
@@ -170,6 +172,20 @@ pub fn NamedStream.unwatch(edit self, watcher: Int) { @audience.leave(watcher) }
 pub fn NamedStream.take_lines(edit self, watcher: Int) -> Text? {
   if @is_over() and not @audience.has_lines_for(watcher) { return none }
   @audience.take_lines(watcher)
+}
+
+pub fn NamedStream.start_waiting(edit self, seat: Seat) { @waiting_feeders.add(seat) }
+
+pub fn NamedStream.stop_waiting(edit self, seat: Seat) { @waiting_feeders.swap_remove(seat) }
+
+// A stream that has stopped for a watcher only keeps someone waiting if a feeder has a line for it,
+// or another watcher has run out of lines and more are due.
+pub fn NamedStream.holdup(self, watcher: Int) -> Holdup {
+  is_wanted = not @waiting_feeders.is_empty()
+    or @audience.idle.newcomers > 0
+    or (@audience.idle.followers > 0 and @narrator.has_more_to_tell())
+  if not (is_wanted and @audience.is_behind()) { return :nobody_waits }
+  if @audience.is_too_far_behind(watcher) { :by_this_watcher } else { :by_others }
 }
 
 // Whether the last line has been handed to the watchers.

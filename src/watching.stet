@@ -16,7 +16,7 @@ pub fn serve(edit connection: Connection, pass: WatcherPass) {
   var patience = Patience.new(), poll = greeting_poll, may_send = true
   while Hub.next_lines(pass.id, pass.watcher, quota.current_budget()) is some(lines) {
     if not lines.is_empty() {
-      deliver(connection.socket, lines, edit patience)
+      deliver(connection.socket, pass, lines, edit patience)
       poll = forever
     }
 
@@ -30,17 +30,18 @@ pub fn serve(edit connection: Connection, pass: WatcherPass) {
   }
 }
 
-fn deliver(socket: net.ConnId, lines: [u8], edit patience: Patience) {
+fn deliver(socket: net.ConnId, pass: WatcherPass, lines: [u8], edit patience: Patience) {
   var sent = write_some(socket, lines, edit patience), full_since = Clock.monotonic()
   while sent < lines.size {
-    if patience.has_run_out() { fail listener.EndReason.aborted }
+    holdup = Hub.holdup(pass.id, pass.watcher)
+    if patience.has_run_out(holdup) { fail listener.EndReason.aborted }
     wait_for_room(socket)
 
     // The clock is read on both sides of a write, so that no delay around it counts as a full
     // buffer.
     now = Clock.monotonic()
     count = write_some(socket, lines[sent..], edit patience)
-    patience.note_wait(now - full_since, found_room: count > 0)
+    patience.note_wait(now - full_since, found_room: count > 0, holdup)
     full_since = if count > 0 { Clock.monotonic() } else { now }
     sent += count
   }

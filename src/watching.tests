@@ -232,7 +232,7 @@ test "a watcher that keeps nobody waiting can pause for up to a minute, and miss
   })
 }
 
-test "a watcher that stops reading is disconnected, having had the first of its lines" {
+test "a watcher that stops reading for a minute is disconnected, having had the first of its lines" {
   is_newcomer = each(false, true)
   with_server(() => {
     feed_a_wide_event()
@@ -248,26 +248,23 @@ test "a watcher that stops reading is disconnected, having had the first of its 
     }
 
     expect all.utf8_lossy().lines().size == 602
-    wait(4s)
+    wait(60s)
     reply = write_bytes("stopped", "", 200ms)
     expect reply.is_closed() and all.starts_with(reply.bytes()) and reply.bytes().size < all.size
   })
 }
 
-test "reading now and then doesn't keep a watcher that's too slow" {
+test "reading now and then is enough for a watcher that keeps nobody waiting" {
   with_server(() => {
     _ = send("a", ["FEED shop a SLIDING 300 1 1000", "MARK 300"])
     _ = send("w", ["WATCH shop"])
 
-    // Each round has 85 KB of lines, which earns back under a second of the two that it takes.
-    var rounds = 0
-    while not heard("w").has("closed") and rounds < 10 {
+    // Each round has 85 KB of lines, which is more than a scene holds.
+    for _ in 0..10 {
       _ = send("a", ["EVENT {"k".repeat(256)} 0 1"])
-      wait(2s)
-      rounds += 1
+      wait(20s)
+      expect heard("w").size == 300
     }
-
-    expect 2 <= rounds <= 4
   })
 }
 

@@ -49,6 +49,7 @@ fn pause_in_company(port: net.Port, company: Company) {
   hear(edit feeder, name, ["MARK 10"])
   if company is :watcher_that_leaves and other.take() is some(leaver) {
     _ = tasks.limit_waits(1s, () => read_to_end(leaver.socket))
+    net.reset(leaver.socket)  // After a plain close, it might still be reading.
   } else if company is :feeder_that_is_replaced {
     feeder.socket.add("MARK 0\n")
     _ = tasks.sleep(1s)
