@@ -8,7 +8,9 @@ import ../test/harness {
 
 fn flood(socket: net.Conn) {
   events = "EVENT k 1 1\n".repeat(1000)
-  while Net.write(socket, events) is :sent {}
+  tasks.idle_write_timeout(1m, () => {
+    while Net.write(socket, events) is :sent {}
+  })
 }
 
 fn watch_beside_floods(port: net.Port, flood_count: Size, windows: Str) {

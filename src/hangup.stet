@@ -19,7 +19,8 @@ pub fn discard_input(socket: net.ConnId) -> Bool {
   Net.read_some(socket, edit scrap, scrap_size) is :ok(_)
 }
 
-// Like `discard_input`, but first waits this long for some. It's also false if it's canceled.
+// Like `discard_input`, but first waits this long for some. It's also false once the task is
+// canceled.
 fn discard_next_input(socket: net.ConnId, timeout: Duration) -> Bool {
   var scrap = List<u8>()
   outcome = tasks.limit_waits(timeout, () => Net.read(socket, edit scrap, scrap_size))

@@ -56,10 +56,8 @@ fn write_some(socket: net.ConnId, bytes: [u8], edit patience: Patience) -> Int {
 
 // Input ends the wait too, since a watcher may not read until its own write is taken.
 fn wait_for_room(socket: net.ConnId) {
-  may_send = hangup.discard_input(socket)
-  _ = tasks.limit_waits(room_poll, () => Net.wait_for_any(if may_send { [socket] } else { [] }, [
-    socket,
-  ]))
+  to_read: List<net.ConnId> = if hangup.discard_input(socket) { [socket] } else { [] }
+  _ = tasks.limit_waits(room_poll, () => Net.wait_for_any(to_read, [socket]))
   if not tasks.yield_now() { fail listener.EndReason.aborted }
 }
 
