@@ -1,19 +1,12 @@
-// These tests run the real main on a simulated network and clock.
+// What a caller with an unnamed stream sees, line by line. The tests of named streams are in
+// feeding.tests and watching.tests.
 import tasks
 import server/scenarios { checkpoint, close, send_sigterm, wait, write_bytes }
+import ./scene { heard, send, with_server }
 
-fn with_server(scenario: fn()) {
-  scenarios.run(main, settings: ["--listen", "127.0.0.1:8090"], scenario)
-}
+with scenarios
 
-// Sends lines on the named connection, which stays open, and returns those that come back.
-fn send(connection: Str, lines: [Str]) -> List<Text> {
-  text = lines.map(line => "{line}\n").join("")
-  write_bytes(connection, text, 1s).bytes().utf8_lossy().lines().map(line => "{line}")
-}
-
-test "events in any order are totaled by key and window, and sent as windows finish"
-    with scenarios {
+test "events in any order are totaled by key and window, and sent as windows finish" {
   with_server(() => {
     expect send("a", ["FIXED 60 100"]) == ["OK"]
     expect send("a", ["EVENT b 60 1", "EVENT a 59 7", "EVENT a -1 4", "EVENT a 0 -2"]) == []
@@ -25,23 +18,23 @@ test "events in any order are totaled by key and window, and sent as windows fin
       "FINAL a 0 60 2 5 -2 7",
       "FINAL b 60 120 1 1 1 1",
       "END",
+      "closed",
     ]
   })
 }
 
-test "a straggler is a correction until its window is final, and then comes back untouched"
-    with scenarios {
+test "a straggler is a correction until its window is final, and then comes back untouched" {
   with_server(() => {
     _ = send("a", ["FIXED 60 10", "EVENT k 5 1", "MARK 69"])
     expect send("a", ["EVENT k 0 2"]) == ["CORRECTION k 0 60 2 3 1 2"]
     expect send("a", ["EVENT new 0 2"]) == ["RESULT new 0 60 1 2 2 2"]
     expect send("a", ["MARK 70"]) == ["FINAL k 0 60 2 3 1 2", "FINAL new 0 60 1 2 2 2", "MARK 70"]
     expect send("a", [" EVENT  k 059 +2 "]) == ["LATE  EVENT  k 059 +2 "]
-    expect send("a", ["END"]) == ["END"]
+    expect send("a", ["END"]) == ["END", "closed"]
   })
 }
 
-test "an event counts in all of its sliding windows, or in none" with scenarios {
+test "an event counts in all of its sliding windows, or in none" {
   with_server(() => {
     expect send("a", ["SLIDING 10 11 0"]) == ["ERR bad_step SLIDING 10 11 0"]
     expect send("a", ["SLIDING 10 5 7", "EVENT k 7 1", "EVENT k 10 2"]) == ["OK"]
@@ -49,24 +42,28 @@ test "an event counts in all of its sliding windows, or in none" with scenarios 
     expect send("a", ["EVENT k 5 4"]) == ["CORRECTION k 0 10 2 5 1 4", "CORRECTION k 5 15 3 7 1 4"]
     expect send("a", ["MARK 17"]) == ["FINAL k 0 10 2 5 1 4", "MARK 17"]
     expect send("a", ["EVENT k 9 8"]) == ["LATE EVENT k 9 8"]
-    expect send("a", ["END"])
-      == ["RESULT k 10 20 1 2 2 2", "FINAL k 5 15 3 7 1 4", "FINAL k 10 20 1 2 2 2", "END"]
+    expect send("a", ["END"]) == [
+      "RESULT k 10 20 1 2 2 2",
+      "FINAL k 5 15 3 7 1 4",
+      "FINAL k 10 20 1 2 2 2",
+      "END",
+      "closed",
+    ]
   })
 }
 
-test "a straggler that bridges two windows withdraws both before their replacement" with scenarios {
+test "a straggler that bridges two windows withdraws both before their replacement" {
   with_server(() => {
     expect send("a", ["GAP 10 30", "EVENT k 0 1", "EVENT k 15 2", "MARK 25"])
       == ["OK", "RESULT k 0 10 1 1 1 1", "RESULT k 15 25 1 2 2 2", "MARK 25"]
     expect send("a", ["EVENT k 8 4"])
       == ["WITHDRAWAL k 0 10 1 1 1 1", "WITHDRAWAL k 15 25 1 2 2 2", "RESULT k 0 25 3 7 1 4"]
     expect send("a", ["EVENT k 15 8"]) == ["CORRECTION k 0 25 4 15 1 8"]
-    expect send("a", ["END"]) == ["FINAL k 0 25 4 15 1 8", "END"]
+    expect send("a", ["END"]) == ["FINAL k 0 25 4 15 1 8", "END", "closed"]
   })
 }
 
-test "a window that's stretched past the marker is withdrawn until it finishes again"
-    with scenarios {
+test "a window that's stretched past the marker is withdrawn until it finishes again" {
   with_server(() => {
     _ = send("a", ["GAP 10 5", "EVENT k 0 1", "EVENT k 18 2", "MARK 10"])
     expect send("a", ["EVENT k 9 4"]) == ["WITHDRAWAL k 0 10 1 1 1 1"]
@@ -74,7 +71,7 @@ test "a window that's stretched past the marker is withdrawn until it finishes a
   })
 }
 
-test "events that are exactly a gap apart are in different windows" with scenarios {
+test "events that are exactly a gap apart are in different windows" {
   with_server(() => {
     expect send("a", ["GAP 10 5", "EVENT k 10 1", "EVENT k 0 2", "EVENT k 20 4", "MARK 14"])
       == ["OK", "RESULT k 0 10 1 2 2 2", "MARK 14"]
@@ -82,8 +79,7 @@ test "events that are exactly a gap apart are in different windows" with scenari
   })
 }
 
-test "an old straggler counts inside an open window, but can't bridge to a final one"
-    with scenarios {
+test "an old straggler counts inside an open window, but can't bridge to a final one" {
   with_server(() => {
     _ = send("a", ["GAP 10 5", "EVENT k 0 1", "EVENT k 15 2", "EVENT k 20 4", "MARK 34"])
     expect send("a", ["EVENT k 8 8"]) == ["LATE EVENT k 8 8"]
@@ -92,24 +88,24 @@ test "an old straggler counts inside an open window, but can't bridge to a final
   })
 }
 
-test "a marker that goes back reopens nothing" with scenarios {
+test "a marker that goes back reopens nothing" {
   with_server(() => {
     _ = send("a", ["FIXED 60 0", "EVENT k 5 1", "MARK 60"])
     expect send("a", ["MARK 0", "EVENT k 5 1"]) == ["MARK 60", "LATE EVENT k 5 1"]
   })
 }
 
-test "a stream outlasts a quiet spell, but not an hour of silence" with scenarios {
+test "a stream outlasts a quiet spell, but not an hour of silence" {
   with_server(() => {
     expect send("a", ["FIXED 60 10", "EVENT k 5 1"]) == ["OK"]
     wait(59m)
     expect send("a", ["MARK 60"]) == ["RESULT k 0 60 1 1 1 1", "MARK 60"]
     wait(65m)
-    expect send("a", []) == ["BYE idle"]
+    expect heard("a") == ["BYE idle", "closed"]
   })
 }
 
-test "repeating a marker keeps a stream open" with scenarios {
+test "repeating a marker keeps a stream open" {
   with_server(() => {
     _ = send("a", ["FIXED 60 10", "EVENT k 5 1"])
     for _ in 0..3 {
@@ -117,11 +113,11 @@ test "repeating a marker keeps a stream open" with scenarios {
       expect send("a", ["MARK 0"]) == ["MARK 0"]
     }
 
-    expect send("a", ["END"]) == ["RESULT k 0 60 1 1 1 1", "FINAL k 0 60 1 1 1 1", "END"]
+    expect send("a", ["END"]) == ["RESULT k 0 60 1 1 1 1", "FINAL k 0 60 1 1 1 1", "END", "closed"]
   })
 }
 
-test "a caller that hasn't chosen its windows is closed after a minute of silence" with scenarios {
+test "a caller that hasn't chosen its windows is closed after a minute of silence" {
   said = each("", "FIXED 0 0\n", "FIXED 10")
   with_server(() => {
     _ = write_bytes("a", said, 100ms)
@@ -134,8 +130,7 @@ test "a caller that hasn't chosen its windows is closed after a minute of silenc
   })
 }
 
-test "a line that needs windows is refused until they're chosen, and changes nothing"
-    with scenarios {
+test "a line that needs windows is refused until they're chosen, and changes nothing" {
   line = each("MARK 100", "GRACE 9", "END", "EVENT k 1 1")
   with_server(() => {
     expect send("a", [line]) == ["ERR no_windows {line}"]
@@ -144,7 +139,7 @@ test "a line that needs windows is refused until they're chosen, and changes not
   })
 }
 
-test "choosing again keeps the stream's windows, marker and grace" with scenarios {
+test "choosing again keeps the stream's windows, marker and grace" {
   with_server(() => {
     _ = send("a", ["FIXED 10 5", "EVENT k 1 1", "MARK 10"])
     expect send("a", ["GAP 3 0"]) == ["ERR already_chosen GAP 3 0"]
@@ -152,7 +147,7 @@ test "choosing again keeps the stream's windows, marker and grace" with scenario
   })
 }
 
-test "an event far in the future doesn't move time" with scenarios {
+test "an event far in the future doesn't move time" {
   shape = each("FIXED 10", "GAP 10")
   with_server(() => {
     expect send("a", ["{shape} 0", "EVENT k 4000000000000000000 1", "EVENT k 0 2", "MARK 10"])
@@ -160,16 +155,16 @@ test "an event far in the future doesn't move time" with scenarios {
   })
 }
 
-test "a stream ends with its connection, and the next one starts with nothing" with scenarios {
+test "a stream ends with its connection, and the next one starts with nothing" {
   with_server(() => {
     _ = send("a", ["FIXED 10 0", "EVENT k 25 1", "MARK 20"])
     close("a")
     expect send("a", ["FIXED 10 0", "EVENT k 1 2", "END"])
-      == ["OK", "RESULT k 0 10 1 2 2 2", "FINAL k 0 10 1 2 2 2", "END"]
+      == ["OK", "RESULT k 0 10 1 2 2 2", "FINAL k 0 10 1 2 2 2", "END", "closed"]
   })
 }
 
-test "a sum is exact beyond 64 bits" with scenarios {
+test "a sum is exact beyond 64 bits" {
   with_server(() => {
     top = Int.max_value()
     replies = send("a", ["FIXED 10 0", "EVENT k 1 {top}", "EVENT k 2 {top}", "END"])
@@ -177,7 +172,7 @@ test "a sum is exact beyond 64 bits" with scenarios {
   })
 }
 
-test "the earliest and latest times work with the longest windows" with scenarios {
+test "the earliest and latest times work with the longest windows" {
   e18 = 1_000_000_000_000_000_000
   shape = each("FIXED {e18}", "SLIDING {e18} {e18}", "GAP {e18}")
   with_server(() => {
@@ -186,29 +181,29 @@ test "the earliest and latest times work with the longest windows" with scenario
     expect send("a", ["MARK {4 * e18}"])
       == ["RESULT {earliest}", "FINAL {earliest}", "MARK {4 * e18}"]
     latest = "k {4 * e18} {5 * e18} 1 1 1 1"
-    expect send("a", ["END"]) == ["RESULT {latest}", "FINAL {latest}", "END"]
+    expect send("a", ["END"]) == ["RESULT {latest}", "FINAL {latest}", "END", "closed"]
   })
 }
 
-test "a line may arrive in pieces, and end in CR LF" with scenarios {
+test "a line may arrive in pieces, and end in CR LF" {
   with_server(() => {
     expect write_bytes("a", "FIXED 10 5\r\nEVENT k 1 2", 1s).bytes() == "OK\n"
     expect send("a", ["3\r", "MARK 10\r"]) == ["RESULT k 0 10 1 23 23 23", "MARK 10"]
   })
 }
 
-test "a refused line comes back with the reason, and the stream carries on" with scenarios {
+test "a refused line comes back with the reason, and the stream carries on" {
   with_server(() => {
     expect send("a", ["EVENT k 1 1"]) == ["ERR no_windows EVENT k 1 1"]
     expect send("a", ["FIXED 0 0"]) == ["ERR bad_number FIXED 0 0"]
     expect send("a", ["FIXED 10 0", "", "FIXED 20 0"]) == ["OK", "ERR already_chosen FIXED 20 0"]
     expect send("a", ["EVENT k 1"]) == ["ERR bad_arguments EVENT k 1"]
     expect send("a", ["EVENT k 1 0.5"]) == ["ERR bad_number EVENT k 1 0.5"]
-    expect send("a", ["END"]) == ["END"]
+    expect send("a", ["END"]) == ["END", "closed"]
   })
 }
 
-test "a line that isn't a command, or is too long, closes the connection" with scenarios {
+test "a line that isn't a command, or is too long, closes the connection" {
   with_server(() => {
     stranger = write_bytes("a", "HELO example\nFIXED 10 0\n", 1s)
     expect stranger.bytes() == "BYE unknown_command\n" and stranger.is_closed()
@@ -218,16 +213,16 @@ test "a line that isn't a command, or is too long, closes the connection" with s
   })
 }
 
-test "the lines before one that closes the connection are answered first" with scenarios {
+test "the lines before one that closes the connection are answered first" {
   (line, reason) =
     each(("mark 20", "unknown_command"), ("EVENT {"k".repeat(1019)}", "line_too_long"))
   with_server(() => {
     expect send("a", ["FIXED 10 5", "EVENT k 1 1", "MARK 10", line, "END"])
-      == ["OK", "RESULT k 0 10 1 1 1 1", "MARK 10", "BYE {reason}"]
+      == ["OK", "RESULT k 0 10 1 1 1 1", "MARK 10", "BYE {reason}", "closed"]
   })
 }
 
-test "the longest line is accepted, and comes back whole if it's late" with scenarios {
+test "the longest line is accepted, and comes back whole if it's late" {
   ending = each("\n", "\r\n")
   line = "EVENT\tcafé 1 {"1".pad_start(1010, '0')}"
   expect line.size == 1024
@@ -238,7 +233,7 @@ test "the longest line is accepted, and comes back whole if it's late" with scen
   })
 }
 
-test "callers that stream the same key at once each get their own totals" with scenarios {
+test "callers that stream the same key at once each get their own totals" {
   with_server(() => {
     replies = simulate(only: [], () => tasks.map_index(3, i => {
       _ = send("caller-{i}", ["FIXED 10 0", "EVENT k 1 {i}"])
@@ -246,26 +241,26 @@ test "callers that stream the same key at once each get their own totals" with s
     }))
 
     for i, lines in replies {
-      expect lines == ["RESULT k 0 10 2 {2 * i} {i} {i}", "FINAL k 0 10 2 {2 * i} {i} {i}", "END"]
+      expect lines
+        == ["RESULT k 0 10 2 {2 * i} {i} {i}", "FINAL k 0 10 2 {2 * i} {i} {i}", "END", "closed"]
     }
   })
 }
 
-test "a shutdown doesn't wait for an idle caller, or call its windows final" with scenarios {
+test "a shutdown doesn't wait for an idle caller, or call its windows final" {
   with_server(() => {
     expect send("a", ["FIXED 10 0", "EVENT k 1 1"]) == ["OK"]
     since = checkpoint()
     send_sigterm()
     expect since.exit_codes() == [0]
     expect checkpoint().at - since.at < 1000
-    expect send("a", []) == ["BYE shutting_down"]
+    expect heard("a") == ["BYE shutting_down", "closed"]
   })
 }
 
 // ## Changing the grace
 
-test "a longer grace lets in more stragglers, and a shorter one closes windows at once"
-    with scenarios {
+test "a longer grace lets in more stragglers, and a shorter one closes windows at once" {
   with_server(() => {
     expect send("I", ["FIXED 10 5", "EVENT k 1 2", "MARK 12"])
       == ["OK", "RESULT k 0 10 1 2 2 2", "MARK 12"]
@@ -278,11 +273,11 @@ test "a longer grace lets in more stragglers, and a shorter one closes windows a
     expect send("I", ["GRACE 0"])
       == ["FINAL a 10 20 1 3 3 3", "FINAL b 10 20 1 1 1 1", "FINAL a 20 30 1 4 4 4", "GRACE 0"]
     expect send("I", ["EVENT a 29 1", "END"])
-      == ["LATE EVENT a 29 1", "RESULT a 30 40 1 9 9 9", "FINAL a 30 40 1 9 9 9", "END"]
+      == ["LATE EVENT a 29 1", "RESULT a 30 40 1 9 9 9", "FINAL a 30 40 1 9 9 9", "END", "closed"]
   })
 }
 
-test "a longer grace lets a straggler bridge two windows" with scenarios {
+test "a longer grace lets a straggler bridge two windows" {
   with_server(() => {
     expect send("J", ["GAP 10 5", "EVENT door 0 1", "MARK 10", "GRACE 30"])
       == ["OK", "RESULT door 0 10 1 1 1 1", "MARK 10", "GRACE 30"]
@@ -296,8 +291,7 @@ test "a longer grace lets a straggler bridge two windows" with scenarios {
   })
 }
 
-test "a refused grace changes nothing, and one less closes just the window that's due"
-    with scenarios {
+test "a refused grace changes nothing, and one less closes just the window that's due" {
   with_server(() => {
     expect send("K", ["GRACE 9"]) == ["ERR no_windows GRACE 9"]
     expect send("K", ["SLIDING 10 5 20", "GRACE 9", "EVENT k 7 1", "MARK 18"])
@@ -312,17 +306,17 @@ test "a refused grace changes nothing, and one less closes just the window that'
   })
 }
 
-test "a longer grace never reopens a final window, however it was closed" with scenarios {
+test "a longer grace never reopens a final window, however it was closed" {
   shape = each("FIXED 10", "SLIDING 10 5", "GAP 10")
   closing = each("MARK 15", "GRACE 0")
   with_server(() => {
     expect send("a", ["{shape} 5", "EVENT k 0 1", "MARK 10", closing]).has("FINAL k 0 10 1 1 1 1")
     expect send("a", ["GRACE 100", "EVENT k 0 2", "EVENT k 9 2", "END"])
-      == ["GRACE 100", "LATE EVENT k 0 2", "LATE EVENT k 9 2", "END"]
+      == ["GRACE 100", "LATE EVENT k 0 2", "LATE EVENT k 9 2", "END", "closed"]
   })
 }
 
-test "a longer grace reaches back as far as the latest final window, of any key" with scenarios {
+test "a longer grace reaches back as far as the latest final window, of any key" {
   shape = each("FIXED 10", "GAP 10")
   with_server(() => {
     expect send("a", ["{shape} 0", "MARK 50", "EVENT k 0 1", "GRACE 100", "EVENT k 0 1"])
@@ -333,7 +327,7 @@ test "a longer grace reaches back as far as the latest final window, of any key"
   })
 }
 
-test "the longest grace works at the earliest and latest times" with scenarios {
+test "the longest grace works at the earliest and latest times" {
   e18 = 1_000_000_000_000_000_000
   with_server(() => {
     _ = send("a", ["GAP {e18} 0", "EVENT k {4 * e18} 1", "EVENT k {-4 * e18} 2"])
@@ -342,6 +336,6 @@ test "the longest grace works at the earliest and latest times" with scenarios {
       == ["GRACE {e18}", "RESULT {earliest}", "MARK {-2 * e18 - 1}"]
     expect send("a", ["GRACE {e18 - 1}"]) == ["FINAL {earliest}", "GRACE {e18 - 1}"]
     latest = "k {4 * e18} {5 * e18} 1 1 1 1"
-    expect send("a", ["END"]) == ["RESULT {latest}", "FINAL {latest}", "END"]
+    expect send("a", ["END"]) == ["RESULT {latest}", "FINAL {latest}", "END", "closed"]
   })
 }

@@ -2,14 +2,10 @@
 import tasks
 import server/scenarios { wait, write_bytes }
 import ./events { Event }
-import ./main
 import ./model { Choice, Model, Slack, Step, choice_line, long_run, long_run_with_graces }
+import ./scene { with_server }
 
 with scenarios
-
-fn with_server(scenario: fn()) {
-  scenarios.run(main.main, settings: ["--listen", "127.0.0.1:8090"], scenario)
-}
 
 // A line, and the replies that the model gives for it.
 data Exchange { line: Text, replies: List<Text> }
