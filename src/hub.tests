@@ -4,7 +4,7 @@ import server/scenarios { close, wait, write_bytes }
 import ./events { Event }
 import ./model { Choice, Slack, choice_line }
 import ./scene { heard, send, with_server }
-import ./shared_model { Act, SharedModel, Who, long_run, long_run_with_graces }
+import ./shared_model { Act, SharedModel, Who, long_run }
 
 with scenarios
 
@@ -102,13 +102,8 @@ test "feeders and watchers get the model's lines" (choice: Choice, grace: Slack,
 test "feeders and watchers get the model's lines in long runs" {
   choices: List<Choice> = [:fixed(4), :sliding(2, 3), :gap(3), :gap(6)]
   seed = each(0..16)
-  with_server(() => play(choices[seed % 4], [0, 5, 12][seed % 3], long_run(seed, 120)))
-}
-
-test "feeders and watchers get the model's lines in long runs that keep changing the grace" {
-  choices: List<Choice> = [:fixed(4), :sliding(2, 3), :gap(3), :gap(6)]
-  seed = each(0..12)
-  with_server(() => play(choices[seed % 4], [0, 5, 12][seed % 3], long_run_with_graces(seed, 120)))
+  acts = long_run(seed, 120, changes_grace: each(false, true))
+  with_server(() => play(choices[seed % 4], [0, 5, 12][seed % 3], acts))
 }
 
 test "an abandoned stream's watchers get the model's lines, in whatever order its feeders leave" {
@@ -116,7 +111,8 @@ test "an abandoned stream's watchers get the model's lines, in whatever order it
   seed = each(0..6)
   (at, stride) = (each(0..3), each(1, 2))
   (first, second, last) = (Who.all[at], Who.all[(at + stride) % 3], Who.all[(at + 2 * stride) % 3])
-  acts = long_run_with_graces(seed, 30).filter(act => act is not :wait_six_minutes | :end(_))
+  acts = long_run(seed, 30, changes_grace: true)
+      .filter(act => act is not :wait_six_minutes | :end(_))
     + Who.all.map(who => Act.feed(who))
     + [if seed % 2 == 0 { Act.end(first) } else { Act.drop(first) }, Act.drop(second)]
     + [Act.wait_six_minutes, Act.drop(last), Act.wait_six_minutes, Act.watch, Act.wait_six_minutes]

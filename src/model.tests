@@ -161,22 +161,17 @@ pub fn Model.set_grace(edit self, grace: Int) -> List<Text> {
 }
 
 // Generated lists are short, and seldom bridge two windows that have both been reported.
-pub fn long_run(seed: Int) -> List<Step> {
-  var rng = random.new(seed)
-  List.filled_by(80, _ => if rng.below(3) == 0 {
-    Step.mark(rng.below(9) - 2)
-  } else {
-    room = if rng.below(8) == 0 { Room.exhausted } else { Room.plenty }
-    Step.event(Name.all[rng.below(2)], rng.below(29) - 8, rng.below(200) - 100, room)
-  })
-}
+pub fn long_run(seed: Int, changes_grace: Bool) -> List<Step> {
+  var rng = random.new(seed), grace_rng = random.new(~seed), steps = List<Step>()
+  for _ in 0..80 {
+    if rng.below(3) == 0 {
+      steps.push(:mark(rng.below(9) - 2))
+    } else {
+      room = if rng.below(8) == 0 { Room.exhausted } else { Room.plenty }
+      steps.push(:event(Name.all[rng.below(2)], rng.below(29) - 8, rng.below(200) - 100, room))
+    }
 
-// Changes the grace after about one step in six.
-pub fn long_run_with_graces(seed: Int) -> List<Step> {
-  var rng = random.new(~seed), steps = List<Step>()
-  for step in long_run(seed) {
-    steps.push(step)
-    if rng.below(6) == 0 { steps.push(:grace(rng.below(13))) }
+    if changes_grace and grace_rng.below(6) == 0 { steps.push(:grace(grace_rng.below(13))) }
   }
 
   steps

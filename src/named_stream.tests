@@ -2,7 +2,7 @@ import random
 import ./grid { Grid }
 import ./model { Choice }
 import ./quota { Load }
-import ./shared_model { Act, SharedModel, long_run, long_run_with_graces }
+import ./shared_model { Act, SharedModel, long_run }
 
 const unlimited = Budget { load: none }
 
@@ -186,7 +186,7 @@ test "each watcher gets a greeting with the time of its arrival, and every line 
     rng: random.new(seed),
   }
 
-  acts = if each(false, true) { long_run_with_graces(seed, 70) } else { long_run(seed, 70) }
+  acts = long_run(seed, 70, changes_grace: each(false, true))
   _ = trial.seat_of("p")
   for act in [Act.watch] + acts + [Act.end(:p), Act.end(:q), Act.end(:r)] {
     if not trial.model.is_over { trial.act(act) }

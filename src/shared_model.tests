@@ -114,12 +114,13 @@ pub fn SharedModel.wait(edit self, minutes: Int) {
   @told.push("BYE abandoned")
 }
 
-// Generated lists are short, and their streams seldom get a time.
-pub fn long_run(seed: Int, count: Size) -> List<Act> {
-  var rng = random.new(seed)
-  List.filled_by(count, _ => {
+// Generated lists are short, and their streams seldom get a time. Changes of grace come on top of
+// the `count` acts.
+pub fn long_run(seed: Int, count: Size, changes_grace: Bool) -> List<Act> {
+  var rng = random.new(seed), grace_rng = random.new(~seed), acts = List<Act>()
+  for _ in 0..count {
     who = Who.all[rng.below(3)]
-    match rng.below(40) {
+    acts.push(match rng.below(40) {
       0 => Act.feed(who)
       1 => Act.bad_event(who)
       2 => Act.end(who)
@@ -128,16 +129,11 @@ pub fn long_run(seed: Int, count: Size) -> List<Act> {
       7..=9 => Act.watch
       10..=24 => Act.mark(who, rng.below(9) - 2)
       else => Act.event(who, Name.all[rng.below(2)], rng.below(29) - 8, rng.below(200) - 100)
-    }
-  })
-}
+    })
 
-// A feeder changes the grace after about one act in six.
-pub fn long_run_with_graces(seed: Int, count: Size) -> List<Act> {
-  var rng = random.new(~seed), acts = List<Act>()
-  for act in long_run(seed, count) {
-    acts.push(act)
-    if rng.below(6) == 0 { acts.push(:grace(Who.all[rng.below(3)], rng.below(13))) }
+    if changes_grace and grace_rng.below(6) == 0 {
+      acts.push(:grace(Who.all[grace_rng.below(3)], grace_rng.below(13)))
+    }
   }
 
   acts

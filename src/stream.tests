@@ -1,5 +1,5 @@
 // Compares a stream with the model in model.tests, notice by notice.
-import ./model { Choice, Model, Row, Slack, Step, long_run, long_run_with_graces }
+import ./model { Choice, Model, Row, Slack, Step, long_run }
 import ./protocol
 
 // ## A caller, which applies each notice and checks that it makes sense
@@ -128,10 +128,5 @@ test "the notices are the model's, in order" (choice: Choice, grace: Slack, step
 test "the notices are the model's in long runs" {
   choice = each(Choice.fixed(4), Choice.sliding(2, 3), Choice.gap(1), Choice.gap(3), Choice.gap(6))
   grace: Slack = each(0, 3, 12)
-  compare(choice, grace, long_run(each(0..4)))
-}
-
-test "the notices are the model's in long runs that keep changing the grace" {
-  choice = each(Choice.fixed(4), Choice.sliding(2, 3), Choice.gap(1), Choice.gap(3), Choice.gap(6))
-  compare(choice, 3, long_run_with_graces(each(0..8)))
+  compare(choice, grace, long_run(each(0..8), changes_grace: each(false, true)))
 }

@@ -2,7 +2,7 @@
 import tasks
 import server/scenarios { wait, write_bytes }
 import ./events { Event }
-import ./model { Choice, Model, Slack, Step, choice_line, long_run, long_run_with_graces }
+import ./model { Choice, Model, Slack, Step, choice_line, long_run }
 import ./scene { with_server }
 
 with scenarios
@@ -81,7 +81,8 @@ test "each line gets the model's replies" (choice: Choice, grace: Slack, steps: 
 
 test "a long run gets the model's replies, however its lines are split up" {
   choice = each(Choice.fixed(4), Choice.sliding(2, 3), Choice.gap(3), Choice.gap(6))
-  exchanges = conversation(choice, each(0, 12), long_run(each(0..2)))
+  steps = long_run(each(0..2), changes_grace: each(false, true))
+  exchanges = conversation(choice, each(0, 6, 12), steps)
   with_server(() => {
     play_in_turn("in turn", exchanges)
     play_in_pieces("mid-line", exchanges, 37)
@@ -89,18 +90,10 @@ test "a long run gets the model's replies, however its lines are split up" {
   })
 }
 
-test "a long run that keeps changing the grace gets the model's replies" {
-  choice = each(Choice.fixed(4), Choice.sliding(2, 3), Choice.gap(3))
-  exchanges = conversation(choice, 6, long_run_with_graces(each(0..2)))
-  with_server(() => {
-    play_in_turn("in turn", exchanges)
-    play_in_pieces("at once", exchanges, 1 << 20)
-  })
-}
-
 test "callers that stream the same keys at once each get the model's replies" {
   choices: List<Choice> = [:fixed(4), :sliding(2, 3), :gap(3)]
-  callers = List.filled_by(3, i => conversation(choices[i], 6, long_run(i)[..20]))
+  callers =
+    List.filled_by(3, i => conversation(choices[i], 6, long_run(i, changes_grace: false)[..20]))
   with_server(() => simulate(only: [], () => {
     _ = tasks.map_index(3, i => play_in_pieces("caller-{i}", callers[i], 100))
   }))
