@@ -4,6 +4,8 @@ import ./scene { heard, send, with_server }
 
 with scenarios
 
+// ## A feeder's lines
+
 test "feeders share a time, and each is answered with its own marker" {
   with_server(() => {
     expect send("a", ["FEED shop a FIXED 10 5"]) == ["OK 0"]
@@ -16,30 +18,28 @@ test "feeders share a time, and each is answered with its own marker" {
   })
 }
 
-test "a feeder resumes after every EVENT line that was handled, accepted or not" {
+test "GRACE isn't counted, and does nothing if it's malformed or its connection is replaced" {
   with_server(() => {
-    _ = send("a", ["EVENT k 1 1", "FEED shop a FIXED 10 0", "MARK 10", "MARK x", ""])
-    expect send("a", ["EVENT k 11 1", "EVENT k 1 1", " EVENT k x 1", "EVENT"])
-      == ["LATE EVENT k 1 1", "ERR bad_number  EVENT k x 1", "ERR bad_arguments EVENT"]
-    _ = write_bytes("a", "EVENT k 11 1", 200ms)
-    close("a")
-    expect send("b", ["FEED shop b FIXED 10 0"]) == ["OK 0"]
-    expect send("a", ["FEED shop a FIXED 10 0", "MARK 0"]) == ["OK 4", "MARK 10"]
-    expect send("a", ["EVENT {"k".repeat(1019)}"]) == ["BYE line_too_long", "closed"]
-    expect send("again", ["FEED shop a FIXED 10 0", "END"]) == ["OK 4", "END", "closed"]
-    expect send("once more", ["FEED shop a FIXED 10 0"]) == ["OK 4"]
+    expect send("old", ["FEED shop a FIXED 10 5", "GRACE 0", "GRACE 9 9", "GRACE x", "MARK 10"])
+      == ["OK 0", "GRACE 0", "ERR bad_arguments GRACE 9 9", "ERR bad_number GRACE x", "MARK 10"]
+    _ = write_bytes("old", "GRACE 9", 200ms)
+    expect send("new", ["FEED shop a FIXED 10 0"]) == ["OK 0"]
+    expect send("old", [""]) == ["BYE replaced", "closed"]
+    expect send("new", ["EVENT k 1 1"]) == ["LATE EVENT k 1 1"]
   })
 }
 
-test "nothing more counts from a connection that's replaced" {
+test "a caller chooses once" {
+  first = each("FIXED 10 5", "FEED shop a FIXED 10 5")
+  second = each("GAP 1 1", "FEED shop a FIXED 10 5", "FEED hall a GAP 1 1", "WATCH shop")
   with_server(() => {
-    _ = write_bytes("old", "FEED shop a FIXED 10 0\nEVENT k 1 1\nEVENT k 2", 200ms)
-    expect send("new", ["FEED shop a FIXED 10 0"]) == ["OK 1"]
-    expect send("old", [" 1", "MARK 50", "END"]) == ["BYE replaced", "closed"]
-    expect send("newer", ["FEED shop a FIXED 10 0", "MARK 0"]) == ["OK 1", "MARK 0"]
-    expect heard("new") == ["BYE replaced", "closed"]
+    _ = send("a", [first])
+    expect send("a", [second, "MARK 1"]) == ["ERR already_chosen {second}", "MARK 1"]
+    expect send("a", ["HELO"]) == ["BYE unknown_command", "closed"]
   })
 }
+
+// ## Which windows and graces get in
 
 test "other windows are refused, and that replaces nobody" {
   other = each("FIXED 10 6", "FIXED 11 5", "SLIDING 10 5 5", "GAP 10 5")
@@ -66,26 +66,76 @@ test "a feeder joins with the first grace or the present one, and that changes n
   })
 }
 
-test "GRACE isn't counted, and does nothing if it's malformed or its connection is replaced" {
+test "a feeder resumes with the line that let it in, after two changes of grace" {
   with_server(() => {
-    expect send("old", ["FEED shop a FIXED 10 5", "GRACE 0", "GRACE 9 9", "GRACE x", "MARK 10"])
-      == ["OK 0", "GRACE 0", "ERR bad_arguments GRACE 9 9", "ERR bad_number GRACE x", "MARK 10"]
-    _ = write_bytes("old", "GRACE 9", 200ms)
-    expect send("new", ["FEED shop a FIXED 10 0"]) == ["OK 0"]
-    expect send("old", [""]) == ["BYE replaced", "closed"]
-    expect send("new", ["EVENT k 1 1"]) == ["LATE EVENT k 1 1"]
+    expect send("L", ["FEED lock l FIXED 10 5", "GRACE 30"]) == ["OK 0", "GRACE 30"]
+    expect send("M", ["FEED lock m FIXED 10 30", "EVENT k 1 2", "MARK 69"]) == ["OK 0", "MARK 69"]
+    expect send("L", ["GRACE 60", "MARK 69"]) == ["GRACE 60", "MARK 69"]
+    close("M")
+    for line in ["FEED lock n FIXED 10 30", "FEED lock m FIXED 10 20"] {
+      expect send("N", [line]) == ["ERR other_windows {line}"]
+    }
+
+    expect send("N", ["FEED lock m FIXED 10 30"]) == ["OK 1"]
+    expect send("P", ["WATCH lock"]) == ["RESULT k 0 10 1 2 2 2", "MARK 69", "OK"]
   })
 }
 
-test "a caller chooses once" {
-  first = each("FIXED 10 5", "FEED shop a FIXED 10 5")
-  second = each("GAP 1 1", "FEED shop a FIXED 10 5", "FEED hall a GAP 1 1", "WATCH shop")
+test "a name gets in with the first grace, the present one or the one that last let it in" {
+  seed = each(0..8)
   with_server(() => {
-    _ = send("a", [first])
-    expect send("a", [second, "MARK 1"]) == ["ERR already_chosen {second}", "MARK 1"]
-    expect send("a", ["HELO"]) == ["BYE unknown_command", "closed"]
+    var rng = random.new(seed), present = 0, last_lines = Map<Int, Text>()
+    _ = send("keeper", ["FEED shop keeper FIXED 10 0"])
+    for turn in 0..60 {
+      (who, grace) = (rng.below(3), rng.below(5))
+      line = "FEED shop {who} FIXED 10 {grace}"
+      if grace == 0 or grace == present or last_lines.get(who) == line {
+        expect send("{turn}", [line]) == ["OK 0"]
+        last_lines[who] = line
+        match rng.below(3) {
+          0 => close("{turn}")
+          1 => _ = send("{turn}", ["END"])
+          else => {}  // It's left to be replaced.
+        }
+      } else {
+        expect send("{turn}", [line]) == ["ERR other_windows {line}"]
+      }
+
+      present = rng.below(5)
+      expect send("keeper", ["GRACE {present}"]) == ["GRACE {present}"]
+      if turn % 10 == 9 { wait(11m) }
+    }
   })
 }
+
+// ## Resuming
+
+test "a feeder resumes after every EVENT line that was handled, accepted or not" {
+  with_server(() => {
+    _ = send("a", ["EVENT k 1 1", "FEED shop a FIXED 10 0", "MARK 10", "MARK x", ""])
+    expect send("a", ["EVENT k 11 1", "EVENT k 1 1", " EVENT k x 1", "EVENT"])
+      == ["LATE EVENT k 1 1", "ERR bad_number  EVENT k x 1", "ERR bad_arguments EVENT"]
+    _ = write_bytes("a", "EVENT k 11 1", 200ms)
+    close("a")
+    expect send("b", ["FEED shop b FIXED 10 0"]) == ["OK 0"]
+    expect send("a", ["FEED shop a FIXED 10 0", "MARK 0"]) == ["OK 4", "MARK 10"]
+    expect send("a", ["EVENT {"k".repeat(1019)}"]) == ["BYE line_too_long", "closed"]
+    expect send("again", ["FEED shop a FIXED 10 0", "END"]) == ["OK 4", "END", "closed"]
+    expect send("once more", ["FEED shop a FIXED 10 0"]) == ["OK 4"]
+  })
+}
+
+test "nothing more counts from a connection that's replaced" {
+  with_server(() => {
+    _ = write_bytes("old", "FEED shop a FIXED 10 0\nEVENT k 1 1\nEVENT k 2", 200ms)
+    expect send("new", ["FEED shop a FIXED 10 0"]) == ["OK 1"]
+    expect send("old", [" 1", "MARK 50", "END"]) == ["BYE replaced", "closed"]
+    expect send("newer", ["FEED shop a FIXED 10 0", "MARK 0"]) == ["OK 1", "MARK 0"]
+    expect heard("new") == ["BYE replaced", "closed"]
+  })
+}
+
+// ## Leaving
 
 test "the name is free again once the last feeder has ended" {
   with_server(() => {
@@ -133,47 +183,5 @@ test "coming back starts the ten minutes afresh, and being replaced doesn't star
     expect send("c", ["FEED shop c GAP 1 0"]) == ["ERR other_windows FEED shop c GAP 1 0"]
     wait(61s)
     expect send("d", ["FEED shop a GAP 1 0"]) == ["OK 0"]
-  })
-}
-
-test "a feeder resumes with the line that let it in, after two changes of grace" {
-  with_server(() => {
-    expect send("L", ["FEED lock l FIXED 10 5", "GRACE 30"]) == ["OK 0", "GRACE 30"]
-    expect send("M", ["FEED lock m FIXED 10 30", "EVENT k 1 2", "MARK 69"]) == ["OK 0", "MARK 69"]
-    expect send("L", ["GRACE 60", "MARK 69"]) == ["GRACE 60", "MARK 69"]
-    close("M")
-    for line in ["FEED lock n FIXED 10 30", "FEED lock m FIXED 10 20"] {
-      expect send("N", [line]) == ["ERR other_windows {line}"]
-    }
-
-    expect send("N", ["FEED lock m FIXED 10 30"]) == ["OK 1"]
-    expect send("P", ["WATCH lock"]) == ["RESULT k 0 10 1 2 2 2", "MARK 69", "OK"]
-  })
-}
-
-test "a name gets in with the first grace, the present one or the one that last let it in" {
-  seed = each(0..8)
-  with_server(() => {
-    var rng = random.new(seed), present = 0, last_lines = Map<Int, Text>()
-    _ = send("keeper", ["FEED shop keeper FIXED 10 0"])
-    for turn in 0..60 {
-      (who, grace) = (rng.below(3), rng.below(5))
-      line = "FEED shop {who} FIXED 10 {grace}"
-      if grace == 0 or grace == present or last_lines.get(who) == line {
-        expect send("{turn}", [line]) == ["OK 0"]
-        last_lines[who] = line
-        match rng.below(3) {
-          0 => close("{turn}")
-          1 => _ = send("{turn}", ["END"])
-          else => {}  // It's left to be replaced.
-        }
-      } else {
-        expect send("{turn}", [line]) == ["ERR other_windows {line}"]
-      }
-
-      present = rng.below(5)
-      expect send("keeper", ["GRACE {present}"]) == ["GRACE {present}"]
-      if turn % 10 == 9 { wait(11m) }
-    }
   })
 }

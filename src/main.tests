@@ -6,6 +6,8 @@ import ./scene { heard, send, with_server }
 
 with scenarios
 
+// ## Windows and stragglers
+
 test "events in any order are totaled by key and window, and sent as windows finish" {
   with_server(() => {
     expect send("a", ["FIXED 60 100"]) == ["OK"]
@@ -95,166 +97,11 @@ test "a marker that goes back reopens nothing" {
   })
 }
 
-test "a stream outlasts a quiet spell, but not an hour of silence" {
-  with_server(() => {
-    expect send("a", ["FIXED 60 10", "EVENT k 5 1"]) == ["OK"]
-    wait(59m)
-    expect send("a", ["MARK 60"]) == ["RESULT k 0 60 1 1 1 1", "MARK 60"]
-    wait(65m)
-    expect heard("a") == ["BYE idle", "closed"]
-  })
-}
-
-test "repeating a marker keeps a stream open" {
-  with_server(() => {
-    _ = send("a", ["FIXED 60 10", "EVENT k 5 1"])
-    for _ in 0..3 {
-      wait(50m)
-      expect send("a", ["MARK 0"]) == ["MARK 0"]
-    }
-
-    expect send("a", ["END"]) == ["RESULT k 0 60 1 1 1 1", "FINAL k 0 60 1 1 1 1", "END", "closed"]
-  })
-}
-
-test "a caller that hasn't chosen its windows is closed after a minute of silence" {
-  said = each("", "FIXED 0 0\n", "FIXED 10")
-  with_server(() => {
-    _ = write_bytes("a", said, 100ms)
-    wait(58s)
-    before = write_bytes("a", "", 100ms)
-    expect before.bytes().is_empty() and not before.is_closed()
-    wait(4s)
-    after = write_bytes("a", "", 1s)
-    expect after.bytes() == "BYE idle\n" and after.is_closed()
-  })
-}
-
-test "a line that needs windows is refused until they're chosen, and changes nothing" {
-  line = each("MARK 100", "GRACE 9", "END", "EVENT k 1 1")
-  with_server(() => {
-    expect send("a", [line]) == ["ERR no_windows {line}"]
-    expect send("a", ["FIXED 10 0", "EVENT k 1 2", "MARK 10"])
-      == ["OK", "RESULT k 0 10 1 2 2 2", "FINAL k 0 10 1 2 2 2", "MARK 10"]
-  })
-}
-
-test "choosing again keeps the stream's windows, marker and grace" {
-  with_server(() => {
-    _ = send("a", ["FIXED 10 5", "EVENT k 1 1", "MARK 10"])
-    expect send("a", ["GAP 3 0"]) == ["ERR already_chosen GAP 3 0"]
-    expect send("a", ["EVENT k 9 2", "MARK 0"]) == ["CORRECTION k 0 10 2 3 1 2", "MARK 10"]
-  })
-}
-
 test "an event far in the future doesn't move time" {
   shape = each("FIXED 10", "GAP 10")
   with_server(() => {
     expect send("a", ["{shape} 0", "EVENT k 4000000000000000000 1", "EVENT k 0 2", "MARK 10"])
       == ["OK", "RESULT k 0 10 1 2 2 2", "FINAL k 0 10 1 2 2 2", "MARK 10"]
-  })
-}
-
-test "a stream ends with its connection, and the next one starts with nothing" {
-  with_server(() => {
-    _ = send("a", ["FIXED 10 0", "EVENT k 25 1", "MARK 20"])
-    close("a")
-    expect send("a", ["FIXED 10 0", "EVENT k 1 2", "END"])
-      == ["OK", "RESULT k 0 10 1 2 2 2", "FINAL k 0 10 1 2 2 2", "END", "closed"]
-  })
-}
-
-test "a sum is exact beyond 64 bits" {
-  with_server(() => {
-    top = Int.max_value()
-    replies = send("a", ["FIXED 10 0", "EVENT k 1 {top}", "EVENT k 2 {top}", "END"])
-    expect replies.has("FINAL k 0 10 2 18446744073709551614 {top} {top}")
-  })
-}
-
-test "the earliest and latest times work with the longest windows" {
-  e18 = 1_000_000_000_000_000_000
-  shape = each("FIXED {e18}", "SLIDING {e18} {e18}", "GAP {e18}")
-  with_server(() => {
-    expect send("a", ["{shape} {e18}", "EVENT k {4 * e18} 1", "EVENT k {-4 * e18} 2"]) == ["OK"]
-    earliest = "k {-4 * e18} {-3 * e18} 1 2 2 2"
-    expect send("a", ["MARK {4 * e18}"])
-      == ["RESULT {earliest}", "FINAL {earliest}", "MARK {4 * e18}"]
-    latest = "k {4 * e18} {5 * e18} 1 1 1 1"
-    expect send("a", ["END"]) == ["RESULT {latest}", "FINAL {latest}", "END", "closed"]
-  })
-}
-
-test "a line may arrive in pieces, and end in CR LF" {
-  with_server(() => {
-    expect write_bytes("a", "FIXED 10 5\r\nEVENT k 1 2", 1s).bytes() == "OK\n"
-    expect send("a", ["3\r", "MARK 10\r"]) == ["RESULT k 0 10 1 23 23 23", "MARK 10"]
-  })
-}
-
-test "a refused line comes back with the reason, and the stream carries on" {
-  with_server(() => {
-    expect send("a", ["EVENT k 1 1"]) == ["ERR no_windows EVENT k 1 1"]
-    expect send("a", ["FIXED 0 0"]) == ["ERR bad_number FIXED 0 0"]
-    expect send("a", ["FIXED 10 0", "", "FIXED 20 0"]) == ["OK", "ERR already_chosen FIXED 20 0"]
-    expect send("a", ["EVENT k 1"]) == ["ERR bad_arguments EVENT k 1"]
-    expect send("a", ["EVENT k 1 0.5"]) == ["ERR bad_number EVENT k 1 0.5"]
-    expect send("a", ["END"]) == ["END", "closed"]
-  })
-}
-
-test "a line that isn't a command, or is too long, closes the connection" {
-  with_server(() => {
-    stranger = write_bytes("a", "HELO example\nFIXED 10 0\n", 1s)
-    expect stranger.bytes() == "BYE unknown_command\n" and stranger.is_closed()
-
-    rambler = write_bytes("b", "EVENT {"k".repeat(1019)}\n", 1s)
-    expect rambler.bytes() == "BYE line_too_long\n" and rambler.is_closed()
-  })
-}
-
-test "the lines before one that closes the connection are answered first" {
-  (line, reason) =
-    each(("mark 20", "unknown_command"), ("EVENT {"k".repeat(1019)}", "line_too_long"))
-  with_server(() => {
-    expect send("a", ["FIXED 10 5", "EVENT k 1 1", "MARK 10", line, "END"])
-      == ["OK", "RESULT k 0 10 1 1 1 1", "MARK 10", "BYE {reason}", "closed"]
-  })
-}
-
-test "the longest line is accepted, and comes back whole if it's late" {
-  ending = each("\n", "\r\n")
-  line = "EVENT\tcafé 1 {"1".pad_start(1010, '0')}"
-  expect line.size == 1024
-  with_server(() => {
-    _ = send("a", ["FIXED 10 0"])
-    expect write_bytes("a", "{line}{ending}MARK 10\n{line}{ending}", 1s).bytes()
-      == "RESULT café 0 10 1 1 1 1\nFINAL café 0 10 1 1 1 1\nMARK 10\nLATE {line}\n"
-  })
-}
-
-test "callers that stream the same key at once each get their own totals" {
-  with_server(() => {
-    replies = simulate(only: [], () => tasks.map_index(3, i => {
-      _ = send("caller-{i}", ["FIXED 10 0", "EVENT k 1 {i}"])
-      send("caller-{i}", ["EVENT k 2 {i}", "END"])
-    }))
-
-    for i, lines in replies {
-      expect lines
-        == ["RESULT k 0 10 2 {2 * i} {i} {i}", "FINAL k 0 10 2 {2 * i} {i} {i}", "END", "closed"]
-    }
-  })
-}
-
-test "a shutdown doesn't wait for an idle caller, or call its windows final" {
-  with_server(() => {
-    expect send("a", ["FIXED 10 0", "EVENT k 1 1"]) == ["OK"]
-    since = checkpoint()
-    send_sigterm()
-    expect since.exit_codes() == [0]
-    expect checkpoint().at - since.at < 1000
-    expect heard("a") == ["BYE shutting_down", "closed"]
   })
 }
 
@@ -327,6 +174,29 @@ test "a longer grace reaches back as far as the latest final window, of any key"
   })
 }
 
+// ## Extremes
+
+test "a sum is exact beyond 64 bits" {
+  with_server(() => {
+    top = Int.max_value()
+    replies = send("a", ["FIXED 10 0", "EVENT k 1 {top}", "EVENT k 2 {top}", "END"])
+    expect replies.has("FINAL k 0 10 2 18446744073709551614 {top} {top}")
+  })
+}
+
+test "the earliest and latest times work with the longest windows" {
+  e18 = 1_000_000_000_000_000_000
+  shape = each("FIXED {e18}", "SLIDING {e18} {e18}", "GAP {e18}")
+  with_server(() => {
+    expect send("a", ["{shape} {e18}", "EVENT k {4 * e18} 1", "EVENT k {-4 * e18} 2"]) == ["OK"]
+    earliest = "k {-4 * e18} {-3 * e18} 1 2 2 2"
+    expect send("a", ["MARK {4 * e18}"])
+      == ["RESULT {earliest}", "FINAL {earliest}", "MARK {4 * e18}"]
+    latest = "k {4 * e18} {5 * e18} 1 1 1 1"
+    expect send("a", ["END"]) == ["RESULT {latest}", "FINAL {latest}", "END", "closed"]
+  })
+}
+
 test "the longest grace works at the earliest and latest times" {
   e18 = 1_000_000_000_000_000_000
   with_server(() => {
@@ -337,5 +207,143 @@ test "the longest grace works at the earliest and latest times" {
     expect send("a", ["GRACE {e18 - 1}"]) == ["FINAL {earliest}", "GRACE {e18 - 1}"]
     latest = "k {4 * e18} {5 * e18} 1 1 1 1"
     expect send("a", ["END"]) == ["RESULT {latest}", "FINAL {latest}", "END", "closed"]
+  })
+}
+
+test "the longest line is accepted, and comes back whole if it's late" {
+  ending = each("\n", "\r\n")
+  line = "EVENT\tcafé 1 {"1".pad_start(1010, '0')}"
+  expect line.size == 1024
+  with_server(() => {
+    _ = send("a", ["FIXED 10 0"])
+    expect write_bytes("a", "{line}{ending}MARK 10\n{line}{ending}", 1s).bytes()
+      == "RESULT café 0 10 1 1 1 1\nFINAL café 0 10 1 1 1 1\nMARK 10\nLATE {line}\n"
+  })
+}
+
+// ## Lines and refusals
+
+test "a line may arrive in pieces, and end in CR LF" {
+  with_server(() => {
+    expect write_bytes("a", "FIXED 10 5\r\nEVENT k 1 2", 1s).bytes() == "OK\n"
+    expect send("a", ["3\r", "MARK 10\r"]) == ["RESULT k 0 10 1 23 23 23", "MARK 10"]
+  })
+}
+
+test "a refused line comes back with the reason, and the stream carries on" {
+  with_server(() => {
+    expect send("a", ["EVENT k 1 1"]) == ["ERR no_windows EVENT k 1 1"]
+    expect send("a", ["FIXED 0 0"]) == ["ERR bad_number FIXED 0 0"]
+    expect send("a", ["FIXED 10 0", "", "FIXED 20 0"]) == ["OK", "ERR already_chosen FIXED 20 0"]
+    expect send("a", ["EVENT k 1"]) == ["ERR bad_arguments EVENT k 1"]
+    expect send("a", ["EVENT k 1 0.5"]) == ["ERR bad_number EVENT k 1 0.5"]
+    expect send("a", ["END"]) == ["END", "closed"]
+  })
+}
+
+test "a line that needs windows is refused until they're chosen, and changes nothing" {
+  line = each("MARK 100", "GRACE 9", "END", "EVENT k 1 1")
+  with_server(() => {
+    expect send("a", [line]) == ["ERR no_windows {line}"]
+    expect send("a", ["FIXED 10 0", "EVENT k 1 2", "MARK 10"])
+      == ["OK", "RESULT k 0 10 1 2 2 2", "FINAL k 0 10 1 2 2 2", "MARK 10"]
+  })
+}
+
+test "choosing again keeps the stream's windows, marker and grace" {
+  with_server(() => {
+    _ = send("a", ["FIXED 10 5", "EVENT k 1 1", "MARK 10"])
+    expect send("a", ["GAP 3 0"]) == ["ERR already_chosen GAP 3 0"]
+    expect send("a", ["EVENT k 9 2", "MARK 0"]) == ["CORRECTION k 0 10 2 3 1 2", "MARK 10"]
+  })
+}
+
+test "a line that isn't a command, or is too long, closes the connection" {
+  with_server(() => {
+    stranger = write_bytes("a", "HELO example\nFIXED 10 0\n", 1s)
+    expect stranger.bytes() == "BYE unknown_command\n" and stranger.is_closed()
+
+    rambler = write_bytes("b", "EVENT {"k".repeat(1019)}\n", 1s)
+    expect rambler.bytes() == "BYE line_too_long\n" and rambler.is_closed()
+  })
+}
+
+test "the lines before one that closes the connection are answered first" {
+  (line, reason) =
+    each(("mark 20", "unknown_command"), ("EVENT {"k".repeat(1019)}", "line_too_long"))
+  with_server(() => {
+    expect send("a", ["FIXED 10 5", "EVENT k 1 1", "MARK 10", line, "END"])
+      == ["OK", "RESULT k 0 10 1 1 1 1", "MARK 10", "BYE {reason}", "closed"]
+  })
+}
+
+// ## Connections
+
+test "a stream ends with its connection, and the next one starts with nothing" {
+  with_server(() => {
+    _ = send("a", ["FIXED 10 0", "EVENT k 25 1", "MARK 20"])
+    close("a")
+    expect send("a", ["FIXED 10 0", "EVENT k 1 2", "END"])
+      == ["OK", "RESULT k 0 10 1 2 2 2", "FINAL k 0 10 1 2 2 2", "END", "closed"]
+  })
+}
+
+test "callers that stream the same key at once each get their own totals" {
+  with_server(() => {
+    replies = simulate(only: [], () => tasks.map_index(3, i => {
+      _ = send("caller-{i}", ["FIXED 10 0", "EVENT k 1 {i}"])
+      send("caller-{i}", ["EVENT k 2 {i}", "END"])
+    }))
+
+    for i, lines in replies {
+      expect lines
+        == ["RESULT k 0 10 2 {2 * i} {i} {i}", "FINAL k 0 10 2 {2 * i} {i} {i}", "END", "closed"]
+    }
+  })
+}
+
+test "a caller that hasn't chosen its windows is closed after a minute of silence" {
+  said = each("", "FIXED 0 0\n", "FIXED 10")
+  with_server(() => {
+    _ = write_bytes("a", said, 100ms)
+    wait(58s)
+    before = write_bytes("a", "", 100ms)
+    expect before.bytes().is_empty() and not before.is_closed()
+    wait(4s)
+    after = write_bytes("a", "", 1s)
+    expect after.bytes() == "BYE idle\n" and after.is_closed()
+  })
+}
+
+test "a stream outlasts a quiet spell, but not an hour of silence" {
+  with_server(() => {
+    expect send("a", ["FIXED 60 10", "EVENT k 5 1"]) == ["OK"]
+    wait(59m)
+    expect send("a", ["MARK 60"]) == ["RESULT k 0 60 1 1 1 1", "MARK 60"]
+    wait(65m)
+    expect heard("a") == ["BYE idle", "closed"]
+  })
+}
+
+test "repeating a marker keeps a stream open" {
+  with_server(() => {
+    _ = send("a", ["FIXED 60 10", "EVENT k 5 1"])
+    for _ in 0..3 {
+      wait(50m)
+      expect send("a", ["MARK 0"]) == ["MARK 0"]
+    }
+
+    expect send("a", ["END"]) == ["RESULT k 0 60 1 1 1 1", "FINAL k 0 60 1 1 1 1", "END", "closed"]
+  })
+}
+
+test "a shutdown doesn't wait for an idle caller, or call its windows final" {
+  with_server(() => {
+    expect send("a", ["FIXED 10 0", "EVENT k 1 1"]) == ["OK"]
+    since = checkpoint()
+    send_sigterm()
+    expect since.exit_codes() == [0]
+    expect checkpoint().at - since.at < 1000
+    expect heard("a") == ["BYE shutting_down", "closed"]
   })
 }

@@ -1,5 +1,5 @@
-// A model of one named stream, around the model of its windows. It's written from the ticket, and
-// calls none of the server's code.
+// A model of one named stream, around the model of its windows. It follows the rules in README.md,
+// and calls none of the server's code.
 import random
 import ./events { Event }
 import ./model { Choice, Lag, Leap, Model, Name, Slack }

@@ -3,74 +3,45 @@ import ./scene { heard, send, with_server }
 
 with scenarios
 
-// The ticket's cases 1 to 4.
-fn share_a_shop() {
-  expect send("A", ["FEED shop a FIXED 10 5"]) == ["OK 0"]
-  expect send("B", ["FEED shop b FIXED 10 5"]) == ["OK 0"]
-  expect send("W", ["WATCH shop"]) == ["OK"]
-  expect send("A", ["EVENT k 1 2", "MARK 20"]) == ["MARK 20"]
-  expect heard("W") == []
-  expect send("B", ["EVENT k 3 5", "MARK 12"]) == ["MARK 12"]
-  expect heard("W") == ["RESULT k 0 10 2 7 2 5", "MARK 12"]
+// ## Following a stream
 
-  expect send("A", ["EVENT k 4 1"]) == []
-  expect heard("W") == ["CORRECTION k 0 10 3 8 1 5"]
-  expect send("X", ["WATCH shop"]) == ["RESULT k 0 10 3 8 1 5", "MARK 12", "OK"]
-
-  expect send("B", ["EVENT k 15 4", "EVENT k x 1"]) == ["ERR bad_number EVENT k x 1"]
-  close("B")
-  expect send("A", ["MARK 30"]) == ["MARK 30"]
-  expect send("C", ["FEED shop b FIXED 10 6"]) == ["ERR other_windows FEED shop b FIXED 10 6"]
-  expect send("C", ["FEED shop b FIXED 10 5"]) == ["OK 3"]
-  expect send("D", ["FEED shop b FIXED 10 5"]) == ["OK 3"]
-  expect heard("C") == ["BYE replaced", "closed"]
-  expect send("D", ["MARK 7"]) == ["MARK 12"]
-  expect heard("W") == [] and heard("X") == []
-
-  expect send("D", ["END"]) == ["END", "closed"]
-  for watcher in ["W", "X"] {
-    expect heard(watcher)
-      == ["FINAL k 0 10 3 8 1 5", "RESULT k 10 20 1 4 4 4", "FINAL k 10 20 1 4 4 4", "MARK 30"]
-  }
-
-  expect send("A", ["EVENT k 19 1", "EVENT k 31 6", "END"])
-    == ["LATE EVENT k 19 1", "END", "closed"]
-  for watcher in ["W", "X"] {
-    expect heard(watcher) == ["RESULT k 30 40 1 6 6 6", "FINAL k 30 40 1 6 6 6", "END", "closed"]
-  }
-
-  expect send("Y", ["WATCH shop"]) == ["ERR no_stream WATCH shop"]
-}
-
-// The ticket's cases 5 and 6.
-fn abandon_a_hall() {
-  expect send("E", ["FEED hall e GAP 10 30", "EVENT door 0 1", "EVENT door 15 2", "MARK 25"])
-    == ["OK 0", "MARK 25"]
-  expect send("Y", ["WATCH hall"])
-    == ["RESULT door 0 10 1 1 1 1", "RESULT door 15 25 1 2 2 2", "MARK 25", "OK"]
-  expect send("F", ["FEED hall f GAP 10 30", "MARK 5", "EVENT door 8 4"]) == ["OK 0", "MARK 5"]
-  expect heard("Y")
-    == ["WITHDRAWAL door 0 10 1 1 1 1", "WITHDRAWAL door 15 25 1 2 2 2", "RESULT door 0 25 3 7 1 4"]
-
-  expect send("E", ["EVENT door 70 1", "MARK 60"]) == ["MARK 60"]
-  expect heard_ten_minutes_after_dropping("F") == ["FINAL door 0 25 3 7 1 4", "MARK 60"]
-  expect send("G", ["FEED hall f GAP 10 30", "END"]) == ["OK 1", "END", "closed"]
-  expect heard_ten_minutes_after_dropping("E") == ["BYE abandoned", "closed"]
-}
-
-fn heard_ten_minutes_after_dropping(feeder: Str) -> List<Text> {
-  close(feeder)
-  wait(599s)
-  expect heard("Y") == []
-  wait(1s)
-  heard("Y")
-}
-
-test "the ticket's cases" {
+test "watchers follow one stream's totals while its feeders drop, resume and end" {
   with_server(() => {
-    share_a_shop()
-    abandon_a_hall()
-    expect send("Z", ["WATCH hall"]) == ["ERR no_stream WATCH hall"]
+    expect send("A", ["FEED shop a FIXED 10 5"]) == ["OK 0"]
+    expect send("B", ["FEED shop b FIXED 10 5"]) == ["OK 0"]
+    expect send("W", ["WATCH shop"]) == ["OK"]
+    expect send("A", ["EVENT k 1 2", "MARK 20"]) == ["MARK 20"]
+    expect heard("W") == []
+    expect send("B", ["EVENT k 3 5", "MARK 12"]) == ["MARK 12"]
+    expect heard("W") == ["RESULT k 0 10 2 7 2 5", "MARK 12"]
+
+    expect send("A", ["EVENT k 4 1"]) == []
+    expect heard("W") == ["CORRECTION k 0 10 3 8 1 5"]
+    expect send("X", ["WATCH shop"]) == ["RESULT k 0 10 3 8 1 5", "MARK 12", "OK"]
+
+    expect send("B", ["EVENT k 15 4", "EVENT k x 1"]) == ["ERR bad_number EVENT k x 1"]
+    close("B")
+    expect send("A", ["MARK 30"]) == ["MARK 30"]
+    expect send("C", ["FEED shop b FIXED 10 6"]) == ["ERR other_windows FEED shop b FIXED 10 6"]
+    expect send("C", ["FEED shop b FIXED 10 5"]) == ["OK 3"]
+    expect send("D", ["FEED shop b FIXED 10 5"]) == ["OK 3"]
+    expect heard("C") == ["BYE replaced", "closed"]
+    expect send("D", ["MARK 7"]) == ["MARK 12"]
+    expect heard("W") == [] and heard("X") == []
+
+    expect send("D", ["END"]) == ["END", "closed"]
+    for watcher in ["W", "X"] {
+      expect heard(watcher)
+        == ["FINAL k 0 10 3 8 1 5", "RESULT k 10 20 1 4 4 4", "FINAL k 10 20 1 4 4 4", "MARK 30"]
+    }
+
+    expect send("A", ["EVENT k 19 1", "EVENT k 31 6", "END"])
+      == ["LATE EVENT k 19 1", "END", "closed"]
+    for watcher in ["W", "X"] {
+      expect heard(watcher) == ["RESULT k 30 40 1 6 6 6", "FINAL k 30 40 1 6 6 6", "END", "closed"]
+    }
+
+    expect send("Y", ["WATCH shop"]) == ["ERR no_stream WATCH shop"]
   })
 }
 
@@ -97,18 +68,71 @@ test "any feeder changes the grace for all, and watchers get only the notices" {
   })
 }
 
-test "a watcher's input is ignored, and it's never closed for silence" {
+test "a name is free at once, while a watcher is still reading the stream that had it" {
   with_server(() => {
-    _ = send("a", ["FEED shop a FIXED 10 0"])
-    expect send("w", ["WATCH shop", "END", "HELO", "WATCH shop", "k".repeat(100_000)]) == ["OK"]
-    _ = write_bytes("w", "half a line", 200ms)
-    for time in 1..=3 {
-      wait(50m)
-      _ = send("a", ["MARK {-time}"])
-    }
+    _ = send("a", ["FEED shop a SLIDING 600 1 0", "EVENT {"k".repeat(256)} 0 1"])
+    _ = send("w", ["WATCH shop"])
+    expect send("a", ["END"]) == ["END", "closed"]
+    expect send("b", ["FEED shop a GAP 1 0", "MARK 7"]) == ["OK 0", "MARK 7"]
+    lines = heard("w")
+    expect lines.size == 1202 and lines[1200..] == ["END", "closed"]
+    expect send("x", ["WATCH shop"]) == ["MARK 7", "OK"]
+  })
+}
 
-    expect heard("w") == ["MARK -1"]
-    expect send("a", ["MARK 5"]) == ["MARK 5"] and heard("w") == ["MARK 5"]
+test "a newcomer is told of the earliest and latest windows, with the longest grace" {
+  e18 = 1_000_000_000_000_000_000
+  with_server(() => {
+    _ = send("a", [
+      "FEED shop a SLIDING {e18} {e18 / 2} {e18}",
+      "EVENT k {-4 * e18} 1",
+      "EVENT k {4 * e18} 2",
+    ])
+    expect send("w", ["WATCH shop"]) == ["OK"]
+    _ = send("a", ["MARK {-7 * e18 / 2}"])
+    expect send("x", ["WATCH shop"])
+      == ["RESULT k {-9 * e18 / 2} {-7 * e18 / 2} 1 1 1 1", "MARK {-7 * e18 / 2}", "OK"]
+    _ = send("a", ["EVENT k {3 * e18} 3", "MARK {4 * e18}"])
+    expect send("y", ["WATCH shop"]) == [
+      "RESULT k {5 * e18 / 2} {7 * e18 / 2} 1 3 3 3",
+      "RESULT k {3 * e18} {4 * e18} 1 3 3 3",
+      "MARK {4 * e18}",
+      "OK",
+    ]
+  })
+}
+
+// ## Feeders that drop
+
+// The watcher has to hear nothing until the last second.
+fn heard_ten_minutes_after_dropping(feeder: Str, watcher: Str) -> List<Text> {
+  close(feeder)
+  wait(599s)
+  expect heard(watcher) == []
+  wait(1s)
+  heard(watcher)
+}
+
+test "time moves on ten minutes after a feeder drops, and the last to drop abandons the stream" {
+  with_server(() => {
+    expect send("Y", ["WATCH hall"]) == ["ERR no_stream WATCH hall"]
+    expect send("E", ["FEED hall e GAP 10 30", "EVENT door 0 1", "EVENT door 15 2", "MARK 25"])
+      == ["OK 0", "MARK 25"]
+    expect send("Y", ["WATCH hall"])
+      == ["RESULT door 0 10 1 1 1 1", "RESULT door 15 25 1 2 2 2", "MARK 25", "OK"]
+    expect send("F", ["FEED hall f GAP 10 30", "MARK 5", "EVENT door 8 4"]) == ["OK 0", "MARK 5"]
+    expect heard("Y") == [
+      "WITHDRAWAL door 0 10 1 1 1 1",
+      "WITHDRAWAL door 15 25 1 2 2 2",
+      "RESULT door 0 25 3 7 1 4",
+    ]
+
+    expect send("E", ["EVENT door 70 1", "MARK 60"]) == ["MARK 60"]
+    expect heard_ten_minutes_after_dropping("F", watcher: "Y")
+      == ["FINAL door 0 25 3 7 1 4", "MARK 60"]
+    expect send("G", ["FEED hall f GAP 10 30", "END"]) == ["OK 1", "END", "closed"]
+    expect heard_ten_minutes_after_dropping("E", watcher: "Y") == ["BYE abandoned", "closed"]
+    expect send("Z", ["WATCH hall"]) == ["ERR no_stream WATCH hall"]
   })
 }
 
@@ -189,15 +213,20 @@ test "a stream isn't ended while a feeder that dropped may come back" {
   })
 }
 
-test "a name is free at once, while a watcher is still reading the stream that had it" {
+// ## A watcher's connection
+
+test "a watcher's input is ignored, and it's never closed for silence" {
   with_server(() => {
-    _ = send("a", ["FEED shop a SLIDING 600 1 0", "EVENT {"k".repeat(256)} 0 1"])
-    _ = send("w", ["WATCH shop"])
-    expect send("a", ["END"]) == ["END", "closed"]
-    expect send("b", ["FEED shop a GAP 1 0", "MARK 7"]) == ["OK 0", "MARK 7"]
-    lines = heard("w")
-    expect lines.size == 1202 and lines[1200..] == ["END", "closed"]
-    expect send("x", ["WATCH shop"]) == ["MARK 7", "OK"]
+    _ = send("a", ["FEED shop a FIXED 10 0"])
+    expect send("w", ["WATCH shop", "END", "HELO", "WATCH shop", "k".repeat(100_000)]) == ["OK"]
+    _ = write_bytes("w", "half a line", 200ms)
+    for time in 1..=3 {
+      wait(50m)
+      _ = send("a", ["MARK {-time}"])
+    }
+
+    expect heard("w") == ["MARK -1"]
+    expect send("a", ["MARK 5"]) == ["MARK 5"] and heard("w") == ["MARK 5"]
   })
 }
 
@@ -265,29 +294,5 @@ test "reading now and then is enough for a watcher that keeps nobody waiting" {
       wait(20s)
       expect heard("w").size == 300
     }
-  })
-}
-
-// ## Extremes
-
-test "a newcomer is told of the earliest and latest windows, with the longest grace" {
-  e18 = 1_000_000_000_000_000_000
-  with_server(() => {
-    _ = send("a", [
-      "FEED shop a SLIDING {e18} {e18 / 2} {e18}",
-      "EVENT k {-4 * e18} 1",
-      "EVENT k {4 * e18} 2",
-    ])
-    expect send("w", ["WATCH shop"]) == ["OK"]
-    _ = send("a", ["MARK {-7 * e18 / 2}"])
-    expect send("x", ["WATCH shop"])
-      == ["RESULT k {-9 * e18 / 2} {-7 * e18 / 2} 1 1 1 1", "MARK {-7 * e18 / 2}", "OK"]
-    _ = send("a", ["EVENT k {3 * e18} 3", "MARK {4 * e18}"])
-    expect send("y", ["WATCH shop"]) == [
-      "RESULT k {5 * e18 / 2} {7 * e18 / 2} 1 3 3 3",
-      "RESULT k {3 * e18} {4 * e18} 1 3 3 3",
-      "MARK {4 * e18}",
-      "OK",
-    ]
   })
 }

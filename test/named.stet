@@ -32,7 +32,7 @@ fn come_and_go(port: net.Port) {
 
 // ## Large streams
 
-// The ticket's case 7, with one more event than a stream has room for.
+// There's one more event than a stream has room for, and one of the watchers never reads.
 fn close_a_million_windows(port: net.Port) {
   keys = List.filled_by(1_000_000, i => i.zero_pad(6))
   var feeder = open(port, "FEED big h FIXED 10 0", ["OK 0"])
