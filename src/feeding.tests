@@ -39,6 +39,23 @@ test "a caller chooses once" {
   })
 }
 
+test "a feeder's faulty line is refused for its fault, even if it's out of turn too" {
+  with_server(() => {
+    expect send("B", ["FEED turn b FIXED 10 0", "SLIDING 1 2 0", "END now", "END"])
+      == ["OK 0", "ERR bad_step SLIDING 1 2 0", "ERR bad_arguments END now", "END", "closed"]
+  })
+}
+
+test "a feeder's lines may be blank or end in CR LF, and a command has to be in capitals" {
+  lines = ["FEED crlf e FIXED 10 0", "MARK +010", "   ", "EVENT k 01 +2", "GRACE 007"]
+  with_server(() => {
+    expect write_bytes("E", lines.map(line => "{line}\r\n").join(""), 200ms).bytes()
+      == "OK 0\nMARK 10\nLATE EVENT k 01 +2\nGRACE 7\n"
+    expect send("E", ["event k 11 1"]) == ["BYE unknown_command", "closed"]
+    expect send("F", ["FEED crlf e FIXED 10 0"]) == ["OK 1"]
+  })
+}
+
 // ## Which windows and graces get in
 
 test "other windows are refused, and that replaces nobody" {
@@ -78,6 +95,17 @@ test "a feeder resumes with the line that let it in, after two changes of grace"
 
     expect send("N", ["FEED lock m FIXED 10 30"]) == ["OK 1"]
     expect send("P", ["WATCH lock"]) == ["RESULT k 0 10 1 2 2 2", "MARK 69", "OK"]
+  })
+}
+
+test "a name that rejoins with another grace loses the one before, and that replaces nobody" {
+  with_server(() => {
+    expect send("G", ["FEED swap g FIXED 10 5", "GRACE 30"]) == ["OK 0", "GRACE 30"]
+    expect send("H", ["FEED swap h FIXED 10 30", "END"]) == ["OK 0", "END", "closed"]
+    expect send("G", ["GRACE 60"]) == ["GRACE 60"]
+    expect send("I", ["FEED swap h FIXED 10 60"]) == ["OK 0"]
+    expect send("J", ["FEED swap h FIXED 10 30"]) == ["ERR other_windows FEED swap h FIXED 10 30"]
+    expect send("I", ["MARK 1"]) == ["MARK 1"]
   })
 }
 

@@ -250,6 +250,14 @@ test "a line that needs windows is refused until they're chosen, and changes not
   })
 }
 
+test "a line's own fault is reported ahead of its being out of turn" {
+  with_server(() => {
+    expect send("A", ["EVENT k x 1"]) == ["ERR bad_number EVENT k x 1"]
+    expect send("A", ["FIXED 10 0", "FIXED 0 0", "WATCH"])
+      == ["OK", "ERR bad_number FIXED 0 0", "ERR bad_arguments WATCH"]
+  })
+}
+
 test "choosing again keeps the stream's windows, marker and grace" {
   with_server(() => {
     _ = send("a", ["FIXED 10 5", "EVENT k 1 1", "MARK 10"])

@@ -45,6 +45,36 @@ test "watchers follow one stream's totals while its feeders drop, resume and end
   })
 }
 
+test "a greeting comes after the replies to earlier lines, with its keys in byte order" {
+  with_server(() => {
+    events = ["EVENT é 1 1", "EVENT a 1 2", "EVENT Z 1 3", "EVENT ab 1 4"]
+    expect send("C", ["FEED order c FIXED 10 5"]) == ["OK 0"]
+    expect send("C", events) == [] and send("C", ["MARK 10"]) == ["MARK 10"]
+    expect send("D", ["WATCH nowhere", "MARK 3", "WATCH order"]) == [
+      "ERR no_stream WATCH nowhere",
+      "ERR no_windows MARK 3",
+      "RESULT Z 0 10 1 3 3 3",
+      "RESULT a 0 10 1 2 2 2",
+      "RESULT ab 0 10 1 4 4 4",
+      "RESULT é 0 10 1 1 1 1",
+      "MARK 10",
+      "OK",
+    ]
+  })
+}
+
+test "a greeting gives even the earliest time, and none for a new stream of the same name" {
+  earliest = "MARK -4000000000000000000"
+  with_server(() => {
+    expect send("L", ["FEED dawn l GAP 10 5", "EVENT k 0 1", earliest]) == ["OK 0", earliest]
+    expect send("M", ["WATCH dawn"]) == [earliest, "OK"]
+    expect send("L", ["END"]) == ["END", "closed"]
+    expect heard("M") == ["RESULT k 0 10 1 1 1 1", "FINAL k 0 10 1 1 1 1", "END", "closed"]
+    expect send("N", ["FEED dawn l GAP 10 5"]) == ["OK 0"]
+    expect send("P", ["WATCH dawn"]) == ["OK"]
+  })
+}
+
 test "any feeder changes the grace for all, and watchers get only the notices" {
   with_server(() => {
     expect send("M", ["FEED yard m FIXED 10 5"]) == ["OK 0"]

@@ -1,7 +1,7 @@
 // Runs the built server at its largest sizes, which a simulation can't show.
 import net
 import tasks
-import ./harness { Caller, check, connect, read_until, replies_to, with_server }
+import ./harness { Caller, check, connect, read_to_end, read_until, replies_to, with_server }
 
 // With no grace, a window's final notice comes straight after its result.
 fn add_closed(edit lines: List<Text>, window: Str) {
@@ -91,6 +91,22 @@ fn stop_in_mid_line(port: net.Port) {
   Net.shutdown(caller.socket)
   lines = read_until(caller.socket, edit caller.reader, "END")
   check("a last line with no ending", lines, ["OK", "RESULT k 0 10 1 1 1 1", "MARK 10"])
+}
+
+// Closing the sending side isn't END, so nothing is heard of the window from -4 to 6.
+fn stop_without_ending(port: net.Port) {
+  caller = connect(port)
+  caller.socket.add("SLIDING 10 4 0\nEVENT k -1 5\nEVENT k -3 -7\nMARK 2\n")
+  Net.shutdown(caller.socket)
+  check("a stream with no END", read_to_end(caller.socket), [
+    "OK",
+    "RESULT k -12 -2 1 -7 -7 -7",
+    "FINAL k -12 -2 1 -7 -7 -7",
+    "RESULT k -8 2 2 -2 -7 5",
+    "FINAL k -8 2 2 -2 -7 5",
+    "MARK 2",
+    "closed",
+  ])
 }
 
 // ## Short of memory
@@ -260,6 +276,7 @@ fn main() {
     join_many_windows(port)
     serve_many_callers(port)
     stop_in_mid_line(port)
+    stop_without_ending(port)
   })
 
   with_server("200M", port => run_out_of_memory(port))
