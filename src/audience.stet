@@ -6,7 +6,7 @@ import ./outbox { batch_size }
 // turn is the number of the stream's milestones that came before it did.
 pub type Stage = waiting(turn: Int) | being_greeted | following
 
-// Watchers share each batch. Its weight is the memory that it takes, with its place in every
+// Watchers share each batch. Its weight is the memory that it takes, with its entry in every
 // backlog.
 data Batch { lines: Text, weight: Int }
 

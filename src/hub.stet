@@ -53,7 +53,7 @@ fn wake_everyone(id: Int) {
 
 // ## Feeders
 
-// A connection's place as a feeder, and how many events its name had sent before. However the
+// A connection's seat as a feeder, and how many events its name had sent before. However the
 // connection ends, this is dropped, and the feeder's ten minutes start.
 pub unique type FeederPass {
   pub readonly id: Int,

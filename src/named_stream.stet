@@ -6,7 +6,7 @@
 import ./audience { Audience }
 import ./events { Event, Grace, Time }
 import ./narrator { Milestone, Narrator }
-import ./open_windows { Place, first_place }
+import ./open_windows { Position, first_position }
 import ./outbox { batch_size }
 import ./patience { Holdup }
 import ./protocol { Refusal }
@@ -28,8 +28,8 @@ pub type Request = event(Event) | bad_event | mark(Time) | grace(Grace) | end
 // After `not_yet` or `replaced`, the request has had no effect.
 pub type Answer = done | late | full | marked(Int) | not_yet | replaced
 
-// Its results have been sent up to `place`.
-data Greeting { place: Place = first_place, start: MonotonicTime }
+// Its results have been sent up to `position`.
+data Greeting { position: Position = first_position, start: MonotonicTime }
 
 pub type NamedStream {
   pub readonly name: Text,
@@ -242,9 +242,9 @@ fn NamedStream.greet(edit self, budget: Budget, now: MonotonicTime) -> Bool {
   edit greeting = @greeting else return false
   var lines = "", is_over = not @audience.has_any(:being_greeted)
   while not is_over and lines.size < batch_size {
-    if @narrator.stream.result_after(greeting.place) is some(notice) {
+    if @narrator.stream.result_after(greeting.position) is some(notice) {
       lines.add(protocol.notice_line(notice))
-      greeting.place = Place { end: notice.window.end, key: notice.key }
+      greeting.position = Position { end: notice.window.end, key: notice.key }
     } else {
       time = @narrator.stream.marker
       lines.add(if time == no_time { "OK\n" } else { "MARK {time}\nOK\n" })

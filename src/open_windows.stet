@@ -19,12 +19,12 @@ pub data OpenWindow { window: Window, is_reported: Bool }
 // Every window, whether it's open or closed, by key and end. Only proofs keep one.
 pub type Ledger = SpecMap<(Text, Int), Window>
 
-// A place in the order of windows by end and then key.
-pub data Place { end: Int, key: Text }
+// A position in the order of windows by end and then key.
+pub data Position { end: Int, key: Text }
 
-pub spec fn Place.is_before(self, key: Text, end: Int) -> Bool { (@end, @key) < (end, key) }
+pub spec fn Position.is_before(self, key: Text, end: Int) -> Bool { (@end, @key) < (end, key) }
 
-pub const first_place = Place { end: Int.min_value(), key: "" }
+pub const first_position = Position { end: Int.min_value(), key: "" }
 
 // Windows by end and then key. All of a stream's windows have the same grace, so this is the order
 // in which they're reported, and the order in which they're closed, whatever that grace is.
@@ -248,20 +248,20 @@ fn first_in(queue: Queue, delay: Grace, marker: Int) -> (Int, Str, Int)? {
   if end + delay <= marker { (end + delay, key, end) } else { none }
 }
 
-// Returns the first window after `place` that has been reported, by end and then key.
-pub fn OpenWindows.first_reported_after(self, place: Place) -> (Text, Window)? {
+// Returns the first window after `position` that has been reported, by end and then key.
+pub fn OpenWindows.first_reported_after(self, position: Position) -> (Text, Window)? {
   claim if result is some((key, window)) {
     @get(key, window.end) == OpenWindow { window, is_reported: true }
-      and place.is_before(key, window.end)
+      and position.is_before(key, window.end)
   }
 
   claim every key: Text, end: Int {
-    if @get(key, end) is some(open) and open.is_reported and place.is_before(key, end) {
+    if @get(key, end) is some(open) and open.is_reported and position.is_before(key, end) {
       result is some((first_key, first)) and (first.end, first_key) <= (end, key)
     }
   }
 
-  var later = @to_close.iter().greater_than((place.end, place.key))
+  var later = @to_close.iter().greater_than((position.end, position.key))
   (end, key) = (try later.next()).key
   (key, @get(key, end)?.window else panic("a window that's in a queue is open"))
 }

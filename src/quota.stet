@@ -32,7 +32,8 @@ pub fn Headcount.leave(edit self, id: Int) { @present.swap_remove(id) }
 
 pub fn Headcount.count(self) -> Size { @present.size }
 
-// A caller is counted for as long as its connection holds one of these, however that ends.
+// A caller's place on the server. It's counted for as long as its connection holds one of these,
+// however that ends.
 pub unique type Place { id: Int } cleanup Callers.leave(id)
 
 // The process's memory, in bytes, and how many callers it has.

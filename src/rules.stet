@@ -241,7 +241,7 @@ pub proof fn Stream.agrees_after(
 // ## Order
 
 // When a result or a final notice falls due, and then what breaks a tie.
-spec fn place(notice: Notice, grace: Int) -> (Int, Text, Int, Bool) {
+spec fn due_order(notice: Notice, grace: Int) -> (Int, Text, Int, Bool) {
   is_last = notice.kind is :final
   end = notice.window.end
   (if is_last { end + grace } else { end }, notice.key, end, is_last)
@@ -254,7 +254,7 @@ pub fn takes_notices_in_order(take stream: Stream) -> ProofOnly<Bool> {
 
   first = stream.next_notice() else return proof_only(true)
   second = stream.next_notice() else return proof_only(true)
-  proof_only(place(first, stream.windows.grace) < place(second, stream.windows.grace))
+  proof_only(due_order(first, stream.windows.grace) < due_order(second, stream.windows.grace))
 }
 
 // ## Totals

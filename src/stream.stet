@@ -6,7 +6,7 @@ part rules, proofs/stream
 
 import ./events { Edge, Event, Grace, Length }
 import ./grid { Grid }
-import ./open_windows { Ledger, OpenWindow, OpenWindows, Place, Window }
+import ./open_windows { Ledger, OpenWindow, OpenWindows, Position, Window }
 import ./totals { Totals }
 
 // With a gap, a window runs from its first event until a gap after its last, and a key's events
@@ -293,24 +293,24 @@ pub fn Stream.next_notice(edit self) -> Notice? {
   }
 }
 
-// Returns the present result of the first window after `place` that's finished and not final.
-pub fn Stream.result_after(self, place: Place) -> Notice? {
+// Returns the present result of the first window after `position` that's finished and not final.
+pub fn Stream.result_after(self, position: Position) -> Notice? {
   proved require @is_caught_up()
 
   // **Greetings.** The result is a window as it's shown now, and no other comes between them.
   claim if result is some(notice) {
     notice.kind is :result
-      and place.is_before(notice.key, notice.window.end)
+      and position.is_before(notice.key, notice.window.end)
       and shown(@windows, notice.key, notice.window.end) == notice.window
       and not is_final(@windows, notice.key, notice.window.end)
   }
 
   claim every key: Text, end: Int {
-    if @windows.get(key, end) is not none and end <= @marker and place.is_before(key, end) {
+    if @windows.get(key, end) is not none and end <= @marker and position.is_before(key, end) {
       result is some(notice) and (notice.window.end, notice.key) <= (end, key)
     }
   }
 
-  (key, window) = try @windows.first_reported_after(place)
+  (key, window) = try @windows.first_reported_after(position)
   Notice { kind: :result, key, window }
 }

@@ -69,10 +69,10 @@ fn Caller.check_against(self, model: Model) {
 }
 
 fn walk_through(stream: Stream) -> List<Text> {
-  var lines = List<Text>(), place = open_windows.first_place
-  while stream.result_after(place) is some(notice) {
+  var lines = List<Text>(), position = open_windows.first_position
+  while stream.result_after(position) is some(notice) {
     lines.push(protocol.notice_line(notice).trim_end())
-    place = Place { end: notice.window.end, key: notice.key }
+    position = Position { end: notice.window.end, key: notice.key }
   }
 
   lines
