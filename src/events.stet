@@ -11,4 +11,10 @@ pub type Grace = Int where 0 <= it <= max_length
 // Where a window starts or ends.
 pub type Edge = Int where -max_time - max_length <= it <= max_time + max_length
 
+// Earlier than any time or edge. It's the marker of a feeder or a stream that has none yet.
+pub const no_time = Int.min_value()
+
+// Later than the end of any window's grace period.
+pub const end_of_time = Int.max_value()
+
 pub data Event { key: Text, time: Time, value: Int }

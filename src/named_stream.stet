@@ -4,14 +4,14 @@
 // `work` for as long as `can_work`, and events, markers and changes of grace wait until it's done.
 // The work stops while a watcher is too far behind.
 import ./audience { Audience }
-import ./events { Event, Grace, Time }
+import ./events { Event, Grace, Time, no_time }
 import ./narrator { Milestone, Narrator }
 import ./open_windows { Position, first_position }
 import ./outbox { batch_size }
 import ./patience { Holdup }
 import ./protocol { Refusal }
 import ./quota { Budget }
-import ./roster { Roster, Seat, no_time }
+import ./roster { Roster, Seat }
 import ./stream { Shape, Stream }
 
 const max_lines_in_step = 200

@@ -112,7 +112,7 @@ pub fn Narrator.begin_story(edit self) {
   match milestone {
     :time(time) => @stream.advance(time)
     :grace(grace) => @stream.set_grace(grace)
-    :end => @stream.advance(Int.max_value())
+    :end => @stream.end()
     :abandoned => {}
   }
 

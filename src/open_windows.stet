@@ -1,6 +1,6 @@
 // The windows that aren't final yet, found by key or by when the marker next has to act on them.
 import sorted { SortedMap }
-import ./events { Edge, Grace, Time }
+import ./events { Edge, Grace, Time, no_time }
 import ./totals { Totals }
 
 // A window holds a key's events from `start` up to, but not including, `end`.
@@ -24,7 +24,7 @@ pub data Position { end: Int, key: Text }
 
 pub spec fn Position.is_before(self, key: Text, end: Int) -> Bool { (@end, @key) < (end, key) }
 
-pub const first_position = Position { end: Int.min_value(), key: "" }
+pub const first_position = Position { end: no_time, key: "" }
 
 // Windows by end and then key. All of a stream's windows have the same grace, so this is the order
 // in which they're reported, and the order in which they're closed, whatever that grace is.
@@ -35,7 +35,7 @@ pub type OpenWindows {
   by_key: SortedMap<(Text, Int), OpenWindow>,  // by key and end
   to_report: Queue = SortedMap.new(),
   to_close: Queue = SortedMap.new(),
-  pub readonly closed_until: Int = Int.min_value(),  // the latest end of any final window
+  pub readonly closed_until: Int = no_time,  // the latest end of any final window
   pub readonly ledger: ProofOnly<Ledger> = proof_only(SpecMap<(Text, Int), Window>()),
 }
   claim every key: Text, end: Int {
@@ -53,7 +53,7 @@ pub type OpenWindows {
   }
 
 pub fn OpenWindows.new(grace: Grace) -> OpenWindows {
-  claim result.grace == grace and result.closed_until == Int.min_value()
+  claim result.grace == grace and result.closed_until == no_time
   claim every key: Text, end: Int {
     result.get(key, end) is none and result.ledger.get((key, end)) is none
   }

@@ -1,12 +1,9 @@
 // Who feeds a named stream, how far each of them has got, and the time that follows from that.
 // Nothing here waits or uses a port.
-import ./events { Grace, Time }
+import ./events { Grace, Time, no_time }
 
 const max_feeders = 1000
 pub const max_absence = 10m
-
-// The marker of a feeder that has sent none, and the time of a stream that has none yet.
-pub const no_time = Int.min_value()
 
 // A feeder that has been disconnected stays active for a while, so that it can come back.
 pub type Presence = connected | away(until: MonotonicTime) | gone

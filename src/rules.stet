@@ -170,7 +170,7 @@ spec fn is_never_early(windows: OpenWindows, marker: Int) -> Bool {
 // Whether `closed_until` is the end of a window that really is final, and cuts short the grace
 // period of none that's open.
 spec fn holds_back_no_more(windows: OpenWindows, marker: Int) -> Bool {
-  (windows.closed_until == Int.min_value()
+  (windows.closed_until == no_time
       or any key: Text { is_final(windows, key, windows.closed_until) })
     and every key: Text, end: Int {
       if windows.get(key, end) is not none and end <= windows.closed_until {

@@ -1,10 +1,11 @@
-// One caller's windows, and the rules for changing them. Nothing here waits or uses a port.
+// The windows of one stream, named or not, and the rules for changing them. Nothing here waits or
+// uses a port.
 //
-// After each `add`, call `notice_of` for each of its changes. Then, and after each `advance` or
-// `set_grace`, call `next_notice` until it returns none.
+// After each `add`, call `notice_of` for each of its changes. Then, and after each `advance`,
+// `set_grace` or `end`, call `next_notice` until it returns none.
 part rules, proofs/stream
 
-import ./events { Edge, Event, Grace, Length }
+import ./events { Edge, Event, Grace, Length, end_of_time, no_time }
 import ./grid { Grid }
 import ./open_windows { Ledger, OpenWindow, OpenWindows, Position, Window }
 import ./totals { Totals }
@@ -27,7 +28,7 @@ pub type Outcome = accepted(List<Change>) | late | full
 
 pub type Stream {
   shape: Shape,
-  pub readonly marker: Int = Int.min_value(),  // how far time has advanced
+  pub readonly marker: Int = no_time,  // how far time has advanced
   windows: OpenWindows,
   accepted: ProofOnly<List<Event>> = proof_only([]),
 }
@@ -262,6 +263,13 @@ pub fn Stream.advance(edit self, marker: Int) {
   claim identical(self, Stream { ..old self, marker: max(old @marker, marker) })
 
   @marker = max(@marker, marker)
+}
+
+// No more events will come, so every window is due to be reported and closed.
+pub fn Stream.end(edit self) {
+  claim identical(self, Stream { ..old self, marker: end_of_time })
+
+  @advance(end_of_time)
 }
 
 // Reports a window that has finished, or closes one whose grace period is over.

@@ -116,7 +116,7 @@ fn compare(choice: Choice, grace: Slack, steps: [Step]) {
     expect walk_through(stream) == model.present_results()
   }
 
-  stream.advance(Int.max_value())
+  stream.end()
   expect catch_up(edit stream, edit caller, []) == model.advance(Int.max_value())
   caller.check_against(model)
 }

@@ -147,7 +147,7 @@ fn run_line(
     }
     :end => {
       edit stream = chosen else fail Refusal.no_windows
-      stream.advance(Int.max_value())
+      stream.end()
       socket = connection.socket
       tasks.cancel_when(
         () => {
