@@ -1,6 +1,6 @@
 // A named stream's watchers, and the lines that each has yet to be sent. Nothing here waits or uses
 // a port.
-import ./outbox { batch_size }
+import ./pacing { batch_size }
 
 // A newcomer is *greeted* with the stream's present results, and only then follows its notices. Its
 // turn is the number of the stream's milestones that came before it did.

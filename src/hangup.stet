@@ -3,7 +3,7 @@
 import net
 import tasks
 import server/listener { Connection }
-import ./outbox { max_stall }
+import ./pacing { max_stall }
 
 const delivery_poll = 100ms
 

@@ -7,7 +7,7 @@ import ./audience { Audience }
 import ./events { Event, Grace, Time, no_time }
 import ./narrator { Milestone, Narrator }
 import ./open_windows { Position, first_position }
-import ./outbox { batch_size }
+import ./pacing { batch_size }
 import ./patience { Holdup }
 import ./protocol { Refusal }
 import ./quota { Budget }

@@ -1,16 +1,12 @@
-// Sends all of a connection's replies, and holds little memory while the caller is slow to read
+// Sends the replies to a caller's lines, and holds little memory while the caller is slow to read
 // them. Notices go in batches, since a write for each would take most of the time.
+//
+// A watcher's lines don't come through here, and nor do the last BYEs in `talk.send_goodbye`.
 import tasks
 import server/listener { Connection }
+import ./pacing { batch_size }
 import ./protocol
 import ./stream { Notice }
-
-// In bytes. Replies are written once this many have gathered, where a connection left alone would
-// hold back 64 KB of them. The quota sets memory aside for each caller to match.
-pub const batch_size = 3500
-
-// How long a caller may take none of the replies that are waiting for it.
-pub const max_stall = 1m
 
 pub type Outbox {
   batch: Text = "",
@@ -71,6 +67,7 @@ fn Outbox.send_batch(edit self, edit connection: Connection) {
   @batch.clear()
 }
 
+// Left alone, a connection would hold back 64 KB of replies.
 fn send(edit connection: Connection, edit unflushed: Size, bytes: [u8]) {
   connection.send(bytes)
   unflushed += bytes.size

@@ -1,5 +1,5 @@
 // How long we wait for a watcher to take its lines. Nothing here waits or uses a port.
-import ./outbox { max_stall }
+import ./pacing { max_stall }
 
 // A watcher that's behind can hold up its stream, so it only has this long while anyone is waiting.
 // Time that it has used is given back as it reads, so a trickle isn't enough to stay.

@@ -16,6 +16,10 @@ const max_feeder_size = 4 << 10
 // In bytes. A caller that's behind with its reading takes up to about 24 KB more than an idle one.
 const max_backlog_size = 28 << 10
 
+// In bytes, for a caller that's behind, and its first few windows. The listener divides half of the
+// memory limit by this, and takes no more callers than that.
+pub const memory_per_caller = 64 << 10
+
 // All cores share this count.
 pub locked port Callers = Headcount { join, leave, count }
 
@@ -118,11 +122,15 @@ pub fn Budget.max_watcher_lag(self) -> Int {
 expect Budget { load: load_of(230_000_000, 0) }.max_watcher_lag() == 11_000_000
 expect Budget { load: load_of(600_000_000, 0) }.max_watcher_lag() == 0
 
-// Whether callers have at most a quarter of the places, of which there's one for each 128 KB.
+// Whether callers have at most a quarter of the listener's places.
 pub fn Budget.has_spare_places(self) -> Bool {
   load = @load else return true
-  load.callers <= load.limit / (512 << 10)
+  places = load.limit / 2 / memory_per_caller
+  load.callers <= places / 4
 }
+
+expect Budget { load: load_of(0, 2098) }.has_spare_places()
+expect not Budget { load: load_of(0, 2099) }.has_spare_places()
 
 // Whether the last caller to join may stay.
 fn has_place_at(load: Load) -> Bool {

@@ -6,7 +6,8 @@ import server/listener { Connection }
 import ./feeding
 import ./hangup
 import ./hub { FeederPass, Hub, WatcherPass }
-import ./outbox { Outbox, max_stall }
+import ./outbox { Outbox }
+import ./pacing { max_stall }
 import ./protocol { Refusal }
 import ./quota { Callers }
 import ./stream { Change, Stream }
@@ -20,7 +21,7 @@ pub const options: listener.Options = listener.Options {
   close_wait: max_stall,  // A caller's own system may still hold megabytes of its last lines.
   shutdown_timeout: 4s,
   files_per_connection: 0,
-  memory_per_connection: 64 << 10,  // for a caller that's behind, and its first few windows
+  memory_per_connection: quota.memory_per_caller,
 }
 
 // Whether the caller has been sent a line for each notice, and those give exactly the windows that
