@@ -10,9 +10,9 @@ import ./quota
 type Replaced {}
 
 pub fn serve(edit connection: Connection, edit outbox: Outbox, pass: FeederPass) {
-  outbox.reply(edit connection, "OK {pass.event_count}\n")
+  outbox.reply(edit connection, protocol.joined_line(pass.event_count))
   run_lines(edit connection, edit outbox, pass) catch Replaced(_) {
-    outbox.reply(edit connection, "BYE replaced\n")
+    outbox.reply(edit connection, protocol.goodbye_line(:replaced))
   }
 }
 
@@ -25,7 +25,7 @@ fn run_lines(edit connection: Connection, edit outbox: Outbox, pass: FeederPass)
       if protocol.is_event_line(line) { _ = submit(edit connection, pass, :bad_event) }
       if status(pass) is :replaced { fail Replaced {} }
       if refusal is :unknown_command {
-        return outbox.reply(edit connection, "BYE unknown_command\n")
+        return outbox.reply(edit connection, protocol.goodbye_line(:unknown_command))
       }
 
       outbox.reply(edit connection, protocol.refusal_line(refusal, line))
@@ -37,13 +37,13 @@ fn run_lines(edit connection: Connection, edit outbox: Outbox, pass: FeederPass)
       :full => outbox.reply(edit connection, protocol.refusal_line(:full, line))
       :marked(marker) => {
         catch_up(pass.id)
-        outbox.reply(edit connection, "MARK {marker}\n")
+        outbox.reply(edit connection, protocol.mark_line(marker))
       }
       :done if request is :grace(grace) => {
         catch_up(pass.id)
-        outbox.reply(edit connection, "GRACE {grace}\n")
+        outbox.reply(edit connection, protocol.grace_line(grace))
       }
-      else => if request is :end { return outbox.reply(edit connection, "END\n") }
+      else => if request is :end { return outbox.reply(edit connection, protocol.end_line) }
     }
   }
 }

@@ -4,7 +4,7 @@
 // `work` for as long as `can_work`, and events, markers and changes of grace wait until it's done.
 // The work stops while a watcher is too far behind.
 import ./audience { Audience }
-import ./events { Event, Grace, Time, no_time }
+import ./events { Event, Grace, Time }
 import ./narrator { Milestone, Narrator }
 import ./open_windows { Position, first_position }
 import ./pacing { batch_size }
@@ -230,7 +230,7 @@ fn NamedStream.narrate(edit self, budget: Budget) -> Bool {
   var lines = ""
   for _ in 0..max_lines_in_step {
     line = @narrator.next_line() else break
-    if not @audience.is_empty() { lines.add(protocol.watcher_line(line)) }
+    if not @audience.is_empty() { lines.add(line.text()) }
     if lines.size >= batch_size { break }
   }
 
@@ -246,8 +246,7 @@ fn NamedStream.greet(edit self, budget: Budget, now: MonotonicTime) -> Bool {
       lines.add(protocol.notice_line(notice))
       greeting.position = Position { end: notice.window.end, key: notice.key }
     } else {
-      time = @narrator.stream.marker
-      lines.add(if time == no_time { "OK\n" } else { "MARK {time}\nOK\n" })
+      lines.add(protocol.end_of_greeting(@narrator.stream.marker))
       is_over = true
     }
   }

@@ -4,11 +4,23 @@
 // A *story* is all the lines of one event or one milestone. Each is finished before the next
 // begins.
 import ./events { Event, Grace }
+import ./protocol
 import ./stream { Change, Notice, Stream }
 
 pub type Milestone = time(Int) | grace(Grace) | end | abandoned
 
 pub type Line = notice(Notice) | reached(Milestone)
+
+// What watchers are sent for it.
+pub fn Line.text(self) -> Text {
+  match self {
+    :notice(notice) => protocol.notice_line(notice)
+    :reached(:time(time)) => protocol.mark_line(time)
+    :reached(:grace(_)) => ""  // Watchers get only its notices.
+    :reached(:end) => protocol.end_line
+    :reached(:abandoned) => protocol.goodbye_line(:abandoned)
+  }
+}
 
 pub type Verdict = accepted | late | full
 

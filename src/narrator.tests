@@ -1,9 +1,7 @@
-import ./protocol
-
 fn Narrator.next_story(edit self) -> List<Text> {
   var lines = List<Text>()
   @begin_story()
-  while @next_line() is some(line) { lines.push(protocol.watcher_line(line).trim_end()) }
+  while @next_line() is some(line) { lines.push(line.text().trim_end()) }
   lines
 }
 

@@ -1,7 +1,6 @@
 // Reads callers' lines and writes the server's. README.md describes them.
-import ./events { Event, Grace, Length, Time }
+import ./events { Event, Grace, Length, Time, no_time }
 import ./grid { Grid }
-import ./narrator { Line }
 import ./open_windows { Window }
 import ./stream { Notice, NoticeKind, Shape }
 import ./totals { Totals }
@@ -32,6 +31,18 @@ pub type Refusal =
   | other_windows
   | no_stream
   | full
+
+// Why the server is ending a connection. Each name is sent as it's spelled here.
+pub type Goodbye =
+  | unknown_command
+  | line_too_long
+  | idle
+  | busy
+  | replaced
+  | abandoned
+  | shutting_down
+
+// ## A caller's lines
 
 pub fn parse_command(line: [u8]) -> Command fails Refusal {
   words = line.words().list()
@@ -104,6 +115,24 @@ fn parse_length(word: [u8]) -> Length { Length.of(parse_int(word)) else fail Ref
 
 fn parse_grace(word: [u8]) -> Grace { Grace.of(parse_int(word)) else fail Refusal.bad_number }
 
+// ## The server's lines
+
+pub const ok_line = "OK\n"
+pub const end_line = "END\n"
+
+pub fn joined_line(event_count: Int) -> Text { "OK {event_count}\n" }
+
+pub fn mark_line(time: Int) -> Text { "MARK {time}\n" }
+
+pub fn grace_line(grace: Grace) -> Text { "GRACE {grace}\n" }
+
+pub fn goodbye_line(reason: Goodbye) -> Text { "BYE {reason.name}\n" }
+
+// What follows a greeting's results, given the stream's time.
+pub fn end_of_greeting(time: Int) -> Text {
+  if time == no_time { ok_line } else { mark_line(time) + ok_line }
+}
+
 table notice_word(kind: NoticeKind) -> Str {
   :result     => "RESULT"
   :correction => "CORRECTION"
@@ -115,16 +144,6 @@ pub fn notice_line(notice: Notice) -> Text {
   Window { start, end, totals } = notice.window
   Totals { count, sum, min: least, max: most } = totals
   "{notice_word(notice.kind)} {notice.key} {start} {end} {count} {sum} {least} {most}\n"
-}
-
-pub fn watcher_line(line: Line) -> Text {
-  match line {
-    :notice(notice) => notice_line(notice)
-    :reached(:time(time)) => "MARK {time}\n"
-    :reached(:grace(_)) => ""  // Watchers get only its notices.
-    :reached(:end) => "END\n"
-    :reached(:abandoned) => "BYE abandoned\n"
-  }
 }
 
 pub fn late_line(line: [u8]) -> List<u8> { concat(["LATE ", line, "\n"]) }

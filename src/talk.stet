@@ -8,7 +8,7 @@ import ./hangup
 import ./hub { FeederPass, Hub, WatcherPass }
 import ./outbox { Outbox }
 import ./pacing { max_stall }
-import ./protocol { Refusal }
+import ./protocol { Goodbye, Refusal }
 import ./quota { Callers }
 import ./stream { Change, Stream }
 import ./watching
@@ -43,7 +43,7 @@ pub fn handle_connection(edit connection: Connection, stripes: cores.Stripes)
 
   var outbox = Outbox.new()
   run_lines(edit connection, edit outbox, stripes) catch :too_long {
-    outbox.reply(edit connection, "BYE line_too_long\n")
+    outbox.reply(edit connection, protocol.goodbye_line(:line_too_long))
   }
 
   hangup.wait_for_delivery(edit connection)
@@ -71,7 +71,7 @@ fn run_lines(edit connection: Connection, edit outbox: Outbox, stripes: cores.St
     ) catch Refusal(refusal) {
       // A caller that sends something else may be speaking another protocol.
       if refusal is :unknown_command {
-        return outbox.reply(edit connection, "BYE unknown_command\n")
+        return outbox.reply(edit connection, protocol.goodbye_line(:unknown_command))
       }
 
       outbox.reply(edit connection, protocol.refusal_line(refusal, line))
@@ -108,7 +108,7 @@ fn run_line(
       if chosen is not none { fail Refusal.already_chosen }
       chosen = Stream.new(shape, grace)
       connection.idle_timeout = stream_idle_timeout
-      outbox.reply(edit connection, "OK\n")
+      outbox.reply(edit connection, protocol.ok_line)
     }
     :feed(feed) => {
       if chosen is not none { fail Refusal.already_chosen }
@@ -138,13 +138,13 @@ fn run_line(
       edit stream = chosen else fail Refusal.no_windows
       stream.advance(time)
       send_notices(edit connection, edit outbox, edit stream)
-      outbox.reply(edit connection, "MARK {stream.marker}\n")
+      outbox.reply(edit connection, protocol.mark_line(stream.marker))
     }
     :grace(grace) => {
       edit stream = chosen else fail Refusal.no_windows
       stream.set_grace(grace)
       send_notices(edit connection, edit outbox, edit stream)
-      outbox.reply(edit connection, "GRACE {grace}\n")
+      outbox.reply(edit connection, protocol.grace_line(grace))
     }
     :end => {
       edit stream = chosen else fail Refusal.no_windows
@@ -153,7 +153,7 @@ fn run_line(
       tasks.cancel_when(
         () => {
           send_notices(edit connection, edit outbox, edit stream)
-          outbox.reply(edit connection, "END\n")
+          outbox.reply(edit connection, protocol.end_line)
           connection.flush()
         },
         () => hangup.ignore_input(socket),
@@ -194,10 +194,12 @@ fn send_notices(
 
 // The listener calls this whenever a connection ends, unless handle_connection returned normally.
 pub fn send_goodbye(socket: net.Conn, reason: listener.EndReason) {
-  match reason {
-    :full => _ = Net.write(socket, "BYE busy\n")
-    :draining => _ = Net.write(socket, "BYE shutting_down\n")
-    :idle => _ = Net.write(socket, "BYE idle\n")
-    :too_long | :stopped(_) | :closed | :aborted => {}
+  goodbye: Goodbye = match reason {
+    :full => :busy
+    :draining => :shutting_down
+    :idle => :idle
+    :too_long | :stopped(_) | :closed | :aborted => return
   }
+
+  _ = Net.write(socket, protocol.goodbye_line(goodbye))
 }
