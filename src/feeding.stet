@@ -1,11 +1,11 @@
 // Handles a connection that feeds a named stream.
-import tasks
 import server/listener { Connection }
 import ./hub { FeederPass, FeederStatus, Hub }
 import ./named_stream { Answer, Request }
 import ./outbox { Outbox }
 import ./protocol { Refusal }
 import ./quota
+import ./turns
 
 type Replaced {}
 
@@ -90,7 +90,7 @@ fn submit(edit connection: Connection, pass: FeederPass, request: Request) -> An
       _ = hub.news_for_feeders(pass.id).wait_until(forever, () => status(pass) is not :held_up)
     }
 
-    if not tasks.yield_now() { fail listener.EndReason.aborted }
+    turns.yield_or_abort()
   }
 }
 
@@ -98,7 +98,5 @@ fn status(pass: FeederPass) -> FeederStatus { Hub.feeder_status(pass.id, pass.se
 
 // Does all the work that needn't wait for a watcher.
 fn catch_up(id: Int) {
-  while Hub.work(id, quota.current_budget()) {
-    if not tasks.yield_now() { fail listener.EndReason.aborted }
-  }
+  while Hub.work(id, quota.current_budget()) { turns.yield_or_abort() }
 }

@@ -2,7 +2,7 @@
 // resets the connection, and the system then drops whatever it has yet to deliver.
 import net
 import tasks
-import server/listener { Connection }
+import server/listener { Connection, EndReason }
 import ./pacing { max_stall }
 
 const delivery_poll = 100ms
@@ -27,9 +27,24 @@ fn discard_next_input(socket: net.ConnId, timeout: Duration) -> Bool {
   outcome is :ok(_) | :timed_out and tasks.yield_now()
 }
 
-// Run this beside a stream's last writes, since a caller may not read until its own write is taken.
-// It only returns when it's canceled.
-pub fn ignore_input(socket: net.ConnId) {
+// Calls `send`, and writes out all that it sends. Input is thrown away meanwhile, since a caller
+// may not read until its own write is taken.
+pub inline fn send_last_lines(
+  edit connection: Connection,
+  send: fn(edit Connection) fails EndReason,
+) {
+  socket = connection.socket
+  tasks.cancel_when(
+    () => {
+      send(edit connection)
+      connection.flush()
+    },
+    () => ignore_input(socket),
+  )
+}
+
+// Only returns when it's canceled.
+fn ignore_input(socket: net.ConnId) {
   while discard_next_input(socket, forever) {}
   _ = tasks.sleep(forever)
 }

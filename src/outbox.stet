@@ -2,11 +2,11 @@
 // them. Notices go in batches, since a write for each would take most of the time.
 //
 // A watcher's lines don't come through here, and nor do the last BYEs in `talk.send_goodbye`.
-import tasks
 import server/listener { Connection }
 import ./pacing { batch_size }
 import ./protocol
 import ./stream { Notice }
+import ./turns
 
 pub type Outbox {
   batch: Text = "",
@@ -45,7 +45,7 @@ pub fn Outbox.add(edit self, edit connection: Connection, notice: Notice) {
   @notices = proof_only(@notices + [notice])
   if @batch.size < batch_size { return }
   @send_batch(edit connection)
-  if not tasks.yield_now() { fail listener.EndReason.aborted }
+  turns.yield_or_abort()
 }
 
 pub fn Outbox.finish(edit self, edit connection: Connection) {

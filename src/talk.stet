@@ -149,15 +149,10 @@ fn run_line(
     :end => {
       edit stream = chosen else fail Refusal.no_windows
       stream.end()
-      socket = connection.socket
-      tasks.cancel_when(
-        () => {
-          send_notices(edit connection, edit outbox, edit stream)
-          outbox.reply(edit connection, protocol.end_line)
-          connection.flush()
-        },
-        () => hangup.ignore_input(socket),
-      )
+      hangup.send_last_lines(edit connection, ending => {
+        send_notices(edit ending, edit outbox, edit stream)
+        outbox.reply(edit ending, protocol.end_line)
+      })
 
       return :hang_up
     }

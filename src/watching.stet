@@ -7,6 +7,7 @@ import ./hub { Hub, WatcherPass }
 import ./patience { Patience, room_poll }
 import ./protocol
 import ./quota
+import ./turns
 
 // Nothing wakes a newcomer when its stream's rest from greetings is over, so it asks this often.
 const greeting_poll = 20ms
@@ -20,7 +21,7 @@ pub fn serve(edit connection: Connection, pass: WatcherPass) {
       poll = forever
     }
 
-    if not tasks.yield_now() { fail listener.EndReason.aborted }
+    turns.yield_or_abort()
     connection.mark_idle()
     if may_send {
       wait_for_news(edit connection, pass, poll) catch :closed { may_send = false }
@@ -58,7 +59,7 @@ fn write_some(socket: net.ConnId, bytes: [u8], edit patience: Patience) -> Int {
 fn wait_for_room(socket: net.ConnId) {
   to_read: List<net.ConnId> = if hangup.discard_input(socket) { [socket] } else { [] }
   _ = tasks.limit_waits(room_poll, () => Net.wait_for_any(to_read, [socket]))
-  if not tasks.yield_now() { fail listener.EndReason.aborted }
+  turns.yield_or_abort()
 }
 
 // Input is thrown away as it comes, whether or not it's in lines.
