@@ -33,17 +33,18 @@ fn run_lines(edit connection: Connection, edit outbox: Outbox, pass: FeederPass)
     }
 
     match submit(edit connection, pass, request) {
+      :accepted | :counted => {}
       :late => outbox.reply(edit connection, protocol.late_line(line))
       :full => outbox.reply(edit connection, protocol.refusal_line(:full, line))
       :marked(marker) => {
         catch_up(pass.id)
         outbox.reply(edit connection, protocol.mark_line(marker))
       }
-      :done if request is :grace(grace) => {
+      :grace_set(grace) => {
         catch_up(pass.id)
         outbox.reply(edit connection, protocol.grace_line(grace))
       }
-      else => if request is :end { return outbox.reply(edit connection, protocol.end_line) }
+      :ended => return outbox.reply(edit connection, protocol.end_line)
     }
   }
 }
@@ -80,18 +81,23 @@ fn request_of(line: [u8]) -> Request fails Refusal {
 // Returns once the stream has handled the request.
 fn submit(edit connection: Connection, pass: FeederPass, request: Request) -> Answer {
   loop {
-    answer = Hub.handle(pass.id, pass.seat, request, quota.current_budget())
-    if answer is :replaced { fail Replaced {} }
-    if answer is not :not_yet { return answer }
-
-    connection.flush()
-    if status(pass) is :held_up {
-      _wait = Hub.start_waiting(pass.id, pass.seat)
-      _ = hub.news_for_feeders(pass.id).wait_until(forever, () => status(pass) is not :held_up)
+    match Hub.handle(pass.id, pass.seat, request, quota.current_budget()) {
+      :handled(answer) => return answer
+      :replaced => fail Replaced {}
+      :not_yet => wait_for_stream(edit connection, pass)
     }
-
-    turns.yield_or_abort()
   }
+}
+
+// The stream has work to finish first, which may in turn be waiting for a watcher.
+fn wait_for_stream(edit connection: Connection, pass: FeederPass) {
+  connection.flush()
+  if status(pass) is :held_up {
+    _wait = Hub.start_waiting(pass.id, pass.seat)
+    _ = hub.news_for_feeders(pass.id).wait_until(forever, () => status(pass) is not :held_up)
+  }
+
+  turns.yield_or_abort()
 }
 
 fn status(pass: FeederPass) -> FeederStatus { Hub.feeder_status(pass.id, pass.seat) }

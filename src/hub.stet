@@ -3,7 +3,7 @@
 import cores
 import sorted { SortedMap, SortedSet }
 import tasks
-import ./named_stream { Answer, NamedStream, Request }
+import ./named_stream { Attempt, NamedStream, Request }
 import ./patience { Holdup }
 import ./protocol { Feed, Refusal }
 import ./quota { Budget }
@@ -87,13 +87,13 @@ fn Stripe.start(edit self, stripe: Int, feed: Feed, budget: Budget) -> FeederPas
   FeederPass { id, seat, event_count: 0 }
 }
 
-pub fn Stripe.handle(edit self, id: Int, seat: Seat, request: Request, budget: Budget) -> Answer {
+pub fn Stripe.handle(edit self, id: Int, seat: Seat, request: Request, budget: Budget) -> Attempt {
   edit stream = @streams.get(id) else return :replaced
-  answer = stream.handle(seat, request, budget)
-  if answer is :replaced { return answer }
+  attempt = stream.handle(seat, request, budget)
+  if attempt is :replaced { return attempt }
   do_a_step(id, edit stream, budget)
-  if request is :end { @after_leaving(id) }
-  answer
+  if attempt is :handled(:ended) { @after_leaving(id) }
+  attempt
 }
 
 pub fn Stripe.disconnect(edit self, id: Int, seat: Seat) {

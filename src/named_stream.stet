@@ -25,8 +25,12 @@ const max_rest = 1s
 // counted.
 pub type Request = event(Event) | bad_event | mark(Time) | grace(Grace) | end
 
+// What the stream did with a request. A bad event is just `counted`, and `marked` has the highest
+// marker under the feeder's name.
+pub type Answer = accepted | late | full | counted | marked(Int) | grace_set(Grace) | ended
+
 // After `not_yet` or `replaced`, the request has had no effect.
-pub type Answer = done | late | full | marked(Int) | not_yet | replaced
+pub type Attempt = handled(Answer) | not_yet | replaced
 
 // Its results have been sent up to `position`.
 data Greeting { position: Position = first_position, start: MonotonicTime }
@@ -75,22 +79,24 @@ pub fn NamedStream.join(edit self, feeder: Str, shape: Shape, grace: Grace, budg
 }
 
 // An event is counted in the same call that adds it, so that a feeder can resume from the count.
-pub fn NamedStream.handle(edit self, seat: Seat, request: Request, budget: Budget) -> Answer {
+pub fn NamedStream.handle(edit self, seat: Seat, request: Request, budget: Budget) -> Attempt {
   claim (result is :replaced) == not (old @roster).is_current(seat)
   claim if result is :replaced | :not_yet { identical(self, old self) }
-  claim if result is not :replaced | :not_yet {
+  claim if result is :handled(_) {
     @roster.has_counted(old @roster, if request is :event(_) | :bad_event { seat.at } else { -1 })
   }
 
   claim @narrator.stream.events()
     == (old @narrator).stream.events()
-      + if request is :event(event) and result is :done { [event] } else { [] }
+      + if request is :event(event) and result is :handled(:accepted) { [event] } else { [] }
 
-  claim @grace == if request is :grace(grace) and result is :done { grace } else { old @grace }
+  claim @grace
+    == if request is :grace(grace) and result is :handled(_) { grace } else { old @grace }
+  claim if request is :grace(grace) and result is :handled(answer) { answer == :grace_set(grace) }
   claim if request is :grace(_) { identical(@roster, old @roster) }
 
   // An event is judged by the stream's latest time and grace.
-  claim if request is :event(_) and result is not :replaced | :not_yet {
+  claim if request is :event(_) and result is :handled(_) {
     @narrator.stream.marker == @roster.time and @narrator.stream.grace() == @grace
   }
 
@@ -99,18 +105,18 @@ pub fn NamedStream.handle(edit self, seat: Seat, request: Request, budget: Budge
     return :not_yet
   }
 
-  match request {
+  answer: Answer = match request {
     :event(event) => {
       @roster.count_event(seat)
       match @narrator.add(event, budget.room_for_windows(@narrator.stream.open_count())) {
-        :accepted => :done
+        :accepted => :accepted
         :late => :late
         :full => :full
       }
     }
     :bad_event => {
       @roster.count_event(seat)
-      :done
+      :counted
     }
     :mark(marker) => {
       time = @roster.time
@@ -122,13 +128,15 @@ pub fn NamedStream.handle(edit self, seat: Seat, request: Request, budget: Budge
       // As a milestone, it comes after the greetings of the watchers who have already arrived.
       @narrator.announce(:grace(grace))
       @grace = grace
-      :done
+      :grace_set(grace)
     }
     :end => {
       @retire(seat.at, if_last: :end)
-      :done
+      :ended
     }
   }
+
+  :handled(answer)
 }
 
 pub fn NamedStream.disconnect(edit self, seat: Seat, now: MonotonicTime) -> MonotonicTime? {

@@ -48,7 +48,7 @@ test "feeders get as long as a greeting took before the next, unless they move t
   (took, rest) = each((300ms, 300ms), (4s, 1s))
   stream.catch_up(start + took)
   expect stream.all_lines(first).size == 502
-  expect stream.handle(seat, an_event(), unlimited) == :done
+  expect stream.handle(seat, an_event(), unlimited) == :handled(:accepted)
   stream.catch_up(start + took + rest - 1ms)
   expect stream.all_lines(second) == []
 
@@ -70,7 +70,7 @@ test "a watcher that's waiting for its greeting misses no window that a shorter 
 
   stream.catch_up(start + 1s)
   expect stream.all_lines(second) == []
-  expect stream.handle(seat, :grace(0), unlimited) == :done
+  expect stream.handle(seat, :grace(0), unlimited) == :handled(:grace_set(0))
 
   // Newcomers go by the new grace, though its notices have yet to be told.
   third = stream.watch()
@@ -132,8 +132,9 @@ fn Trial.seat_of(edit self, who: Str) -> Seat {
 fn Trial.submit(edit self, who: Str, request: Request) -> Answer {
   seat = @seat_of(who)
   loop {
-    answer = @stream.handle(seat, request, tight)
-    if answer is not :not_yet { return answer }
+    attempt = @stream.handle(seat, request, tight)
+    if attempt is :handled(answer) { return answer }
+    expect attempt is :not_yet
     @nudge()
   }
 }
@@ -143,7 +144,7 @@ fn Trial.act(edit self, act: Act) {
     :event(who, name, lag, value) => {
       event = Event { key: name.name.repeat(256), time: @model.base(who.name) - lag, value }
       answer = @submit(who.name, :event(event))
-      expect answer == if @model.event(who.name, event) { :done } else { :late }
+      expect answer == if @model.event(who.name, event) { :accepted } else { :late }
     }
     :mark(who, leap) => {
       marker = @model.base(who.name) + 2 * leap
@@ -151,12 +152,12 @@ fn Trial.act(edit self, act: Act) {
       expect answer == :marked(@model.mark(who.name, marker))
     }
     :grace(who, grace) => {
-      expect @submit(who.name, :grace(grace)) == :done
+      expect @submit(who.name, :grace(grace)) == :grace_set(grace)
       @model.set_grace(grace)
       @grace_count += 1
     }
     :end(who) => {
-      expect @submit(who.name, :end) == :done
+      expect @submit(who.name, :end) == :ended
       @model.end(who.name)
     }
     :watch => @onlookers.push(Onlooker {
