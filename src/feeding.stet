@@ -1,4 +1,4 @@
-// Handles a connection that feeds a named stream.
+// Handles the lines of a caller that feeds a named stream.
 import server/listener { Connection }
 import ./hub { FeederPass, FeederStatus, Hub }
 import ./named_stream { Answer, Request }
@@ -7,50 +7,11 @@ import ./protocol { Refusal }
 import ./quota
 import ./turns
 
-type Replaced {}
-
-pub fn serve(edit connection: Connection, edit outbox: Outbox, pass: FeederPass) {
-  outbox.reply(edit connection, protocol.joined_line(pass.event_count))
-  run_lines(edit connection, edit outbox, pass) catch Replaced(_) {
-    outbox.reply(edit connection, protocol.goodbye_line(:replaced))
-  }
-}
-
-fn run_lines(edit connection: Connection, edit outbox: Outbox, pass: FeederPass) {
-  loop {
-    line = next_line(edit connection, pass)
-    if line.trim().is_empty() { continue }
-
-    request = request_of(line) catch refusal {
-      if protocol.is_event_line(line) { _ = submit(edit connection, pass, :bad_event) }
-      if status(pass) is :replaced { fail Replaced {} }
-      if refusal is :unknown_command {
-        return outbox.reply(edit connection, protocol.goodbye_line(:unknown_command))
-      }
-
-      outbox.reply(edit connection, protocol.refusal_line(refusal, line))
-      continue
-    }
-
-    match submit(edit connection, pass, request) {
-      :accepted | :counted => {}
-      :late => outbox.reply(edit connection, protocol.late_line(line))
-      :full => outbox.reply(edit connection, protocol.refusal_line(:full, line))
-      :marked(marker) => {
-        catch_up(pass.id)
-        outbox.reply(edit connection, protocol.mark_line(marker))
-      }
-      :grace_set(grace) => {
-        catch_up(pass.id)
-        outbox.reply(edit connection, protocol.grace_line(grace))
-      }
-      :ended => return outbox.reply(edit connection, protocol.end_line)
-    }
-  }
-}
+// Another connection has joined with this feeder's name.
+pub data Replaced {}
 
 // While the caller is quiet, this does any work that others have left.
-fn next_line(edit connection: Connection, pass: FeederPass) -> List<u8> {
+pub fn next_line(edit connection: Connection, pass: FeederPass) -> List<u8> {
   loop {
     connection.mark_idle()
 
@@ -66,6 +27,36 @@ fn next_line(edit connection: Connection, pass: FeederPass) -> List<u8> {
     if status(pass) is :replaced { fail Replaced {} }
     catch_up(pass.id)
   }
+}
+
+// Returns whether the line was the caller's last.
+pub fn run_line(
+  edit connection: Connection,
+  edit outbox: Outbox,
+  pass: FeederPass,
+  line: [u8],
+) -> Bool {
+  claim outbox.notices == old outbox.notices
+    and outbox.has_sent_all() == (old outbox).has_sent_all()
+
+  request = request_of(line) catch refusal {
+    if protocol.is_event_line(line) { _ = submit(edit connection, pass, :bad_event) }
+    if status(pass) is :replaced { fail Replaced {} }
+    fail refusal
+  }
+
+  answer = submit(edit connection, pass, request)
+  if answer is :marked(_) | :grace_set(_) { catch_up(pass.id) }
+  match answer {
+    :accepted | :counted => {}
+    :late => outbox.reply(edit connection, protocol.late_line(line))
+    :full => fail Refusal.full
+    :marked(marker) => outbox.reply(edit connection, protocol.mark_line(marker))
+    :grace_set(grace) => outbox.reply(edit connection, protocol.grace_line(grace))
+    :ended => outbox.reply(edit connection, protocol.end_line)
+  }
+
+  answer is :ended
 }
 
 fn request_of(line: [u8]) -> Request fails Refusal {

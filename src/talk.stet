@@ -1,16 +1,18 @@
-// Handles one connection, which has a stream of its own unless it turns to a named one.
+// The conversation on one connection. It reads each line, hands that to the module for the caller's
+// role, and tells the caller of a refusal or of why it's hung up on.
 import cores
 import net
 import tasks
 import server/listener { Connection }
-import ./feeding
+import ./feeding { Replaced }
 import ./hangup
 import ./hub { FeederPass, Hub, WatcherPass }
 import ./outbox { Outbox }
 import ./pacing { max_stall }
 import ./protocol { Goodbye, Refusal }
 import ./quota { Callers }
-import ./stream { Change, Stream }
+import ./stream { Stream }
+import ./unnamed
 import ./watching
 
 // Closing a connection loses its open windows, and a live stream may be quiet for minutes.
@@ -24,13 +26,17 @@ pub const options: listener.Options = listener.Options {
   memory_per_connection: quota.memory_per_caller,
 }
 
-// Whether the caller has been sent a line for each notice, and those give exactly the windows that
-// have finished, and call final just those whose grace period is over, or was under an earlier
-// grace.
-spec fn is_up_to_date(outbox: Outbox, chosen: Stream?) -> Bool {
-  outbox.has_sent_all() and match chosen {
-    some(stream) => stream.agrees_with(outbox.notices) and stream.is_caught_up()
-    none => outbox.notices.is_empty()
+// A caller chooses its role once. One that watches leaves the conversation, since none of its later
+// lines is answered.
+type Role = undecided | owner(Stream) | feeder(FeederPass)
+
+type Next = keep_reading | hang_up | watch(WatcherPass)
+
+// Only the owner of an unnamed stream gets notices from its outbox.
+spec fn is_up_to_date(outbox: Outbox, role: Role) -> Bool {
+  match role {
+    :owner(stream) => unnamed.is_up_to_date(outbox, stream)
+    :undecided | :feeder(_) => outbox.has_sent_all() and outbox.notices.is_empty()
   }
 }
 
@@ -42,33 +48,32 @@ pub fn handle_connection(edit connection: Connection, stripes: cores.Stripes)
   claim never uses Connection.send except [Outbox.reply, Outbox.add, Outbox.finish]
 
   var outbox = Outbox.new()
-  run_lines(edit connection, edit outbox, stripes) catch :too_long {
-    outbox.reply(edit connection, protocol.goodbye_line(:line_too_long))
+  run_lines(edit connection, edit outbox, stripes) catch reason {
+    goodbye: Goodbye = match reason {
+      listener.EndReason(:too_long) => :line_too_long
+      listener.EndReason(other) => fail other
+      Replaced(_) => :replaced
+    }
+
+    outbox.reply(edit connection, protocol.goodbye_line(goodbye))
   }
 
   hangup.wait_for_delivery(edit connection)
 }
 
 fn run_lines(edit connection: Connection, edit outbox: Outbox, stripes: cores.Stripes) {
-  proved require is_up_to_date(outbox, none)
+  proved require is_up_to_date(outbox, :undecided)
 
   _place = quota.take_place() else fail listener.EndReason.full
-  var stream: Stream? = none
+  var role = Role.undecided
   loop {
     // No line is read until all that's due has been sent.
-    invariant is_up_to_date(outbox, stream)
+    invariant is_up_to_date(outbox, role)
 
-    connection.mark_idle()  // A shutdown doesn't wait for a connection that is between lines.
-    line = connection.read_line(protocol.max_line_size)
+    line = next_line(edit connection, role)
     if line.trim().is_empty() { continue }
 
-    next = run_line(
-      edit connection,
-      edit outbox,
-      edit stream,
-      line,
-      stripes,
-    ) catch Refusal(refusal) {
+    next = run_line(edit connection, edit outbox, edit role, line, stripes) catch Refusal(refusal) {
       // A caller that sends something else may be speaking another protocol.
       if refusal is :unknown_command {
         return outbox.reply(edit connection, protocol.goodbye_line(:unknown_command))
@@ -81,110 +86,72 @@ fn run_lines(edit connection: Connection, edit outbox: Outbox, stripes: cores.St
     match next {
       :keep_reading => {}
       :hang_up => return
-      :feed(pass) => return feeding.serve(edit connection, edit outbox, pass)
       :watch(pass) => return watching.serve(edit connection, pass)
     }
   }
 }
 
-type Next = keep_reading | hang_up | feed(FeederPass) | watch(WatcherPass)
+fn next_line(edit connection: Connection, role: Role) -> List<u8> {
+  if role is :feeder(pass) { return feeding.next_line(edit connection, pass) }
+  connection.mark_idle()  // A shutdown doesn't wait for a connection that is between lines.
+  connection.read_line(protocol.max_line_size)
+}
 
 fn run_line(
   edit connection: Connection,
   edit outbox: Outbox,
-  edit chosen: Stream?,
+  edit role: Role,
   line: [u8],
   stripes: cores.Stripes,
 ) -> Next {
-  proved require is_up_to_date(outbox, chosen)
-  claim if succeeds or fails Refusal(_) { is_up_to_date(outbox, chosen) }
+  proved require is_up_to_date(outbox, role)
+  claim if succeeds or fails Refusal(_) { is_up_to_date(outbox, role) }
 
   // A connection with a stream of its own has nothing to do with the named ones.
-  claim never uses Hub except [Hub.feed, Hub.watch]
-  claim if old chosen is not none { Hub.feed never called and Hub.watch never called }
+  claim never uses Hub except [choose_role, feeding.run_line]
+  claim if old role is :owner(_) { choose_role never called and feeding.run_line never called }
+
+  was_last = match edit role {
+    :undecided => return choose_role(edit connection, edit outbox, edit role, line, stripes)
+    :owner(stream) => unnamed.run_line(edit connection, edit outbox, edit stream, line)
+    :feeder(pass) => feeding.run_line(edit connection, edit outbox, pass, line)
+  }
+
+  if was_last { :hang_up } else { :keep_reading }
+}
+
+fn choose_role(
+  edit connection: Connection,
+  edit outbox: Outbox,
+  edit role: Role,
+  line: [u8],
+  stripes: cores.Stripes,
+) -> Next {
+  proved require role is :undecided and is_up_to_date(outbox, role)
+  claim if succeeds or fails Refusal(_) { is_up_to_date(outbox, role) }
+
+  // It only joins a named stream, and leaves it again if the feeder's pass is dropped.
+  claim never uses Hub except [Hub.feed, Hub.watch, Hub.disconnect]
 
   match protocol.parse_command(line) {
     :choose(shape, grace) => {
-      if chosen is not none { fail Refusal.already_chosen }
-      chosen = Stream.new(shape, grace)
-      connection.idle_timeout = stream_idle_timeout
+      role = :owner(Stream.new(shape, grace))
       outbox.reply(edit connection, protocol.ok_line)
     }
     :feed(feed) => {
-      if chosen is not none { fail Refusal.already_chosen }
       pass = Hub.feed(stripes.stripe_of(feed.stream), feed, quota.current_budget())
-      connection.idle_timeout = stream_idle_timeout
-      return :feed(pass)
+      outbox.reply(edit connection, protocol.joined_line(pass.event_count))
+      role = :feeder(pass)
     }
     :watch(name) => {
-      if chosen is not none { fail Refusal.already_chosen }
       connection.flush()  // A watcher's lines bypass the connection's buffer.
       return :watch(Hub.watch(stripes.stripe_of(name), name) else fail Refusal.no_stream)
     }
-    :event(event) => {
-      edit stream = chosen else fail Refusal.no_windows
-      room = quota.current_budget().room_for_windows(stream.open_count())
-      spec was = stream
-      match stream.add(event, room) {
-        :accepted(changes) => {
-          proof stream.agrees_after(was, event, room, changes, outbox.notices)
-          send_notices(edit connection, edit outbox, edit stream, event.key, changes)
-        }
-        :late => outbox.reply(edit connection, protocol.late_line(line))
-        :full => fail Refusal.full
-      }
-    }
-    :mark(time) => {
-      edit stream = chosen else fail Refusal.no_windows
-      stream.advance(time)
-      send_notices(edit connection, edit outbox, edit stream)
-      outbox.reply(edit connection, protocol.mark_line(stream.marker))
-    }
-    :grace(grace) => {
-      edit stream = chosen else fail Refusal.no_windows
-      stream.set_grace(grace)
-      send_notices(edit connection, edit outbox, edit stream)
-      outbox.reply(edit connection, protocol.grace_line(grace))
-    }
-    :end => {
-      edit stream = chosen else fail Refusal.no_windows
-      stream.end()
-      hangup.send_last_lines(edit connection, ending => {
-        send_notices(edit ending, edit outbox, edit stream)
-        outbox.reply(edit ending, protocol.end_line)
-      })
-
-      return :hang_up
-    }
+    :event(_) | :mark(_) | :grace(_) | :end => fail Refusal.no_windows
   }
 
+  connection.idle_timeout = stream_idle_timeout
   :keep_reading
-}
-
-// Sends the notices of an event's changes, and then whatever is due.
-fn send_notices(
-  edit connection: Connection,
-  edit outbox: Outbox,
-  edit stream: Stream,
-  key: Text = "",
-  changes: [Change] = [],
-) {
-  proved require stream.agrees_with(outbox.notices + stream.notices_of(key, changes))
-  claim if succeeds { is_up_to_date(outbox, stream) }
-
-  for at, change in changes {
-    invariant outbox.notices == old outbox.notices + stream.notices_of(key, changes[..at])
-
-    outbox.add(edit connection, stream.notice_of(key, change))
-  }
-
-  while stream.next_notice() is some(notice) {
-    invariant stream.agrees_with(outbox.notices)
-
-    outbox.add(edit connection, notice)
-  }
-
-  outbox.finish(edit connection)
 }
 
 // The listener calls this whenever a connection ends, unless handle_connection returned normally.
