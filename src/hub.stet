@@ -7,7 +7,7 @@ import ./named_stream { Attempt, NamedStream, Request }
 import ./patience { Holdup }
 import ./protocol { Feed, Refusal }
 import ./quota { Budget }
-import ./roster { Seat }
+import ./roster { Joining, Seat }
 
 const stripe_count = 16
 const feeders_news = tasks.Notify.new()
@@ -64,22 +64,21 @@ pub unique type FeederPass {
 pub fn Stripe.feed(edit self, stripe: Int, feed: Feed, budget: Budget) -> FeederPass fails Refusal {
   id = @ids.get(feed.stream) else return @start(stripe, feed, budget)
   edit stream = @streams.get(id) else panic("a name's stream is kept")
-  was = stream.roster.find(feed.feeder).map(at => stream.roster.feeders[at].presence)
 
   // allow(slow-guard): joining searches the feeders anyway.
-  seat = stream.join(feed.feeder, feed.shape, feed.grace, budget)
+  Joining { seat, event_count, was } = stream.join(feed.feeder, feed.shape, feed.grace, budget)
   match was {
-    some(:connected) => news_for_feeders(id).wake_all()
-    some(:away(until)) => _ = @absences.remove((until, id, seat.at))
-    some(:gone) | none => {}
+    :connected => news_for_feeders(id).wake_all()
+    :away(until) => _ = @absences.remove((until, id, seat.at))
+    :gone => {}
   }
 
-  FeederPass { id, seat, event_count: stream.roster.feeders[seat.at].event_count }
+  FeederPass { id, seat, event_count }
 }
 
 fn Stripe.start(edit self, stripe: Int, feed: Feed, budget: Budget) -> FeederPass fails Refusal {
   var stream = NamedStream.new(feed.stream, feed.shape, feed.grace)
-  seat = stream.join(feed.feeder, feed.shape, feed.grace, budget)
+  seat = stream.join(feed.feeder, feed.shape, feed.grace, budget).seat
   id = stripe + @started_count * stripe_count
   @started_count += 1
   _ = @ids.put(feed.stream, id)

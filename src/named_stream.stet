@@ -11,7 +11,7 @@ import ./pacing { batch_size }
 import ./patience { Holdup }
 import ./protocol { Refusal }
 import ./quota { Budget }
-import ./roster { Roster, Seat }
+import ./roster { Joining, Roster, Seat }
 import ./stream { Shape, Stream }
 
 const max_lines_in_step = 200
@@ -59,8 +59,13 @@ pub fn NamedStream.new(name: Str, shape: Shape, grace: Grace) -> NamedStream {
   NamedStream { name, narrator: Narrator.new(Stream.new(shape, grace)), first_grace: grace, grace }
 }
 
-pub fn NamedStream.join(edit self, feeder: Str, shape: Shape, grace: Grace, budget: Budget) -> Seat
-    fails Refusal {
+pub fn NamedStream.join(
+  edit self,
+  feeder: Str,
+  shape: Shape,
+  grace: Grace,
+  budget: Budget,
+) -> Joining fails Refusal {
   require not @has_ended()
   claim (fails Refusal.other_windows)
     == not (@narrator.stream.has_shape(shape)

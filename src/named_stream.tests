@@ -15,7 +15,7 @@ const tight = Budget { load: Load { used: 540_000_000, limit: 1_000_000_000, cal
 fn stream_with_results(now: MonotonicTime) -> (NamedStream, Seat) {
   shape = Shape.grid(Grid.sliding(500, 1) else panic("it's a small grid"))
   var stream = NamedStream.new("shop", shape, 1000)
-  seat = stream.join("a", shape, 1000, unlimited)
+  seat = stream.join("a", shape, 1000, unlimited).seat
   for request in [an_event(), Request.mark(500)] {
     _ = stream.handle(seat, request, unlimited)
     stream.catch_up(now)
@@ -121,9 +121,9 @@ fn Trial.nudge(edit self) {
 
 fn Trial.seat_of(edit self, who: Str) -> Seat {
   if not @model.is_connected(who) {
-    seat = @stream.join(who, @shape, Grace(@model.windows.grace), tight)
-    expect @stream.roster.feeders[seat.at].event_count == @model.feed(who)
-    @seats[who] = seat
+    joining = @stream.join(who, @shape, Grace(@model.windows.grace), tight)
+    expect joining.event_count == @model.feed(who)
+    @seats[who] = joining.seat
   }
 
   @seats.get(who) else panic("it has joined")

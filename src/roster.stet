@@ -23,6 +23,9 @@ fn Feeder.is_active(self) -> Bool { @presence is not :gone }
 // One connection's right to act as the feeder at position `at`, until that name joins again.
 pub data Seat { at: Size, join_count: Int }
 
+// A new seat, with how many events its name has sent, and that name's presence until now.
+pub data Joining { seat: Seat, event_count: Int, was: Presence }
+
 pub type Roster { pub readonly feeders: List<Feeder> = [], pub readonly time: Int = no_time }
   // **Time never advances past an active feeder's marker,** and never goes back.
   claim every method {
@@ -82,7 +85,7 @@ spec fn is_held_by_a_feeder(time: Int, feeders: [Feeder]) -> Bool {
 
 pub fn Roster.new() -> Roster { Roster {} }
 
-pub fn Roster.find(self, name: Str) -> Size? { @feeders.find_where(feeder => feeder.name == name) }
+fn Roster.find(self, name: Str) -> Size? { @feeders.find_where(feeder => feeder.name == name) }
 
 pub fn Roster.last_joined_with(self, name: Str, grace: Grace) -> Bool {
   @feeders.any(feeder => feeder.name == name and feeder.grace == grace)
@@ -98,12 +101,15 @@ pub fn Roster.is_current(self, seat: Seat) -> Bool {
 }
 
 // Takes the name's seat from whoever had it. Returns none if the name is new, and there's no room.
-pub fn Roster.join(edit self, name: Str, grace: Grace, has_room: Bool) -> Seat? {
+pub fn Roster.join(edit self, name: Str, grace: Grace, has_room: Bool) -> Joining? {
   claim (result is none)
     == (not (old @feeders).any(feeder => feeder.name == name)
       and (not has_room or old @feeders.size >= 1000))
-  claim if result is some(seat) {
-    @is_current(seat) and @feeders[seat.at].name == name and @feeders[seat.at].grace == grace
+  claim if result is some(Joining { seat, event_count, .. }) {
+    @is_current(seat)
+      and @feeders[seat.at].name == name
+      and @feeders[seat.at].grace == grace
+      and @feeders[seat.at].event_count == event_count
   } else {
     identical(self, old self)
   }
@@ -113,7 +119,9 @@ pub fn Roster.join(edit self, name: Str, grace: Grace, has_room: Bool) -> Seat? 
   }
 
   claim every earlier: Seat {
-    if result is some(seat) and earlier.at == seat.at and (old self).is_current(earlier) {
+    if result is some(joining)
+        and earlier.at == joining.seat.at
+        and (old self).is_current(earlier) {
       @has_lost(earlier)
     }
   }
@@ -131,8 +139,8 @@ pub fn Roster.join(edit self, name: Str, grace: Grace, has_room: Bool) -> Seat? 
   edit feeder = @feeders[at]
   feeder.grace = grace
   feeder.join_count += 1
-  feeder.presence = :connected
-  Seat { at, join_count: feeder.join_count }
+  was = replace(edit feeder.presence, :connected)
+  Joining { seat: Seat { at, join_count: feeder.join_count }, event_count: feeder.event_count, was }
 }
 
 pub spec fn Roster.has_counted(self, was: Roster, at: Int) -> Bool {

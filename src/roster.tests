@@ -1,5 +1,5 @@
 fn Roster.seat(edit self, name: Str) -> Seat {
-  @join(name, grace: 0, has_room: true) else panic("there's room")
+  @join(name, grace: 0, has_room: true)?.seat else panic("there's room")
 }
 
 test "time is the lowest marker of the active feeders, once each of them has one" {
@@ -39,6 +39,14 @@ test "joining again takes the seat, and keeps the name's count and marker" {
   roster.mark(second, 7)
   expect roster.is_current(second) and not roster.is_current(first)
   expect roster.feeders[second.at] is Feeder { event_count: 1, marker: 12, .. }
+}
+
+test "joining tells what it replaced" {
+  var roster = Roster.new()
+  expect roster.join("a", grace: 0, has_room: true)?.was == :gone
+  expect roster.join("a", grace: 0, has_room: true)?.was == :connected
+  until = roster.disconnect(roster.seat("a"), Clock.monotonic()) else panic("it was connected")
+  expect roster.join("a", grace: 0, has_room: true)?.was == :away(until)
 }
 
 test "only a new name needs room, and there's none for the 1,001st" {
