@@ -5,21 +5,13 @@
 // The work stops while a watcher is too far behind.
 import ./audience { Audience }
 import ./events { Event, Grace, Time }
+import ./greeter { Greeter }
 import ./narrator { Milestone, Narrator }
-import ./open_windows { Position, first_position }
-import ./pacing { batch_size }
 import ./patience { Holdup }
 import ./protocol { Refusal }
 import ./quota { Budget }
 import ./roster { Joining, Roster, Seat }
 import ./stream { Shape, Stream }
-
-const max_lines_in_step = 200
-
-// Feeders wait during a greeting. So that a run of newcomers can't shut them out, they then have
-// the stream to themselves for as long as it took, up to this, or until they change its time or
-// its grace.
-const max_rest = 1s
 
 // A feeder's line. A bad event is one that was refused as it was read, which still has to be
 // counted.
@@ -32,21 +24,17 @@ pub type Answer = accepted | late | full | counted | marked(Int) | grace_set(Gra
 // After `not_yet` or `replaced`, the request has had no effect.
 pub type Attempt = handled(Answer) | not_yet | replaced
 
-// Its results have been sent up to `position`.
-data Greeting { position: Position = first_position, start: MonotonicTime }
-
 pub type NamedStream {
   pub readonly name: Text,
   pub readonly roster: Roster = Roster.new(),
   pub readonly audience: Audience = Audience.new(),
   narrator: Narrator,
+  greeter: Greeter = Greeter.new(),
   first_grace: Grace,
-  grace: Grace,                // the latest, which the narrator may have yet to reach
-  greeting: Greeting? = none,  // that's under way
-  rest_until: MonotonicTime? = none,
+  grace: Grace,                        // the latest, which the narrator may have yet to reach
   waiting_feeders: Set<Seat> = Set(),  // whose next line is held up by a watcher
 }
-  claim if @greeting is not none { not @narrator.is_in_story() }
+  claim if @greeter.is_greeting() { not @narrator.is_in_story() }
 
   // Until the stream ends, its windows follow the roster's time, and never run ahead of it.
   claim @has_ended() or @narrator.is_bound_for(@roster.time)
@@ -207,9 +195,7 @@ pub fn NamedStream.is_over(self) -> Bool { @has_ended() and not @has_work() }
 pub fn NamedStream.can_work(self) -> Bool { @has_work() and not @audience.is_behind() }
 
 fn NamedStream.has_work(self) -> Bool {
-  @greeting is not none
-    or @narrator.has_more_to_tell()
-    or (@audience.next_turn is not none and @rest_until is none)
+  @greeter.has_work(@audience) or @narrator.has_more_to_tell()
 }
 
 // Returns whether any watcher may have new lines.
@@ -222,54 +208,19 @@ pub fn NamedStream.work(edit self, budget: Budget, now: MonotonicTime) -> Bool {
     and @narrator.stream.events() == (old @narrator).stream.events()
 
   // A greeting is of one moment, since nothing changes the windows until it's over.
-  claim if old @greeting is not none { identical(@narrator, old @narrator) }
+  claim if (old @greeter).is_greeting() { identical(@narrator, old @narrator) }
 
-  if @rest_until is some(until) and until <= now { @rest_until = none }
+  @greeter.end_rest_if_over(now)
   if not @can_work() { return false }
-  if @greeting is none
-      and @audience.next_turn == @narrator.begun_count
-      and not @narrator.is_in_story() {
-    @audience.begin_greeting()
-    @greeting = Greeting { start: now }
+  is_newcomers_turn = @audience.next_turn == @narrator.begun_count and not @narrator.is_in_story()
+  if is_newcomers_turn and not @greeter.is_greeting() { @greeter.begin(edit @audience, now) }
+
+  max_backlog = budget.max_watcher_lag()
+  if @greeter.is_greeting() {
+    return @greeter.greet(edit @audience, @narrator.stream, max_backlog, now)
   }
 
-  if @greeting is none { @narrate(budget) } else { @greet(budget, now) }
-}
-
-fn NamedStream.narrate(edit self, budget: Budget) -> Bool {
-  proved require @greeting is none
-
-  @narrator.begin_story()
-  var lines = ""
-  for _ in 0..max_lines_in_step {
-    line = @narrator.next_line() else break
-    if not @audience.is_empty() { lines.add(line.text()) }
-    if lines.size >= batch_size { break }
-  }
-
-  @audience.send(:following, lines, budget.max_watcher_lag())
-  not lines.is_empty()
-}
-
-fn NamedStream.greet(edit self, budget: Budget, now: MonotonicTime) -> Bool {
-  edit greeting = @greeting else return false
-  var lines = "", is_over = not @audience.has_any(:being_greeted)
-  while not is_over and lines.size < batch_size {
-    if @narrator.stream.result_after(greeting.position) is some(notice) {
-      lines.add(protocol.notice_line(notice))
-      greeting.position = Position { end: notice.window.end, key: notice.key }
-    } else {
-      lines.add(protocol.end_of_greeting(@narrator.stream.marker))
-      is_over = true
-    }
-  }
-
-  @audience.send(:being_greeted, lines, budget.max_watcher_lag())
-  if is_over {
-    @audience.end_greeting()
-    @rest_until = now + min(now - greeting.start, max_rest)
-    @greeting = none
-  }
-
+  lines = @narrator.next_batch(is_heard: not @audience.is_empty())
+  @audience.send(:following, lines, max_backlog)
   not lines.is_empty()
 }

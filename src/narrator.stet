@@ -4,15 +4,18 @@
 // A *story* is all the lines of one event or one milestone. Each is finished before the next
 // begins.
 import ./events { Event, Grace }
+import ./pacing { batch_size }
 import ./protocol
 import ./stream { Change, Notice, Stream }
 
+const max_lines_in_batch = 200
+
 pub type Milestone = time(Int) | grace(Grace) | end | abandoned
 
-pub type Line = notice(Notice) | reached(Milestone)
+type Line = notice(Notice) | reached(Milestone)
 
 // What watchers are sent for it.
-pub fn Line.text(self) -> Text {
+fn Line.text(self) -> Text {
   match self {
     :notice(notice) => protocol.notice_line(notice)
     :reached(:time(time)) => protocol.mark_line(time)
@@ -107,8 +110,31 @@ pub fn Narrator.announce(edit self, milestone: Milestone) { @ahead.push_back(mil
 
 pub fn Narrator.announced_count(self) -> Int { @begun_count + @ahead.size }
 
+// Carries on with the present story, or begins the next, and returns a batch of its lines. If
+// nobody is there to hear them, they're passed over, and the batch is empty.
+pub fn Narrator.next_batch(edit self, is_heard: Bool) -> Text {
+  claim @stream.events() == (old @stream).events()
+  claim every time: Int {
+    if (old self).is_bound_for(time) { @is_bound_for(time) }
+  }
+
+  claim every grace: Int {
+    if (old self).is_bound_for_grace(grace) { @is_bound_for_grace(grace) }
+  }
+
+  @begin_story()
+  var lines = ""
+  for _ in 0..max_lines_in_batch {
+    line = @next_line() else break
+    if is_heard { lines.add(line.text()) }
+    if lines.size >= batch_size { break }
+  }
+
+  lines
+}
+
 // Does nothing in the middle of a story, or if no milestone is waiting.
-pub fn Narrator.begin_story(edit self) {
+fn Narrator.begin_story(edit self) {
   claim every time: Int {
     if (old self).is_bound_for(time) { @is_bound_for(time) }
   }
@@ -133,7 +159,7 @@ pub fn Narrator.begin_story(edit self) {
 }
 
 // Returns none once the story is over.
-pub fn Narrator.next_line(edit self) -> Line? {
+fn Narrator.next_line(edit self) -> Line? {
   claim @notices == old @notices + if result is some(:notice(notice)) { [notice] } else { [] }
   claim @stream.events() == (old @stream).events() and @stream.marker == old @stream.marker
   claim identical(@ahead, old @ahead) and @stream.grace() == (old @stream).grace()
