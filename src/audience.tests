@@ -31,23 +31,52 @@ test "with no memory to spare, a watcher may still be a few short lines behind" 
 }
 
 type Id = Int where 1 <= it <= 3
-type Move = join | leave(Id) | begin_greeting | end_greeting | greet | tell | take_lines(Id)
+type Move = join | leave(Id) | begin_greeting | end_greeting | send(Stage) | take_lines(Id)
 
-test "the idle counts are of the watchers with no lines to be sent" (moves: List<Move>) {
-  var audience = following(1)
+// A plain model of one watcher. It has no stage until its greeting begins.
+data Watcher { stage: Stage? = none, unread: Text = "" }
+
+fn promote(edit watchers: Map<Int, Watcher>, from: Stage?, to: Stage) {
+  for _, edit watcher in watchers {
+    if watcher.stage == from { watcher.stage = to }
+  }
+}
+
+test "each watcher has its stage's lines, and is idle once it has taken them" (moves: List<Move>) {
+  var audience = following(1), watchers = Map.of_pairs([(1, Watcher { stage: :following })])
   for move in moves {
     match move {
-      :join => _ = audience.join(turn: 0)
-      :leave(id) => audience.leave(id)
-      :begin_greeting => audience.begin_greeting()
-      :end_greeting => audience.end_greeting()
-      :greet => audience.send(:being_greeted, "OK\n", max_backlog: 0)
-      :tell => audience.send(:following, "k".repeat(2000), max_backlog: 0)
-      :take_lines(id) => if audience.watchers.has(id) { _ = audience.take_lines(id) }
+      :join => watchers[audience.join(turn: 0)] = Watcher {}
+      :leave(id) => {
+        audience.leave(id)
+        watchers.swap_remove(id)
+      }
+      :begin_greeting => {
+        audience.begin_greeting()
+        promote(edit watchers, from: none, to: :being_greeted)
+      }
+      :end_greeting => {
+        audience.end_greeting()
+        promote(edit watchers, from: :being_greeted, to: :following)
+      }
+      :send(stage) => {
+        lines: Text = if stage is :following { "k".repeat(2000) } else { "OK\n" }
+        audience.send(stage, lines, max_backlog: 0)
+        for _, edit watcher in watchers {
+          if watcher.stage == stage { watcher.unread.add(lines) }
+        }
+      }
+      :take_lines(id) => if edit watchers.get(id) is some(watcher) {
+        lines = audience.take_lines(id)
+        expect watcher.unread.starts_with(lines) and lines.is_empty() == watcher.unread.is_empty()
+        watcher.unread = watcher.unread[lines.size..]
+      }
     }
 
-    idle = audience.watchers.values().filter(watcher => watcher.backlog.is_empty())
-    followers = idle.count(watcher => watcher.stage is :following)
-    expect audience.idle == IdleCounts { followers, newcomers: idle.size - followers }
+    idle = watchers.values().filter(watcher => watcher.unread.is_empty())
+    followers = idle.count(watcher => watcher.stage == :following)
+    expect audience.idle_followers() == followers
+    expect audience.idle_newcomers() == idle.size - followers
+    expect watchers.all((id, watcher) => audience.has_lines_for(id) != watcher.unread.is_empty())
   }
 }

@@ -46,7 +46,7 @@ pub fn Greeter.greet(
   proved require stream.is_caught_up()
 
   edit greeting = @greeting else return false
-  var lines = "", is_over = not audience.has_any(:being_greeted)
+  var lines = "", is_over = not audience.is_anyone_being_greeted()
   while not is_over and lines.size < batch_size {
     if stream.result_after(greeting.position) is some(notice) {
       lines.add(protocol.notice_line(notice))

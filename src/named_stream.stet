@@ -183,8 +183,8 @@ pub fn NamedStream.stop_waiting(edit self, seat: Seat) { @waiting_feeders.swap_r
 // or another watcher has run out of lines and more are due.
 pub fn NamedStream.holdup(self, watcher: Int) -> Holdup {
   is_wanted = not @waiting_feeders.is_empty()
-    or @audience.idle.newcomers > 0
-    or (@audience.idle.followers > 0 and @narrator.has_more_to_tell())
+    or @audience.idle_newcomers() > 0
+    or (@audience.idle_followers() > 0 and @narrator.has_more_to_tell())
   if not (is_wanted and @audience.is_behind()) { return :nobody_waits }
   if @audience.is_too_far_behind(watcher) { :by_this_watcher } else { :by_others }
 }
