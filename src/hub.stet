@@ -1,5 +1,7 @@
 // The named streams, which all cores share. They're divided among stripes by name, and each stripe
 // has a lock of its own. No call does more than one event and one step of a stream's work.
+part holdups
+
 import cores
 import sorted { SortedMap, SortedSet }
 import tasks
@@ -20,14 +22,14 @@ pub locked port Hub = Stripe {
   disconnect,
   expire_next,
   feeder_status,
-  start_waiting,
-  stop_waiting,
   watch,
   unwatch,
   next_lines,
   needs_watcher,
-  holdup,
   work,
+  holdup,
+  start_waiting,
+  stop_waiting,
 }
 
 // Sorted maps give their memory back as they shrink.
@@ -35,6 +37,7 @@ pub type Stripe {
   ids: SortedMap<Text, Int> = SortedMap.new(),  // by name, until a stream ends
   streams: SortedMap<Int, NamedStream> = SortedMap.new(),
   absences: SortedSet<(MonotonicTime, Int, Size)> = SortedSet.new(),  // by end, stream and feeder
+  waiting_feeders: SortedMap<Int, Set<Seat>> = SortedMap.new(),       // by stream, if it has any
   started_count: Int = 0,
 }
 
@@ -137,18 +140,6 @@ pub fn Stripe.feeder_status(self, id: Int, seat: Seat) -> FeederStatus {
   }
 }
 
-// A feeder holds one of these for as long as its next line waits for a watcher.
-pub unique type FeederWait { id: Int, seat: Seat } cleanup Hub.stop_waiting(id, seat)
-
-pub fn Stripe.start_waiting(edit self, id: Int, seat: Seat) -> FeederWait {
-  if edit @streams.get(id) is some(stream) { stream.start_waiting(seat) }
-  FeederWait { id, seat }
-}
-
-pub fn Stripe.stop_waiting(edit self, id: Int, seat: Seat) {
-  if edit @streams.get(id) is some(stream) { stream.stop_waiting(seat) }
-}
-
 // ## Watchers
 
 pub unique type WatcherPass { pub readonly id: Int, pub readonly watcher: Int }
@@ -181,11 +172,6 @@ pub fn Stripe.next_lines(edit self, id: Int, watcher: Int, budget: Budget) -> Te
 pub fn Stripe.needs_watcher(self, id: Int, watcher: Int) -> Bool {
   stream = @streams.get(id) else panic("a stream with a watcher is kept")
   stream.audience.has_lines_for(watcher) or stream.can_work() or stream.is_over()
-}
-
-pub fn Stripe.holdup(self, id: Int, watcher: Int) -> Holdup {
-  stream = @streams.get(id) else panic("a stream with a watcher is kept")
-  stream.holdup(watcher)
 }
 
 // ## A stream's work

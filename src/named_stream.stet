@@ -1,4 +1,6 @@
-// A stream that several callers feed and watch. Nothing here waits or uses a port.
+// A stream that several callers feed and watch. What its feeders do goes to the roster and the
+// narrator, and the narrator and the greeter take turns to give the audience its lines. Nothing
+// here waits or uses a port.
 //
 // One marker can close a million windows, so that's done in short steps. Whoever is connected calls
 // `work` for as long as `can_work`, and events, markers and changes of grace wait until it's done.
@@ -7,7 +9,6 @@ import ./audience { Audience }
 import ./events { Event, Grace, Time }
 import ./greeter { Greeter }
 import ./narrator { Milestone, Narrator }
-import ./patience { Holdup }
 import ./protocol { Refusal }
 import ./quota { Budget }
 import ./roster { Joining, Roster, Seat }
@@ -31,8 +32,7 @@ pub type NamedStream {
   narrator: Narrator,
   greeter: Greeter = Greeter.new(),
   first_grace: Grace,
-  grace: Grace,                        // the latest, which the narrator may have yet to reach
-  waiting_feeders: Set<Seat> = Set(),  // whose next line is held up by a watcher
+  grace: Grace,  // the latest, which the narrator may have yet to reach
 }
   claim if @greeter.is_greeting() { not @narrator.is_in_story() }
 
@@ -46,6 +46,8 @@ pub fn NamedStream.new(name: Str, shape: Shape, grace: Grace) -> NamedStream {
 
   NamedStream { name, narrator: Narrator.new(Stream.new(shape, grace)), first_grace: grace, grace }
 }
+
+// ## Feeders
 
 pub fn NamedStream.join(
   edit self,
@@ -165,6 +167,8 @@ pub fn NamedStream.has_ended(self) -> Bool {
   not @roster.feeders.is_empty() and not @roster.has_active_feeder()
 }
 
+// ## Watchers
+
 pub fn NamedStream.watch(edit self) -> Int { @audience.join(@narrator.announced_count()) }
 
 pub fn NamedStream.unwatch(edit self, watcher: Int) { @audience.leave(watcher) }
@@ -175,19 +179,10 @@ pub fn NamedStream.take_lines(edit self, watcher: Int) -> Text? {
   @audience.take_lines(watcher)
 }
 
-pub fn NamedStream.start_waiting(edit self, seat: Seat) { @waiting_feeders.add(seat) }
+// ## Work
 
-pub fn NamedStream.stop_waiting(edit self, seat: Seat) { @waiting_feeders.swap_remove(seat) }
-
-// A stream that has stopped for a watcher only keeps someone waiting if a feeder has a line for it,
-// or another watcher has run out of lines and more are due.
-pub fn NamedStream.holdup(self, watcher: Int) -> Holdup {
-  is_wanted = not @waiting_feeders.is_empty()
-    or @audience.idle_newcomers() > 0
-    or (@audience.idle_followers() > 0 and @narrator.has_more_to_tell())
-  if not (is_wanted and @audience.is_behind()) { return :nobody_waits }
-  if @audience.is_too_far_behind(watcher) { :by_this_watcher } else { :by_others }
-}
+// Whether its followers are due more lines.
+pub fn NamedStream.has_more_to_tell(self) -> Bool { @narrator.has_more_to_tell() }
 
 // Whether the last line has been handed to the watchers.
 pub fn NamedStream.is_over(self) -> Bool { @has_ended() and not @has_work() }
