@@ -98,6 +98,6 @@ fn Audience.find_laggard(edit self) {
     @following.find_heavier_than(@max_weight) else @being_greeted.find_heavier_than(@max_weight)
 }
 
-pub fn Audience.idle_newcomers(self) -> Int { @turns.size + @being_greeted.idle_count() }
+pub fn Audience.idle_newcomers(self) -> Int { @turns.size + @being_greeted.idle_count }
 
-pub fn Audience.idle_followers(self) -> Int { @following.idle_count() }
+pub fn Audience.idle_followers(self) -> Int { @following.idle_count }

@@ -8,17 +8,20 @@ pub data Batch { lines: Text, weight: Int }
 
 data Backlog { batches: Deque<Frozen<Batch>> = Deque(), weight: Int = 0 }
 
-// Each watcher either has a backlog, which is never empty, or is *idle*. They're kept apart because
-// each of thousands of stalled watchers may ask ten times a second whether any is idle.
-pub type Group { backlogs: Map<Int, Backlog> = Map(), idle: Set<Int> = Set() }
+fn Backlog.is_empty(self) -> Bool { @batches.is_empty() }
+
+// A watcher with no lines to take is *idle*. Their number is kept, because each of thousands of
+// stalled watchers may ask for it ten times a second.
+pub type Group { backlogs: Map<Int, Backlog> = Map(), pub readonly idle_count: Int = 0 }
+  claim @idle_count == @backlogs.count((_, backlog) => backlog.is_empty())
 
 pub fn Group.new() -> Group { Group {} }
 
-pub fn Group.size(self) -> Int { @backlogs.size + @idle.size }
+pub fn Group.size(self) -> Size { @backlogs.size }
 
-pub fn Group.idle_count(self) -> Size { @idle.size }
-
-pub fn Group.has_lines_for(self, id: Int) -> Bool { @backlogs.has(id) }
+pub fn Group.has_lines_for(self, id: Int) -> Bool {
+  @backlogs.get(id) is some(backlog) and not backlog.is_empty()
+}
 
 pub fn Group.is_heavier_than(self, id: Int, weight: Int) -> Bool {
   @backlogs.get(id) is some(backlog) and backlog.weight > weight
@@ -32,30 +35,35 @@ pub fn Group.find_heavier_than(self, weight: Int) -> Int? {
   none
 }
 
-pub fn Group.add(edit self, id: Int) { @idle.add(id) }
+pub fn Group.add(edit self, id: Int, take backlog: Backlog = Backlog {}) {
+  require not @backlogs.has(id)
+
+  if backlog.is_empty() { @idle_count += 1 }
+  @backlogs[id] = backlog
+}
 
 pub fn Group.add_all(edit self, other: Group) {
-  @idle.add_all(other.idle)
-  for id, backlog in other.backlogs { @backlogs[id] = backlog }
+  for id, backlog in other.backlogs { @add(id, backlog) }
 }
 
 pub fn Group.remove(edit self, id: Int) {
-  @idle.swap_remove(id)
-  @backlogs.swap_remove(id)
+  if @backlogs.swap_remove(id) is some(backlog) and backlog.is_empty() { @idle_count -= 1 }
 }
 
 pub fn Group.send(edit self, batch: Frozen<Batch>) {
-  for id in @idle { @backlogs[id] = Backlog {} }
-  @idle.clear()
   for _, edit backlog in @backlogs {
     backlog.batches.push_back(batch)
     backlog.weight += batch.weight
   }
+
+  @idle_count = 0
 }
 
 // Removes and returns about one batch of the watcher's next lines, if it has any here.
 pub fn Group.take_lines(edit self, id: Int) -> Text? {
   edit backlog = @backlogs.get(id) else return none
+  if backlog.is_empty() { return none }
+
   var lines = ""
   while backlog.batches.first() is some(batch)
       and (lines.is_empty() or lines.size + batch.lines.size <= batch_size) {
@@ -64,9 +72,9 @@ pub fn Group.take_lines(edit self, id: Int) -> Text? {
     backlog.batches.pop_front()
   }
 
-  if backlog.batches.is_empty() {
-    @backlogs.swap_remove(id)
-    @idle.add(id)
+  if backlog.is_empty() {
+    backlog = Backlog {}  // An idle watcher keeps no buffer.
+    @idle_count += 1
   }
 
   lines
