@@ -112,7 +112,7 @@ pub fn Narrator.announced_count(self) -> Int { @begun_count + @ahead.size }
 
 // Carries on with the present story, or begins the next, and returns a batch of its lines. If
 // nobody is there to hear them, they're passed over, and the batch is empty.
-pub fn Narrator.next_batch(edit self, is_heard: Bool) -> Text {
+pub inline fn Narrator.next_batch(edit self, is_heard: Bool) -> Text {
   claim @stream.events() == (old @stream).events()
   claim every time: Int {
     if (old self).is_bound_for(time) { @is_bound_for(time) }

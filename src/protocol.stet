@@ -122,9 +122,9 @@ pub const end_line = "END\n"
 
 pub fn joined_line(event_count: Int) -> Text { "OK {event_count}\n" }
 
-pub fn mark_line(time: Int) -> Text { "MARK {time}\n" }
+pub inline fn mark_line(time: Int) -> Text { "MARK {time}\n" }
 
-pub fn grace_line(grace: Grace) -> Text { "GRACE {grace}\n" }
+pub inline fn grace_line(grace: Grace) -> Text { "GRACE {grace}\n" }
 
 pub fn goodbye_line(reason: Goodbye) -> Text { "BYE {reason.name}\n" }
 

@@ -27,8 +27,8 @@ pub const options: listener.Options = listener.Options {
 }
 
 // A caller chooses its role once. One that watches leaves the conversation, since none of its later
-// lines is answered.
-type Role = undecided | owner(Stream) | feeder(FeederPass)
+// lines is answered. The box keeps the loop's frame small, which saves time on every line.
+type Role = undecided | owner(Box<Stream>) | feeder(FeederPass)
 
 type Next = keep_reading | hang_up | watch(WatcherPass)
 
@@ -91,13 +91,13 @@ fn run_lines(edit connection: Connection, edit outbox: Outbox, stripes: cores.St
   }
 }
 
-fn next_line(edit connection: Connection, role: Role) -> List<u8> {
+inline fn next_line(edit connection: Connection, role: Role) -> List<u8> {
   if role is :feeder(pass) { return feeding.next_line(edit connection, pass) }
   connection.mark_idle()  // A shutdown doesn't wait for a connection that is between lines.
   connection.read_line(protocol.max_line_size)
 }
 
-fn run_line(
+inline fn run_line(
   edit connection: Connection,
   edit outbox: Outbox,
   edit role: Role,
@@ -135,7 +135,7 @@ fn choose_role(
 
   match protocol.parse_command(line) {
     :choose(shape, grace) => {
-      role = :owner(Stream.new(shape, grace))
+      role = :owner(Box.of(Stream.new(shape, grace)))
       outbox.reply(edit connection, protocol.ok_line)
     }
     :feed(feed) => {
