@@ -3,7 +3,9 @@
 import net
 import random
 import tasks
-import ./harness { Caller, check, connect, read_until, with_server }
+import ./harness {
+  Caller, check, connect, notices, read_until, sliding_windows, unlimited, with_server,
+}
 
 // A caller sends up to `keys` events, each with a new key that's in `size` windows, and has those
 // reported. Later it sends its burst, and is slow to read the replies.
@@ -16,43 +18,21 @@ data Wave { habit: Habit, count: Int }
 
 data Member { caller: Caller, habit: Habit, keys: List<Text> }
 
-const unlimited = 1_000_000
-
 // This is more than the system holds for a caller that isn't reading.
 const backlog_size = 400_000
 
 // Returns none if the caller is turned away.
 fn join(port: net.Port, habit: Habit) -> Member? {
-  var caller = connect(port), keys = List<Text>()
+  var caller = connect(port)
   greeting = caller.ask("SLIDING {habit.size} 1 {habit.size}\nMARK 0\n")
   if greeting == ["BYE busy"] { return none }
   check("a new caller", greeting, ["OK", "MARK 0"])
 
-  while keys.size < habit.keys {
-    key = keys.size.zero_pad(habit.key_size)
-    lines = caller.ask("EVENT {key} 0 1\nMARK 0\n")
-    if lines == ["ERR full EVENT {key} 0 1", "MARK 0"] { break }
-    check("a growing stream", lines, ["MARK 0"])
-    keys.push(key)
-  }
-
-  keys.sort()
+  keys = caller.grow(habit.key_size, max_keys: habit.keys).sorted()
   mark = "MARK {habit.size}"
-  check("results", caller.ask("{mark}\n"), notices("RESULT", keys, habit.size, 1) + [mark])
+  results = notices(["RESULT"], sliding_windows(keys, habit.size))
+  check("results", caller.ask("{mark}\n"), results + [mark])
   Member { caller, habit, keys }
-}
-
-// A line for each window. The first key's have `first_count` events, and the others have one.
-fn notices(kind: Str, keys: [Text], size: Int, first_count: Int) -> List<Text> {
-  var lines = List<Text>()
-  for end in 1..=size {
-    for at, key in keys {
-      count = if at == 0 { first_count } else { 1 }
-      lines.push("{kind} {key} {end - size} {end} {count} {count} 1 1")
-    }
-  }
-
-  lines
 }
 
 // Sends the burst and ends the stream, but reads nothing at first.
@@ -63,7 +43,7 @@ fn Member.finish(edit self) {
     for _ in 0..backlog_size.ceil_div(size * (key.size + 30)) {
       count += 1
       input.add("EVENT {key} 0 1\n")
-      expected += notices("CORRECTION", [key], size, count)
+      expected += notices(["CORRECTION"], sliding_windows([key], size, count))
     }
   } else if burst is :late_events {
     line = "EVENT {"k".repeat(key_size)} {-2 * size} 1"
@@ -73,7 +53,7 @@ fn Member.finish(edit self) {
     }
   }
 
-  expected += notices("FINAL", @keys, size, count) + ["END"]
+  expected += notices(["FINAL"], sliding_windows(@keys, size, count)) + ["END"]
   (lines, _) = tasks.all(
     () => {
       _ = tasks.sleep(1s)

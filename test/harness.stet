@@ -96,19 +96,6 @@ pub fn check_cut_off(caller: Caller, all: [Text]) {
   check("a watcher that stopped reading", lines[..count], all[..count])
 }
 
-pub fn sensors(count: Size) -> List<Text> { List.filled_by(count, i => "sensor-{i.zero_pad(6)}") }
-
-pub fn events_for(keys: [Text]) -> Text { keys.map(key => "EVENT {key} 1 1\n").join("") }
-
-pub fn lines_for(kinds: [Str], keys: [Text]) -> List<Text> {
-  keys.flat_map(key => kinds.map(kind => "{kind} {key} 0 10 1 1 1 1"))
-}
-
-// All that `read_to_end` returns for a stream of `events_for(keys)` that ends.
-pub fn closing_lines(keys: [Text]) -> List<Text> {
-  lines_for(["RESULT", "FINAL"], keys) + ["END", "closed"]
-}
-
 // Reads `rate` bytes a second for as long as `slow_for`, and then at full speed. The last line is
 // "closed" or "reset".
 pub fn read_to_end(socket: net.Conn, rate: Int = 0, slow_for: Duration = 0s) -> List<Text> {
@@ -137,4 +124,72 @@ pub fn watch_with_buffer(port: net.Port, stream: Str, buffer_size: Int) -> Calle
   watcher.socket.add("WATCH {stream}\n")
   hear(edit watcher, "a new watcher", ["OK"])
   watcher
+}
+
+// ## Events, and the notices that are expected for them
+
+pub fn sensors(count: Size) -> List<Text> { List.filled_by(count, i => "sensor-{i.zero_pad(6)}") }
+
+pub fn numbered_keys(count: Size, key_size: Size) -> List<Text> {
+  List.filled_by(count, i => i.zero_pad(key_size))
+}
+
+pub fn events_for(keys: [Text]) -> Text { keys.map(key => "EVENT {key} 1 1\n").join("") }
+
+// With no grace, or at the end, a window's final notice comes straight after its result.
+pub const closing: [Str] = ["RESULT", "FINAL"]
+
+// A notice of each kind for each window. A window is written as it is in a notice, from its key on.
+pub fn notices(kinds: [Str], windows: [Text]) -> List<Text> {
+  windows.flat_map(window => kinds.map(kind => "{kind} {window}"))
+}
+
+// Those of `events_for(keys)` on `FIXED 10`.
+pub fn fixed_windows(keys: [Text]) -> List<Text> { keys.map(key => "{key} 0 10 1 1 1 1") }
+
+// Those of `EVENT key 0 1` on `SLIDING size 1`, by end. The first key has had `first_count` such
+// events, and the others one.
+pub fn sliding_windows(keys: [Text], size: Int, first_count: Int = 1) -> List<Text> {
+  var windows = List<Text>()
+  for end in 1..=size {
+    for at, key in keys {
+      count = if at == 0 { first_count } else { 1 }
+      windows.push("{key} {end - size} {end} {count} {count} 1 1")
+    }
+  }
+
+  windows
+}
+
+// All that `read_to_end` returns for a stream of `events_for(keys)` that ends.
+pub fn closing_lines(keys: [Text]) -> List<Text> {
+  notices(closing, fixed_windows(keys)) + ["END", "closed"]
+}
+
+// ## Growing a stream
+
+pub const unlimited = 1_000_000
+
+// Sends `EVENT key 0 1` for one new key after another, until there are `max_keys` or one is
+// refused. Returns the keys that were accepted, after those that it `had`. Its marker can't be
+// past 0.
+pub fn Caller.grow(
+  edit self,
+  key_size: Size = 256,
+  max_keys: Int = unlimited,
+  had: [Text] = [],
+) -> List<Text> {
+  var keys = copy had
+  while keys.size < max_keys {
+    key = keys.size.zero_pad(key_size)
+    lines = @ask("EVENT {key} 0 1\nMARK 0\n")
+    if lines != ["MARK 0"] {
+      check("a growing stream", lines, ["ERR full EVENT {key} 0 1", "MARK 0"])
+      break
+    }
+
+    keys.push(key)
+  }
+
+  keys
 }

@@ -2,8 +2,8 @@
 // watcher is reading each time that it has emptied a large part of its buffer.
 import net
 import ./harness {
-  Caller, check, check_cut_off, closing_lines, events_for, open, read_to_end, watch_with_buffer,
-  with_server,
+  Caller, check, check_cut_off, closing_lines, events_for, numbered_keys, open, read_to_end,
+  watch_with_buffer, with_server,
 }
 
 // Reads at full speed. Also returns for how long in all it was kept waiting for a second or more.
@@ -20,7 +20,7 @@ fn read_timed(socket: net.Conn) -> (List<Text>, Duration) {
 }
 
 fn end_a_deep_stream(edit feeder: Caller) -> List<Text> {
-  keys = List.filled_by(200_000, i => i.zero_pad(200))
+  keys = numbered_keys(200_000, key_size: 200)
   lines = closing_lines(keys)
   check("a feeder", feeder.ask(events_for(keys) + "END\n"), ["END"])
   lines

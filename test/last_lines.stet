@@ -3,8 +3,8 @@ import exec
 import net
 import tasks
 import ./harness {
-  Caller, check, closing_lines, connect, events_for, lines_for, open, read_to_end, sensors,
-  with_process, with_server,
+  Caller, check, closing, closing_lines, connect, events_for, fixed_windows, notices, numbered_keys,
+  open, read_to_end, sensors, with_process, with_server,
 }
 
 // ## Lines that are sent after the end
@@ -64,7 +64,7 @@ type Chatter = one_line | heartbeats | flood | half_close
 fn end_unread(port: net.Port, ending: Ending, name: Str, keys: [Text]) -> (Caller, List<Text>) {
   events = events_for(keys)
   feed = "FEED {name} a FIXED 10 0"
-  marked = lines_for(["RESULT", "FINAL"], keys) + ["MARK 10"]
+  marked = notices(closing, fixed_windows(keys)) + ["MARK 10"]
   late = keys.map(key => "LATE EVENT {key} 1 1")
   (input, lines): (Text, List<Text>) = match ending {
     :own_end => ("{events}END\n", closing_lines(keys))
@@ -144,7 +144,7 @@ fn chat_after_any_ending(port: net.Port) {
 
 // Newcomers take every place that the server will give them, while the last lines are unread.
 fn chat_on_a_full_server(port: net.Port) {
-  keys = List.filled_by(500, i => i.zero_pad(256))
+  keys = numbered_keys(500, key_size: 256)
   ended = [Ending.own_end, Ending.unknown_command, Ending.line_too_long, Ending.watched_end].map(
     ending => end_unread(port, ending, ending.name, keys)
   )
@@ -170,7 +170,7 @@ fn chat_on_a_full_server(port: net.Port) {
 // whole process, for longer than a watcher's allowance and then many times in a row. The watchers
 // read at different rates, and there's little room to fall behind, so they wait for each other.
 fn watch_a_frozen_server(port: net.Port, server: exec.Child) {
-  keys = List.filled_by(20_000, i => i.zero_pad(256))
+  keys = numbered_keys(20_000, key_size: 256)
   var feeder = open(port, "FEED ice a FIXED 10 0", ["OK 0"])
   rates = [1_000_000, 2_000_000, 5_000_000, 1_000_000_000]
   watchers = rates.map(rate => (open(port, "WATCH ice", ["OK"]), rate))

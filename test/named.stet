@@ -3,8 +3,8 @@ import net
 import streams
 import tasks
 import ./harness {
-  Caller, check, check_cut_off, connect, events_for, hear, lines_for, open, read_until, replies_to,
-  with_server,
+  Caller, check, check_cut_off, closing, connect, events_for, fixed_windows, hear, notices,
+  numbered_keys, open, read_until, replies_to, with_server,
 }
 
 // ## Watchers that close their sending side
@@ -34,11 +34,11 @@ fn come_and_go(port: net.Port) {
 
 // There's one more event than a stream has room for, and one of the watchers never reads.
 fn close_a_million_windows(port: net.Port) {
-  keys = List.filled_by(1_000_000, i => i.zero_pad(6))
+  keys = numbered_keys(1_000_000, key_size: 6)
   var feeder = open(port, "FEED big h FIXED 10 0", ["OK 0"])
   var reading = open(port, "WATCH big", ["OK"])
   stopped = open(port, "WATCH big", ["OK"])
-  expected = lines_for(["RESULT", "FINAL"], keys) + ["MARK 10"]
+  expected = notices(closing, fixed_windows(keys)) + ["MARK 10"]
   (replies, _) = tasks.all(
     () => feeder.ask(events_for(keys) + "EVENT extra 1 1\nMARK 10\n"),
     () => {
@@ -56,10 +56,13 @@ fn close_a_million_windows(port: net.Port) {
 
 // The stream ends while a newcomer, which has closed its sending side, is reading its greeting.
 fn greet_with_a_million_windows(port: net.Port) {
-  keys = List.filled_by(1_000_000, i => i.zero_pad(6))
+  keys = numbered_keys(1_000_000, key_size: 6)
   var feeder = open(port, "FEED big h FIXED 10 5", ["OK 0"])
   check("a feeder", feeder.ask(events_for(keys) + "MARK 10\n"), ["MARK 10"])
-  expected = lines_for(["RESULT"], keys) + ["MARK 10", "OK"] + lines_for(["FINAL"], keys) + ["END"]
+  expected = notices(["RESULT"], fixed_windows(keys))
+    + ["MARK 10", "OK"]
+    + notices(["FINAL"], fixed_windows(keys))
+    + ["END"]
   var watcher = open(port, "WATCH big", expected[..1])
   Net.shutdown(watcher.socket)
   feeder.socket.add("END\n")
@@ -68,11 +71,12 @@ fn greet_with_a_million_windows(port: net.Port) {
 }
 
 fn shorten_the_grace_of_a_million_windows(port: net.Port) {
-  keys = List.filled_by(1_000_000, i => i.zero_pad(6))
+  keys = numbered_keys(1_000_000, key_size: 6)
   var feeder = open(port, "FEED vast s FIXED 10 100", ["OK 0"])
   check("a feeder", feeder.ask(events_for(keys) + "MARK 10\n"), ["MARK 10"])
-  var watcher = open(port, "WATCH vast", lines_for(["RESULT"], keys) + ["MARK 10", "OK"])
-  finals = lines_for(["FINAL"], keys)
+  var watcher =
+    open(port, "WATCH vast", notices(["RESULT"], fixed_windows(keys)) + ["MARK 10", "OK"])
+  finals = notices(["FINAL"], fixed_windows(keys))
   feeder.socket.add("GRACE 0\n")
   hear(edit watcher, "a watcher", finals)
   hear(edit feeder, "a feeder", ["GRACE 0"])

@@ -2,34 +2,12 @@
 // keep its windows, whatever its watchers and the other callers do.
 import net
 import tasks
-import ./harness { Caller, check, check_cut_off, connect, hear, open, with_server }
+import ./harness {
+  Caller, check, check_cut_off, connect, hear, notices, open, sliding_windows, with_server,
+}
 
 // Each key is in 100 windows, which end from 1 to 100.
 const windows = "SLIDING 100 1 100"
-
-// Sends new keys of the longest size until one is refused. Returns those that were accepted.
-fn fill(edit caller: Caller) -> List<Text> {
-  var keys = List<Text>()
-  loop {
-    key = keys.size.zero_pad(256)
-    lines = caller.ask("EVENT {key} 0 1\nMARK 0\n")
-    if lines != ["MARK 0"] {
-      check("a growing stream", lines, ["ERR full EVENT {key} 0 1", "MARK 0"])
-      return keys
-    }
-
-    keys.push(key)
-  }
-}
-
-fn notices(kind: Str, keys: [Text]) -> List<Text> {
-  var lines = List<Text>()
-  for end in 1..=100 {
-    for key in keys { lines.push("{kind} {key} {end - 100} {end} 1 1 1 1") }
-  }
-
-  lines
-}
 
 // Like `hear`, and returns the longest wait for a line.
 fn hear_timed(edit caller: Caller, expected: [Text]) -> Duration {
@@ -46,9 +24,9 @@ fn hear_timed(edit caller: Caller, expected: [Text]) -> Duration {
 // There's no memory for a watcher to fall behind, so the stream really has to wait for it.
 fn wait_for_a_stopped_watcher(port: net.Port, is_newcomer: Bool) {
   var feeder = open(port, "FEED shop a {windows}", ["OK 0"])
-  keys = fill(edit feeder)
-  results = notices("RESULT", keys) + ["MARK 100"]
-  finals = notices("FINAL", keys) + ["MARK 200"]
+  keys = feeder.grow()
+  results = notices(["RESULT"], sliding_windows(keys, 100)) + ["MARK 100"]
+  finals = notices(["FINAL"], sliding_windows(keys, 100)) + ["MARK 200"]
   check("a feeder", feeder.ask("MARK 100\n"), ["MARK 100"])
 
   var reading = open(port, "WATCH shop", results + ["OK"])
@@ -77,13 +55,13 @@ fn try_watching(port: net.Port) -> Caller? {
 fn crowd_with_watchers(port: net.Port) {
   var unnamed = open(port, "FIXED 10 0\nEVENT k 1 1", ["OK"])
   var feeder = open(port, "FEED shop a SLIDING 100 1 1000", ["OK 0"])
-  keys = fill(edit feeder)
+  keys = feeder.grow()
   var watchers = List<Caller>()
   while try_watching(port) is some(watcher) { watchers.push(watcher) }
   if watchers.size < 30 { panic("only {watchers.size} watchers fit") }
 
   // The earliest windows of all the keys take more than the system holds for a caller.
-  expected = notices("RESULT", keys)[..20 * keys.size] + ["MARK 20"]
+  expected = notices(["RESULT"], sliding_windows(keys, 100))[..20 * keys.size] + ["MARK 20"]
   check("a feeder", feeder.ask("MARK 20\n"), ["MARK 20"])
   _ = tasks.sleep(500ms)
   tasks.each(edit watchers, (_, watcher) => {

@@ -1,12 +1,9 @@
 // Runs the built server at its largest sizes, which a simulation can't show.
 import net
 import tasks
-import ./harness { Caller, check, connect, read_to_end, read_until, replies_to, with_server }
-
-// With no grace, a window's final notice comes straight after its result.
-fn add_closed(edit lines: List<Text>, window: Str) {
-  lines.push("RESULT {window}")
-  lines.push("FINAL {window}")
+import ./harness {
+  Caller, check, closing, connect, fixed_windows, notices, numbered_keys, open, read_to_end,
+  read_until, replies_to, sliding_windows, with_server,
 }
 
 // ## With plenty of memory
@@ -19,28 +16,21 @@ fn fill_a_stream(port: net.Port) {
   input.add("EVENT extra 0 1\nEVENT key00 1 1\nEVENT key00 0 1\nEND\n")
 
   var expected: List<Text> = ["OK", "ERR full EVENT extra 0 1", "ERR full EVENT key00 1 1"]
-  for end in 1..=10_000 {
-    for key in keys {
-      count = if key == "key00" { 2 } else { 1 }
-      add_closed(edit expected, "{key} {end - 10_000} {end} {count} {count} 1 1")
-    }
-  }
-
-  expected.push("END")
+  expected += notices(closing, sliding_windows(keys, 10_000, first_count: 2)) + ["END"]
   check("a full stream", replies_to(port, input), expected)
 }
 
 // If a change of grace had to visit every window, this would take hours.
 fn keep_changing_the_grace(port: net.Port) {
-  keys = List.filled_by(1_000_000, i => i.zero_pad(6))
+  keys = numbered_keys(1_000_000, key_size: 6)
   graces = List.filled_by(100_000, i => "GRACE {1 + i % 1000}")
   var input = "GAP 10 5\n"
   for _, key in reverse keys { input.add("EVENT {key} 0 1\n") }
   input.add("MARK 10\n{graces.join("\n")}\nGRACE 0\nEND\n")
 
   var expected: List<Text> = ["OK"]
-  expected += keys.map(key => "RESULT {key} 0 10 1 1 1 1") + ["MARK 10"] + graces
-  expected += keys.map(key => "FINAL {key} 0 10 1 1 1 1") + ["GRACE 0", "END"]
+  expected += notices(["RESULT"], fixed_windows(keys)) + ["MARK 10"] + graces
+  expected += notices(["FINAL"], fixed_windows(keys)) + ["GRACE 0", "END"]
   check("a changing grace", replies_to(port, input), expected)
 }
 
@@ -55,8 +45,7 @@ fn join_many_windows(port: net.Port) {
 
   windows = List.filled_by(count, i => "k {i * 15} {i * 15 + 10} 1 1 1 1")
   var expected: List<Text> = ["OK"], joined = windows[0]
-  for window in windows { expected.push("RESULT {window}") }
-  expected.push("MARK {count * 15}")
+  expected += notices(["RESULT"], windows) + ["MARK {count * 15}"]
   for i in 1..count {
     expected += ["WITHDRAWAL {joined}", "WITHDRAWAL {windows[i]}"]
     joined = "k 0 {i * 15 + 10} {2 * i + 1} {2 * i + 1} 1 1"
@@ -77,7 +66,7 @@ fn serve_many_callers(port: net.Port) {
   for caller, lines in replies {
     var expected: List<Text> = ["OK"]
     for start in 0..600 by 60 {
-      add_closed(edit expected, "k {start} {start + 60} 60 {60 * caller} {caller} {caller}")
+      expected += notices(closing, ["k {start} {start + 60} 60 {60 * caller} {caller} {caller}"])
     }
 
     check("caller {caller}", lines, expected + ["END"])
@@ -111,50 +100,27 @@ fn stop_without_ending(port: net.Port) {
 
 // ## Short of memory
 
-// Sends an event with a new key of the longest size, and adds that to `keys` unless it's refused.
-fn try_new_key(edit caller: Caller, edit keys: List<Text>) -> Bool {
-  key = keys.size.zero_pad(256)
-  lines = caller.ask("EVENT {key} 0 1\nMARK 0\n")
-  if lines != ["MARK 0"] {
-    check("a growing stream", lines, ["ERR full EVENT {key} 0 1", "MARK 0"])
-    return false
-  }
-
-  keys.push(key)
-  true
+fn open_sliding(port: net.Port, size: Int) -> Caller {
+  open(port, "SLIDING {size} 1 0\nMARK 0", ["OK", "MARK 0"])
 }
 
-// Opens a stream, and sends new keys until one is refused. Each is in `size` windows, which end
-// from 1 to `size`. Returns the stream, and the keys that it accepted.
-fn grow_until_full(port: net.Port, size: Int) -> (Caller, List<Text>) {
-  var caller = connect(port), keys = List<Text>()
-  check("a new stream", caller.ask("SLIDING {size} 1 0\nMARK 0\n"), ["OK", "MARK 0"])
-  while try_new_key(edit caller, edit keys) {}
-  (caller, keys)
-}
-
-// Checks that a stream from `grow_until_full` still counts an event that needs no new window, and
+// Checks that a stream which has been refused still counts an event that needs no new window, and
 // has lost nothing.
 fn check_kept(edit caller: Caller, keys: [Text], size: Int) {
-  var input = "", expected = List<Text>()
+  var input = ""
   if keys.first() is some(key) { input.add("EVENT {key} 0 1\n") }
-  for end in 1..=size {
-    for at, key in keys {
-      count = if at == 0 { 2 } else { 1 }
-      add_closed(edit expected, "{key} {end - size} {end} {count} {count} 1 1")
-    }
-  }
-
-  expected.push("END")
+  expected = notices(closing, sliding_windows(keys, size, first_count: 2)) + ["END"]
   check("a stream that was full", caller.ask(input + "END\n"), expected)
 }
 
 // A large stream has taken all that it may. A small one still gets its thousand windows, and can
 // have more once the large one has ended.
 fn carry_on_beside_a_large_stream(port: net.Port, size: Int) {
-  var (large, large_keys) = grow_until_full(port, size)
+  var large = open_sliding(port, size)
+  large_keys = large.grow()
   if large_keys.size * size <= 1000 { panic("the large stream only got {large_keys.size} events") }
-  var (small, small_keys) = grow_until_full(port, 100)
+  var small = open_sliding(port, 100)
+  var small_keys = small.grow()
   if small_keys.size < 10 { panic("the small stream only got {small_keys.size} events") }
 
   check_kept(edit large, large_keys, size)
@@ -162,8 +128,9 @@ fn carry_on_beside_a_large_stream(port: net.Port, size: Int) {
   // The large stream is freed after its last reply, so the first tries may still be refused.
   goal = small_keys.size + 20
   var refusals = 0
-  while small_keys.size < goal {
-    if try_new_key(edit small, edit small_keys) { continue }
+  loop {
+    small_keys = small.grow(max_keys: goal, had: small_keys)
+    if small_keys.size == goal { break }
     refusals += 1
     if refusals > 100 { panic("the large stream's memory wasn't freed") }
     _ = tasks.sleep(100ms)
@@ -176,7 +143,8 @@ fn carry_on_beside_a_large_stream(port: net.Port, size: Int) {
 fn fill_with_small_streams(port: net.Port) {
   var callers: List<(Caller, List<Text>)> = []
   loop {
-    (caller, keys) = grow_until_full(port, 100)
+    var caller = open_sliding(port, 100)
+    keys = caller.grow()
     if keys.is_empty() { break }
     if callers.size > 0 and keys.size > 10 { panic("a later stream got {keys.size * 100} windows") }
     callers.push((caller, keys))
@@ -210,9 +178,7 @@ fn correct_everything_at_once(port: net.Port, key: Str, size: Int) {
 
   var expected = List<Text>()
   for count in 2..=rounds + 1 {
-    for end in 1..=size {
-      expected.push("CORRECTION {key} {end - size} {end} {count} {count} 1 1")
-    }
+    expected += notices(["CORRECTION"], sliding_windows([key], size, count))
   }
 
   expected.push("MARK {size}")
@@ -236,8 +202,8 @@ fn turn_a_caller_away(port: net.Port) {
 
   if callers.size < 100 { panic("only {callers.size} callers fit") }
   while callers.pop() is some(last) {
-    var caller = last, expected = List<Text>()
-    add_closed(edit expected, "k 0 10 1 {callers.size} {callers.size} {callers.size}")
+    var caller = last
+    expected = notices(closing, ["k 0 10 1 {callers.size} {callers.size} {callers.size}"])
     check("caller {callers.size}", caller.ask("END\n"), expected + ["END"])
   }
 
@@ -246,7 +212,7 @@ fn turn_a_caller_away(port: net.Port) {
 
 // The server has too little memory for these windows. It has to refuse some, and keep the others.
 fn run_out_of_memory(port: net.Port) {
-  keys = List.filled_by(1000, i => i.zero_pad(256))
+  keys = numbered_keys(1000, key_size: 256)
   var input = "SLIDING 1000 1 0\n"
   for key in keys { input.add("EVENT {key} 0 1\n") }
   lines = replies_to(port, input + "END\n")
@@ -259,13 +225,7 @@ fn run_out_of_memory(port: net.Port) {
     if not kept.has(key) { expected.push("ERR full EVENT {key} 0 1") }
   }
 
-  for end in 1..=1000 {
-    for key in kept {
-      add_closed(edit expected, "{key} {end - 1000} {end} 1 1 1 1")
-    }
-  }
-
-  expected.push("END")
+  expected += notices(closing, sliding_windows(kept, 1000)) + ["END"]
   check("short of memory", lines, expected)
 }
 

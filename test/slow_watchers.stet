@@ -2,12 +2,12 @@
 import net
 import tasks
 import ./harness {
-  Caller, check, check_cut_off, connect, events_for, hear, lines_for, open, read_to_end,
-  watch_with_buffer, with_server,
+  Caller, check, check_cut_off, connect, events_for, fixed_windows, hear, notices, numbered_keys,
+  open, read_to_end, watch_with_buffer, with_server,
 }
 
 // On a server with 256 MB, either kind of notice is more than a watcher may fall behind by.
-fn long_keys() -> List<Text> { List.filled_by(20_000, i => i.zero_pad(256)) }
+fn long_keys() -> List<Text> { numbered_keys(20_000, key_size: 256) }
 
 fn start_stream(port: net.Port, name: Str) -> Caller {
   var feeder = open(port, "FEED {name} a FIXED 10 5", ["OK 0"])
@@ -15,7 +15,9 @@ fn start_stream(port: net.Port, name: Str) -> Caller {
   feeder
 }
 
-fn results() -> List<Text> { lines_for(["RESULT"], long_keys()) + ["MARK 10"] }
+fn results() -> List<Text> {
+  notices(["RESULT"], fixed_windows(long_keys())) + ["MARK 10"]
+}
 
 // None of these waits for the paused watcher for as long as four seconds.
 type Company =
@@ -93,7 +95,7 @@ fn read_while_a_feeder_waits(port: net.Port, rate: Int, is_kept: Bool) {
   var feeder = start_stream(port, name)
   watcher = open(port, "WATCH {name}", ["MARK 0", "OK"])
   feeder.socket.add("MARK 10\nMARK 10\nEND\n")
-  lines = results() + lines_for(["FINAL"], long_keys()) + ["END", "closed"]
+  lines = results() + notices(["FINAL"], fixed_windows(long_keys())) + ["END", "closed"]
   heard = read_to_end(watcher.socket, rate, slow_for: 9s)
   if is_kept {
     check(name, heard, lines)
