@@ -34,7 +34,7 @@ fn watch_beside_floods(port: net.Port, flood_count: Size, windows: Str) {
 
   hear(edit feeder, "a feeder", ["END"])
   expected: List<Text> = ["MARK 0"] + closing_lines(keys)
-  for lines in heard { check("a fast watcher", lines, expected) }
+  for reading in heard { reading.check_whole("a fast watcher", expected) }
 }
 
 fn main() {

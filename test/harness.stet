@@ -79,43 +79,6 @@ pub fn hear(edit caller: Caller, name: Str, expected: [Text]) {
   check(name, read_until(caller.socket, edit caller.reader, last), expected)
 }
 
-// Checks that the caller was hung up on, and that the whole lines it got are the first of `all`.
-pub fn check_cut_off(caller: Caller, all: [Text]) {
-  var bytes = List<u8>()
-  loop {
-    match tasks.limit_waits(10s, () => Net.read(caller.socket, edit bytes, 1 << 16)) {
-      :ok(_) => {}
-      :timed_out => panic("a watcher that stopped reading is still connected")
-      else => break
-    }
-  }
-
-  lines = bytes.utf8_lossy().split('\n').map(line => "{line}")
-  count = lines.size - 1
-  if count == 0 or count >= all.size { panic("a watcher that stopped reading got {count} lines") }
-  check("a watcher that stopped reading", lines[..count], all[..count])
-}
-
-// Reads `rate` bytes a second for as long as `slow_for`, and then at full speed. The last line is
-// "closed" or "reset".
-pub fn read_to_end(socket: net.Conn, rate: Int = 0, slow_for: Duration = 0s) -> List<Text> {
-  start = Clock.monotonic()
-  var bytes = List<u8>()
-  loop {
-    elapsed = Clock.monotonic() - start
-    wanted = if elapsed < slow_for { rate * elapsed.ms() / 1000 - bytes.size } else { 1 << 16 }
-    if wanted <= 0 {
-      _ = tasks.sleep(20ms)
-      continue
-    }
-
-    outcome = Net.read(socket, edit bytes, wanted)
-    if outcome is :ok(_) { continue }
-    lines = bytes.utf8_lossy().lines().map(line => "{line}")
-    return lines + [if outcome is :closed { "closed" } else { "reset" }]
-  }
-}
-
 pub fn watch_with_buffer(port: net.Port, stream: Str, buffer_size: Int) -> Caller {
   :ok(socket) = Sockets.open(:ipv4) else panic("there's no socket")
   _ = Sockets.set_option(socket, :receive_buffer, :number(buffer_size))
@@ -124,6 +87,67 @@ pub fn watch_with_buffer(port: net.Port, stream: Str, buffer_size: Int) -> Calle
   watcher.socket.add("WATCH {stream}\n")
   hear(edit watcher, "a new watcher", ["OK"])
   watcher
+}
+
+// ## Reading to the end of a connection
+
+pub type Hangup = closed | reset | timed_out
+
+pub data Reading {
+  lines: List<Text>,
+  unfinished_line: Text,
+  ending: Hangup,
+  delay: Duration,  // the total of its waits that took a second or more
+}
+
+// Reads `rate` bytes a second for as long as `slow_for`, and then at full speed.
+pub fn read_to_end(socket: net.Conn, rate: Int = 0, slow_for: Duration = 0s) -> Reading {
+  start = Clock.monotonic()
+  var bytes = List<u8>(), delay = 0s
+  loop {
+    now = Clock.monotonic()
+    elapsed = now - start
+    wanted = if elapsed < slow_for { rate * elapsed.ms() / 1000 - bytes.size } else { 1 << 16 }
+    if wanted <= 0 {
+      _ = tasks.sleep(20ms)
+      continue
+    }
+
+    ending: Hangup = match Net.read(socket, edit bytes, wanted) {
+      :ok(_) => {
+        waited = Clock.monotonic() - now
+        if waited >= 1s { delay += waited }
+        continue
+      }
+      :closed => :closed
+      :timed_out | :canceled => :timed_out
+      else => :reset
+    }
+
+    var lines = bytes.utf8_lossy().split('\n').map(line => "{line}")
+    unfinished_line = lines.pop() else panic("a split has at least one part")
+    return Reading { lines, unfinished_line, ending, delay }
+  }
+}
+
+// Checks that the caller got every line, and that the server then closed the connection.
+pub fn Reading.check_whole(self, name: Str, expected: [Text]) {
+  check(name, @lines, expected)
+  if not @unfinished_line.is_empty() { panic("{name}: {@unfinished_line} came after the end") }
+  if @ending is not :closed { panic("{name}: the connection was {@ending.name}") }
+}
+
+// Checks that the caller was hung up on, having had the first of its lines, and not all.
+pub fn Reading.check_cut_off(self, name: Str, all: [Text]) {
+  if @ending is :timed_out { panic("{name} is still connected") }
+  if not 0 < @lines.size < all.size { panic("{name} got {@lines.size} lines") }
+  check(name, @lines, all[..@lines.size])
+}
+
+// For a watcher that has read nothing for long enough.
+pub fn check_was_dropped(watcher: Caller, all: [Text]) {
+  reading = tasks.limit_waits(10s, () => read_to_end(watcher.socket))
+  reading.check_cut_off("a watcher that stopped reading", all)
 }
 
 // ## Events, and the notices that are expected for them
@@ -161,10 +185,8 @@ pub fn sliding_windows(keys: [Text], size: Int, first_count: Int = 1) -> List<Te
   windows
 }
 
-// All that `read_to_end` returns for a stream of `events_for(keys)` that ends.
-pub fn closing_lines(keys: [Text]) -> List<Text> {
-  notices(closing, fixed_windows(keys)) + ["END", "closed"]
-}
+// The last lines of a stream of `events_for(keys)` that ends.
+pub fn closing_lines(keys: [Text]) -> List<Text> { notices(closing, fixed_windows(keys)) + ["END"] }
 
 // ## Growing a stream
 

@@ -3,20 +3,20 @@ import exec
 import net
 import tasks
 import ./harness {
-  Caller, check, closing, closing_lines, connect, events_for, fixed_windows, notices, numbered_keys,
-  open, read_to_end, sensors, with_process, with_server,
+  Caller, Reading, check, closing, closing_lines, connect, events_for, fixed_windows, notices,
+  numbered_keys, open, read_to_end, sensors, with_process, with_server,
 }
 
 // ## Lines that are sent after the end
 
-fn send_and_then_read(socket: net.Conn, line: Str) -> List<Text> {
+fn send_and_then_read(socket: net.Conn, line: Str) -> Reading {
   _ = tasks.sleep(2.8s)
   socket.add(line)
   _ = tasks.sleep(200ms)
   read_to_end(socket)
 }
 
-fn read_with_a_heartbeat(socket: net.Conn, rate: Int) -> List<Text> {
+fn read_with_a_heartbeat(socket: net.Conn, rate: Int) -> Reading {
   tasks.cancel_when(
     () => read_to_end(socket, rate, slow_for: forever),
     () => {
@@ -33,25 +33,20 @@ fn ping_an_ended_stream(port: net.Port) {
   paused = open(port, "WATCH beat", ["OK"])
   steady = open(port, "WATCH beat", ["OK"])
   check("a feeder", feeder.ask(events_for(keys) + "END\n"), ["END"])
-  _ = tasks.all(
-    () => check(
-      "a paused watcher",
-      send_and_then_read(paused.socket, "PING\n"),
-      closing_lines(keys),
-    ),
-    () => check(
-      "a steady watcher",
-      read_with_a_heartbeat(steady.socket, 110_000),
-      closing_lines(keys),
-    ),
+  (after_pause, with_heartbeat) = tasks.all(
+    () => send_and_then_read(paused.socket, "PING\n"),
+    () => read_with_a_heartbeat(steady.socket, 110_000),
   )
+  after_pause.check_whole("a paused watcher", closing_lines(keys))
+  with_heartbeat.check_whole("a steady watcher", closing_lines(keys))
 }
 
 fn mark_after_the_end(port: net.Port) {
   keys = sensors(5000)
   caller = open(port, "FIXED 10 0", ["OK"])
   caller.socket.add(events_for(keys) + "END\n")
-  check("an unnamed stream", send_and_then_read(caller.socket, "MARK 0\n"), closing_lines(keys))
+  send_and_then_read(caller.socket, "MARK 0\n")
+    .check_whole("an unnamed stream", closing_lines(keys))
 }
 
 // ## Any ending, whatever the caller sends next
@@ -68,11 +63,10 @@ fn end_unread(port: net.Port, ending: Ending, name: Str, keys: [Text]) -> (Calle
   late = keys.map(key => "LATE EVENT {key} 1 1")
   (input, lines): (Text, List<Text>) = match ending {
     :own_end => ("{events}END\n", closing_lines(keys))
-    :unknown_command => ("{events}MARK 10\nHELO\n", marked + ["BYE unknown_command", "closed"])
-    :line_too_long =>
-      ("{events}MARK 10\n{"k".repeat(2000)}\n", marked + ["BYE line_too_long", "closed"])
-    :feeder_end => ("{events}END\n", late + ["END", "closed"])
-    :replaced => (events, late + ["BYE replaced", "closed"])
+    :unknown_command => ("{events}MARK 10\nHELO\n", marked + ["BYE unknown_command"])
+    :line_too_long => ("{events}MARK 10\n{"k".repeat(2000)}\n", marked + ["BYE line_too_long"])
+    :feeder_end => ("{events}END\n", late + ["END"])
+    :replaced => (events, late + ["BYE replaced"])
     :watched_end => ("{events}END\n", closing_lines(keys))
   }
 
@@ -138,7 +132,7 @@ fn chat_after_any_ending(port: net.Port) {
     name = "{ending.name}-{chatter.name}-{count}"
     (caller, lines) = end_unread(port, ending, name, sensors(count))
     chat(caller.socket, chatter)
-    check(name, read_to_end(caller.socket), lines)
+    read_to_end(caller.socket).check_whole(name, lines)
   })
 }
 
@@ -160,7 +154,7 @@ fn chat_on_a_full_server(port: net.Port) {
   for (caller, lines) in ended {
     caller.socket.add("PING\n")
     _ = tasks.sleep(100ms)
-    check("a caller on a full server", read_to_end(caller.socket), lines)
+    read_to_end(caller.socket).check_whole("a caller on a full server", lines)
   }
 }
 
@@ -186,8 +180,8 @@ fn watch_a_frozen_server(port: net.Port, server: exec.Child) {
     },
   )
 
-  for lines in heard {
-    check("a watcher of a frozen server", lines, closing_lines(keys))
+  for reading in heard {
+    reading.check_whole("a watcher of a frozen server", closing_lines(keys))
   }
 }
 

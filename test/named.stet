@@ -3,7 +3,7 @@ import net
 import streams
 import tasks
 import ./harness {
-  Caller, check, check_cut_off, closing, connect, events_for, fixed_windows, hear, notices,
+  Caller, check, check_was_dropped, closing, connect, events_for, fixed_windows, hear, notices,
   numbered_keys, open, read_until, replies_to, with_server,
 }
 
@@ -49,7 +49,7 @@ fn close_a_million_windows(port: net.Port) {
 
   check("a feeder", replies, ["ERR full EVENT extra 1 1", "MARK 10"])
   _ = tasks.sleep(5s)
-  check_cut_off(stopped, expected)
+  check_was_dropped(stopped, expected)
   check("a feeder", feeder.ask("END\n"), ["END"])
   hear(edit reading, "a watcher", ["END"])
 }

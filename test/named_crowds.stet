@@ -3,7 +3,7 @@
 import net
 import tasks
 import ./harness {
-  Caller, check, check_cut_off, connect, hear, notices, open, sliding_windows, with_server,
+  Caller, check, check_was_dropped, connect, hear, notices, open, sliding_windows, with_server,
 }
 
 // Each key is in 100 windows, which end from 1 to 100.
@@ -37,7 +37,7 @@ fn wait_for_a_stopped_watcher(port: net.Port, is_newcomer: Bool) {
   hear(edit feeder, "a feeder", ["MARK 200"])
   check("a feeder", feeder.ask("END\n"), ["END"])
   hear(edit reading, "a watcher that keeps up", ["END"])
-  if not is_newcomer { check_cut_off(stopped, finals) }
+  if not is_newcomer { check_was_dropped(stopped, finals) }
 }
 
 // Returns none if the server is too busy for it.

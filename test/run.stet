@@ -87,14 +87,13 @@ fn stop_without_ending(port: net.Port) {
   caller = connect(port)
   caller.socket.add("SLIDING 10 4 0\nEVENT k -1 5\nEVENT k -3 -7\nMARK 2\n")
   Net.shutdown(caller.socket)
-  check("a stream with no END", read_to_end(caller.socket), [
+  read_to_end(caller.socket).check_whole("a stream with no END", [
     "OK",
     "RESULT k -12 -2 1 -7 -7 -7",
     "FINAL k -12 -2 1 -7 -7 -7",
     "RESULT k -8 2 2 -2 -7 5",
     "FINAL k -8 2 2 -2 -7 5",
     "MARK 2",
-    "closed",
   ])
 }
 

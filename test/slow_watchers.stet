@@ -2,8 +2,8 @@
 import net
 import tasks
 import ./harness {
-  Caller, check, check_cut_off, connect, events_for, fixed_windows, hear, notices, numbered_keys,
-  open, read_to_end, watch_with_buffer, with_server,
+  Caller, check, check_was_dropped, connect, events_for, fixed_windows, hear, notices,
+  numbered_keys, open, read_to_end, watch_with_buffer, with_server,
 }
 
 // On a server with 256 MB, either kind of notice is more than a watcher may fall behind by.
@@ -86,7 +86,7 @@ fn stop_together(port: net.Port, waiter: Waiter) {
 
   delay = Clock.monotonic() - start
   if delay > 5s { panic("{name} was held up for {delay}") }
-  for watcher in stopped { check_cut_off(watcher, lines) }
+  for watcher in stopped { check_was_dropped(watcher, lines) }
 }
 
 // The feeder has to wait for over a megabyte of the watcher's lines.
@@ -95,13 +95,13 @@ fn read_while_a_feeder_waits(port: net.Port, rate: Int, is_kept: Bool) {
   var feeder = start_stream(port, name)
   watcher = open(port, "WATCH {name}", ["MARK 0", "OK"])
   feeder.socket.add("MARK 10\nMARK 10\nEND\n")
-  lines = results() + notices(["FINAL"], fixed_windows(long_keys())) + ["END", "closed"]
-  heard = read_to_end(watcher.socket, rate, slow_for: 9s)
+  lines = results() + notices(["FINAL"], fixed_windows(long_keys())) + ["END"]
+  reading = read_to_end(watcher.socket, rate, slow_for: 9s)
   if is_kept {
-    check(name, heard, lines)
+    reading.check_whole(name, lines)
   } else {
-    if heard.last() != "reset" { panic("a watcher that reads {rate} bytes a second was kept") }
-    check(name, heard[..heard.size - 2], lines[..heard.size - 2])
+    if reading.ending is not :reset { panic("a watcher that reads {rate} bytes a second was kept") }
+    reading.check_cut_off(name, lines)
   }
 
   hear(edit feeder, name, ["MARK 10", "MARK 10", "END"])
