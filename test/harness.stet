@@ -1,5 +1,13 @@
 // What the scripts share: a built server, and callers that talk to it. The program's path is in
 // PROGRAM, and a free port in PORT.
+//
+// A test that a simulation can run belongs in src/. Otherwise, put it in the first of these that
+// fits:
+// - last_lines.stet, if a caller sends more after the end, or the server itself stalls
+// - stopped_watchers.stet, if a watcher stops reading for seconds
+// - slow_watchers.stet, if a watcher keeps reading, but slowly
+// - named_crowds.stet or crowds.stet, for named or unnamed streams that crowd a small server
+// - named.stet or run.stet, for anything else about named or unnamed streams
 import error
 import exec
 import net
@@ -7,6 +15,8 @@ import settings
 import sockets { Sockets }
 import streams
 import tasks
+
+// ## The server
 
 pub fn with_server(memory: Str, scenario: fn(net.Port) fails error.Error) {
   with_process(memory, (port, _) => scenario(port))
@@ -28,6 +38,8 @@ pub fn with_process(memory: Str, scenario: fn(net.Port, exec.Child) fails error.
   scenario(port, server)
   if exec.stop(server, :term, 10s) is not :exited(0) { panic("the server didn't stop cleanly") }
 }
+
+// ## Callers
 
 pub data Caller { socket: net.Conn, reader: streams.LineReader }
 
@@ -144,8 +156,8 @@ pub fn Reading.check_cut_off(self, name: Str, all: [Text]) {
   check(name, @lines, all[..@lines.size])
 }
 
-// For a watcher that has read nothing for long enough.
-pub fn check_was_dropped(watcher: Caller, all: [Text]) {
+// Checks that a watcher which has read nothing for a while has been cut off.
+pub fn check_stopped_watcher(watcher: Caller, all: [Text]) {
   reading = tasks.limit_waits(10s, () => read_to_end(watcher.socket))
   reading.check_cut_off("a watcher that stopped reading", all)
 }

@@ -1,10 +1,9 @@
 // Runs named streams on the built server, for what a simulation can't show.
 import net
-import streams
 import tasks
 import ./harness {
-  Caller, check, check_was_dropped, closing, connect, events_for, fixed_windows, hear, notices,
-  numbered_keys, open, read_until, replies_to, with_server,
+  Caller, check, connect, events_for, fixed_windows, hear, notices, numbered_keys, open, read_until,
+  replies_to, with_server,
 }
 
 // ## Watchers that close their sending side
@@ -31,28 +30,6 @@ fn come_and_go(port: net.Port) {
 }
 
 // ## Large streams
-
-// There's one more event than a stream has room for, and one of the watchers never reads.
-fn close_a_million_windows(port: net.Port) {
-  keys = numbered_keys(1_000_000, key_size: 6)
-  var feeder = open(port, "FEED big h FIXED 10 0", ["OK 0"])
-  var reading = open(port, "WATCH big", ["OK"])
-  stopped = open(port, "WATCH big", ["OK"])
-  expected = notices(closing, fixed_windows(keys)) + ["MARK 10"]
-  (replies, _) = tasks.all(
-    () => feeder.ask(events_for(keys) + "EVENT extra 1 1\nMARK 10\n"),
-    () => {
-      var reader = streams.LineReader.new_fail_fast(2048)
-      check("a watcher", read_until(reading.socket, edit reader, "MARK 10"), expected)
-    },
-  )
-
-  check("a feeder", replies, ["ERR full EVENT extra 1 1", "MARK 10"])
-  _ = tasks.sleep(5s)
-  check_was_dropped(stopped, expected)
-  check("a feeder", feeder.ask("END\n"), ["END"])
-  hear(edit reading, "a watcher", ["END"])
-}
 
 // The stream ends while a newcomer, which has closed its sending side, is reading its greeting.
 fn greet_with_a_million_windows(port: net.Port) {
@@ -152,7 +129,6 @@ fn relay_on_every_core(port: net.Port) {
 
 fn main() {
   with_server("2G", port => {
-    close_a_million_windows(port)
     greet_with_a_million_windows(port)
     shorten_the_grace_of_a_million_windows(port)
     relay_on_every_core(port)

@@ -2,43 +2,7 @@
 // keep its windows, whatever its watchers and the other callers do.
 import net
 import tasks
-import ./harness {
-  Caller, check, check_was_dropped, connect, hear, notices, open, sliding_windows, with_server,
-}
-
-// Each key is in 100 windows, which end from 1 to 100.
-const windows = "SLIDING 100 1 100"
-
-// Like `hear`, and returns the longest wait for a line.
-fn hear_timed(edit caller: Caller, expected: [Text]) -> Duration {
-  var longest = 0s
-  for line in expected {
-    start = Clock.monotonic()
-    hear(edit caller, "a watcher that keeps up", [line])
-    longest = max(longest, Clock.monotonic() - start)
-  }
-
-  longest
-}
-
-// There's no memory for a watcher to fall behind, so the stream really has to wait for it.
-fn wait_for_a_stopped_watcher(port: net.Port, is_newcomer: Bool) {
-  var feeder = open(port, "FEED shop a {windows}", ["OK 0"])
-  keys = feeder.grow()
-  results = notices(["RESULT"], sliding_windows(keys, 100)) + ["MARK 100"]
-  finals = notices(["FINAL"], sliding_windows(keys, 100)) + ["MARK 200"]
-  check("a feeder", feeder.ask("MARK 100\n"), ["MARK 100"])
-
-  var reading = open(port, "WATCH shop", results + ["OK"])
-  stopped = open(port, "WATCH shop", if is_newcomer { results[..1] } else { results + ["OK"] })
-  feeder.socket.add("MARK 200\n")
-  delay = hear_timed(edit reading, finals)
-  if not 2s < delay < 5s { panic("the stream was held up for {delay}") }
-  hear(edit feeder, "a feeder", ["MARK 200"])
-  check("a feeder", feeder.ask("END\n"), ["END"])
-  hear(edit reading, "a watcher that keeps up", ["END"])
-  if not is_newcomer { check_was_dropped(stopped, finals) }
-}
+import ./harness { Caller, check, connect, hear, notices, open, sliding_windows, with_server }
 
 // Returns none if the server is too busy for it.
 fn try_watching(port: net.Port) -> Caller? {
@@ -107,8 +71,6 @@ fn crowd_with_names(port: net.Port) {
 }
 
 fn main() {
-  with_server("32M", port => wait_for_a_stopped_watcher(port, is_newcomer: false))
-  with_server("32M", port => wait_for_a_stopped_watcher(port, is_newcomer: true))
   with_server("32M", port => crowd_with_watchers(port))
   with_server("16M", port => crowd_with_names(port))
 }

@@ -1,101 +1,22 @@
-// Checks which slow watchers the built server keeps, and how long they can hold up anyone else.
+// Watchers of the built server that keep reading, but slowly. Those that stop are in
+// stopped_watchers.stet.
 import net
 import tasks
 import ./harness {
-  Caller, check, check_was_dropped, connect, events_for, fixed_windows, hear, notices,
-  numbered_keys, open, read_to_end, watch_with_buffer, with_server,
+  check, closing_lines, events_for, fixed_windows, hear, notices, numbered_keys, open, read_to_end,
+  watch_with_buffer, with_server,
 }
 
-// On a server with 256 MB, either kind of notice is more than a watcher may fall behind by.
-fn long_keys() -> List<Text> { numbered_keys(20_000, key_size: 256) }
-
-fn start_stream(port: net.Port, name: Str) -> Caller {
-  var feeder = open(port, "FEED {name} a FIXED 10 5", ["OK 0"])
-  check("a feeder", feeder.ask(events_for(long_keys()) + "MARK 0\n"), ["MARK 0"])
-  feeder
-}
-
-fn results() -> List<Text> {
-  notices(["RESULT"], fixed_windows(long_keys())) + ["MARK 10"]
-}
-
-// None of these waits for the paused watcher for as long as four seconds.
-type Company =
-  | quiet_feeder
-  | paused_watcher
-  | watcher_with_nothing_due
-  | watcher_that_leaves
-  | feeder_that_is_replaced
-  | feeder_that_comes_late
-
-fn pause_in_company(port: net.Port, company: Company) {
-  name = company.name
-  var feeder = start_stream(port, name)
-  var other: Caller? = none
-  if company is :paused_watcher | :watcher_with_nothing_due | :watcher_that_leaves {
-    other = open(port, "WATCH {name}", ["MARK 0", "OK"])
-  }
-
-  var paused = connect(port), lines = results()
-  if company is :watcher_with_nothing_due and edit other is some(follower) {
-    // The paused watcher is a newcomer, in the middle of its greeting.
-    feeder.socket.add("MARK 10\n")
-    hear(edit follower, name, lines)
-    paused.socket.add("WATCH {name}\n")
-    lines.push("OK")
-  } else {
-    paused = open(port, "WATCH {name}", ["MARK 0", "OK"])
-    feeder.socket.add("MARK 10\n")
-  }
-
-  hear(edit feeder, name, ["MARK 10"])
-  if company is :watcher_that_leaves and other.take() is some(leaver) {
-    _ = tasks.limit_waits(1s, () => read_to_end(leaver.socket))
-    net.reset(leaver.socket)  // After a plain close, it might still be reading.
-  } else if company is :feeder_that_is_replaced {
-    feeder.socket.add("MARK 0\n")
-    _ = tasks.sleep(1s)
-    _ = open(port, "FEED {name} a FIXED 10 5", ["OK 20000"])
-  }
-
-  _ = tasks.sleep(6s)
-  if company is :feeder_that_comes_late { feeder.socket.add("MARK 0\n") }
-  _ = tasks.sleep(1s)
-  var readers: List<Caller> = [paused]
-  if company is :paused_watcher and other.take() is some(twin) { readers.push(twin) }
-  tasks.each(edit readers, (_, reader) => hear(edit reader, name, lines))
-}
-
-type Waiter = event | mark | grace | newcomer
-
-// Each of these would be the next to hold up the stream, since their buffers differ.
-fn stop_together(port: net.Port, waiter: Waiter) {
-  name = waiter.name
-  var feeder = open(port, "FEED {name} a FIXED 10 5", ["OK 0"])
-  stopped = [4 << 10, 64 << 10, 200 << 10].map(size => watch_with_buffer(port, name, size))
-  check("a feeder", feeder.ask(events_for(long_keys()) + "MARK 10\n"), ["MARK 10"])
-
-  lines = results()
-  start = Clock.monotonic()
-  match waiter {
-    :event => check(name, feeder.ask("EVENT k 11 1\nMARK 10\n"), ["MARK 10"])
-    :mark => check(name, feeder.ask("MARK 10\n"), ["MARK 10"])
-    :grace => check(name, feeder.ask("GRACE 6\n"), ["GRACE 6"])
-    :newcomer => _ = open(port, "WATCH {name}", lines[..1])
-  }
-
-  delay = Clock.monotonic() - start
-  if delay > 5s { panic("{name} was held up for {delay}") }
-  for watcher in stopped { check_was_dropped(watcher, lines) }
-}
-
-// The feeder has to wait for over a megabyte of the watcher's lines.
+// On a server with 256 MB, the feeder has to wait for over a megabyte of the watcher's lines.
 fn read_while_a_feeder_waits(port: net.Port, rate: Int, is_kept: Bool) {
   name = "rate-{rate}"
-  var feeder = start_stream(port, name)
+  keys = numbered_keys(20_000, key_size: 256)
+  var feeder = open(port, "FEED {name} a FIXED 10 5", ["OK 0"])
+  check("a feeder", feeder.ask(events_for(keys) + "MARK 0\n"), ["MARK 0"])
   watcher = open(port, "WATCH {name}", ["MARK 0", "OK"])
   feeder.socket.add("MARK 10\nMARK 10\nEND\n")
-  lines = results() + notices(["FINAL"], fixed_windows(long_keys())) + ["END"]
+  windows = fixed_windows(keys)
+  lines = notices(["RESULT"], windows) + ["MARK 10"] + notices(["FINAL"], windows) + ["END"]
   reading = read_to_end(watcher.socket, rate, slow_for: 9s)
   if is_kept {
     reading.check_whole(name, lines)
@@ -107,16 +28,24 @@ fn read_while_a_feeder_waits(port: net.Port, rate: Int, is_kept: Bool) {
   hear(edit feeder, name, ["MARK 10", "MARK 10", "END"])
 }
 
+// The system only shows that a watcher with a 4 MB receive buffer is reading each time that it has
+// emptied a large part of that buffer.
+fn read_alone_with_a_large_buffer(port: net.Port) {
+  keys = numbered_keys(200_000, key_size: 200)
+  lines = closing_lines(keys)
+  var feeder = open(port, "FEED deep i FIXED 10 0", ["OK 0"])
+  steady = watch_with_buffer(port, "deep", 4 << 20)
+  check("a feeder", feeder.ask(events_for(keys) + "END\n"), ["END"])
+  read_to_end(steady.socket, 200_000, slow_for: 40s).check_whole("a steady watcher", lines)
+}
+
 fn main() {
   with_server("256M", port => {
-    _ = tasks.map(Company.all, company => pause_in_company(port, company))
-  })
-
-  with_server("256M", port => {
     _ = tasks.all(
-      () => tasks.map(Waiter.all, waiter => stop_together(port, waiter)),
       () => read_while_a_feeder_waits(port, 110_000, is_kept: true),
       () => read_while_a_feeder_waits(port, 30_000, is_kept: false),
     )
   })
+
+  with_server("4G", port => read_alone_with_a_large_buffer(port))
 }
