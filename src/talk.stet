@@ -92,6 +92,9 @@ fn run_lines(edit connection: Connection, edit outbox: Outbox, stripes: cores.St
 }
 
 inline fn next_line(edit connection: Connection, role: Role) -> List<u8> {
+  claim never uses Hub except [feeding.next_line]
+  claim if role is not :feeder(_) { feeding.next_line never called }
+
   if role is :feeder(pass) { return feeding.next_line(edit connection, pass) }
   connection.mark_idle()  // A shutdown doesn't wait for a connection that is between lines.
   connection.read_line(protocol.max_line_size)
