@@ -26,19 +26,23 @@ Windows and notices:
 Lines and connections:
 - Commands are in capitals. Lines may end in LF or CR LF, blank ones are skipped, and a last line with no ending is ignored.
 - A connection is closed after a minute of silence before it has chosen its windows, and after an hour once it has, or is a feeder. Repeating a marker keeps it open.
-- A caller that has been sent over 1 KB keeps its place after its stream ends, until its system has taken every line or has taken nothing for a minute.
+- A line's own fault is reported ahead of its being out of turn.
+- What a caller sends after its stream has ended is ignored. After `END`, or a `BYE` that its own line or a replacement caused, the server closes its sending side and keeps reading. A caller that has been sent over 1 KB keeps its place until its system has taken every line, or has taken nothing for a minute. The server then reads on until the caller closes, has been silent for a minute or has had four minutes, or until a newcomer needs its place.
 
 Feeders:
 - `FIXED 10 5` and `SLIDING 10 10 5` are the same windows.
 - A `FEED` that's refused replaces nobody, and doesn't change the grace that its name may rejoin with.
 - A feeder's name keeps its count, its highest marker and the grace that it last joined with for as long as the stream lasts, even after its `END` or its ten minutes. It still counts toward the 1,000, and toward the highest marker if the stream is abandoned.
-- A feeder's ten minutes start however its connection ends, unless that's by `END` or `BYE replaced`.
+- A feeder's ten minutes start however its connection ends, unless that's by `END` or `BYE replaced`. They keep running while it gets `BYE busy`. Once it has a place again, its `FEED` is never refused for lack of memory.
+- An `EVENT` line that's too long isn't counted in `OK n`. It ends the connection unread, so the feeder has to shorten or skip it when it resumes.
 
 Watchers:
 - When the last feeder ends, watchers get no `MARK` before `END`.
 - A watcher is always greeted with the time and the grace that the stream had when it arrived, so it gets the `FINAL` of each window that a later `GRACE` closes.
-- Feeders have the stream to themselves after a greeting for as long as it took, up to a second, so the next watcher may wait that long.
-- A watcher that closes its connection while it's waiting still counts as waiting, since it may have closed just its sending side.
+- Feeders wait while a greeting is prepared. They then have the stream to themselves for as long as it took, up to a second, so the next watcher may wait that long.
+- A stream that has stopped for a watcher keeps a feeder waiting if that sends an event, a marker or a change of grace. It keeps another watcher waiting if that needs a greeting, or has run out of lines while more are due. One that closes its connection while it's waiting still counts, since it may have closed just its sending side.
+- A watcher with no allowance left is cut off as soon as it's one of those that are being waited for. Time that the server spends on other callers doesn't count against it: if there's room when the server next looks, that wait costs a tenth of a second at most.
+- A watcher that closes its sending side is kept while callers have at most a quarter of the server's places. Otherwise it gets `BYE busy` when it has no lines waiting.
 
 Memory:
 - Memory goes to whoever asks first. One caller with several connections can take it all, and the others then get `ERR full` or `BYE busy`.
