@@ -211,9 +211,12 @@ pub fn NamedStream.work(edit self, budget: Budget, now: MonotonicTime) -> Bool {
   if is_newcomers_turn and not @greeter.is_greeting() { @greeter.begin(edit @audience, now) }
 
   max_backlog = budget.max_watcher_lag()
-  if @greeter.is_greeting() {
-    return @greeter.greet(edit @audience, @narrator.stream, max_backlog, now)
-  }
+  if not @greeter.is_greeting() { return @narrate(max_backlog) }
+  @greeter.greet(edit @audience, @narrator.stream, max_backlog, now)
+}
+
+fn NamedStream.narrate(edit self, max_backlog: Int) -> Bool {
+  proved require not @greeter.is_greeting()
 
   lines = @narrator.next_batch(is_heard: not @audience.is_empty())
   @audience.send(:following, lines, max_backlog)

@@ -27,7 +27,7 @@ pub const options: listener.Options = listener.Options {
 }
 
 // A caller chooses its role once. One that watches leaves the conversation, since none of its later
-// lines is answered. The box keeps the loop's frame small, which saves time on every line.
+// lines is answered. The box keeps the frame of `run_lines` small, which saves time on every line.
 type Role = undecided | owner(Box<Stream>) | feeder(FeederPass)
 
 type Next = keep_reading | hang_up | watch(WatcherPass)
